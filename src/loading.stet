@@ -1,14 +1,21 @@
 // Chooses which inks stay on the press, for jobs whose order is settled. An ink is only washed out
 // when its station is needed, and the inks that stay are those that are needed soonest.
 import ./inks { InkSet }
+import ./press_rules { can_run, changes, is_within, setup_after }
 
 // Returns the inks that are on the press during each job.
 pub fn plan(stations: Int, start: InkSet, needs: [InkSet]) -> List<InkSet> {
   require start.count_ones() <= stations
   require every need in needs { need.count_ones() <= stations }
+  claim can_run(stations, needs, result)
 
   var setups = List<InkSet>(), loaded = start
   for at in 0..needs.size {
+    invariant setups.size == at and loaded.count_ones() <= stations
+    invariant every i in 0..at {
+      is_within(needs[i], setups[i]) and setups[i].count_ones() <= stations
+    }
+
     loaded = keep_soonest(stations, loaded | needs[at], needs, at)
     setups.push(loaded)
   }
@@ -18,21 +25,31 @@ pub fn plan(stations: Int, start: InkSet, needs: [InkSet]) -> List<InkSet> {
 
 // Counts the inks that are washed out on the way through the setups.
 pub fn count_changes(start: InkSet, setups: [InkSet]) -> Int {
-  var changes = 0, loaded = start
-  for setup in setups {
-    changes += (loaded & ~setup).count_ones()
+  claim result == changes(start, setups, setups.size)
+
+  var count = 0, loaded = start
+  for at, setup in setups {
+    invariant count == changes(start, setups, at) and loaded == setup_after(start, setups, at)
+
+    count += (loaded & ~setup).count_ones()
     loaded = setup
   }
 
-  changes
+  count
 }
 
 // Returns as many of the candidates as fit, preferring those that jobs from `from` on need first.
 fn keep_soonest(stations: Int, candidates: InkSet, needs: [InkSet], from: Size) -> InkSet {
+  proved require from < needs.size and needs[from].count_ones() <= stations
+  claim is_within(candidates & needs[from], result) and result.count_ones() <= stations
+
   if candidates.count_ones() <= stations { return candidates }
 
   var kept: InkSet = 0
   for at in from..needs.size {
+    invariant is_within(kept, candidates) and kept.count_ones() <= stations
+    invariant if at == from { kept == 0 } else { is_within(candidates & needs[from], kept) }
+
     wanted = kept | (candidates & needs[at])
     if wanted.count_ones() >= stations { return trim(stations, wanted, kept) }
     kept = wanted
@@ -44,7 +61,16 @@ fn keep_soonest(stations: Int, candidates: InkSet, needs: [InkSet], from: Size) 
 // Drops inks from `wanted` until it just fills the press, but none of those in `kept`. The others
 // are all needed equally soon, so it doesn't matter which of them go.
 fn trim(stations: Int, wanted: InkSet, kept: InkSet) -> InkSet {
+  proved require is_within(kept, wanted), kept.count_ones() <= stations <= wanted.count_ones()
+  claim is_within(kept, result) and is_within(result, wanted) and result.count_ones() == stations
+  claim if wanted.count_ones() == stations { result == wanted }
+
   var others = wanted & ~kept
-  while (kept | others).count_ones() > stations { others &= others - 1 }
+  while (kept | others).count_ones() > stations {
+    invariant is_within(others, wanted & ~kept) and (kept | others).count_ones() >= stations
+
+    others &= others - 1
+  }
+
   kept | others
 }
