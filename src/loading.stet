@@ -1,6 +1,7 @@
 // Chooses which inks stay on the press, for jobs whose order is settled. An ink is only washed out
 // when its station is needed, and the inks that stay are those that are needed soonest.
 import ./inks { InkSet }
+import ./fewest_changes { are_soonest, needed, stopping_gives_soonest }
 import ./press_rules { can_run, changes, is_within, setup_after }
 
 // Returns the inks that are on the press during each job.
@@ -8,12 +9,24 @@ pub fn plan(stations: Int, start: InkSet, needs: [InkSet]) -> List<InkSet> {
   require start.count_ones() <= stations
   require every need in needs { need.count_ones() <= stations }
   claim can_run(stations, needs, result)
+  claim every other: List<InkSet> {
+    if can_run(stations, needs, other) {
+      changes(start, result, needs.size) <= changes(start, other, needs.size)
+    }
+  } by {
+    fewest_changes.no_plan_does_better(stations, start, needs, result, other)
+  }
 
   var setups = List<InkSet>(), loaded = start
   for at in 0..needs.size {
     invariant setups.size == at and loaded.count_ones() <= stations
+    invariant loaded == setup_after(start, setups, at)
     invariant every i in 0..at {
       is_within(needs[i], setups[i]) and setups[i].count_ones() <= stations
+    }
+
+    invariant every i in 0..at {
+      are_soonest(stations, setup_after(start, setups, i) | needs[i], needs, i, setups[i])
     }
 
     loaded = keep_soonest(stations, loaded | needs[at], needs, at)
@@ -42,6 +55,7 @@ pub fn count_changes(start: InkSet, setups: [InkSet]) -> Int {
 fn keep_soonest(stations: Int, candidates: InkSet, needs: [InkSet], from: Size) -> InkSet {
   proved require from < needs.size and needs[from].count_ones() <= stations
   claim is_within(candidates & needs[from], result) and result.count_ones() <= stations
+  claim are_soonest(stations, candidates, needs, from, result)
 
   if candidates.count_ones() <= stations { return candidates }
 
@@ -49,13 +63,22 @@ fn keep_soonest(stations: Int, candidates: InkSet, needs: [InkSet], from: Size) 
   for at in from..needs.size {
     invariant is_within(kept, candidates) and kept.count_ones() <= stations
     invariant if at == from { kept == 0 } else { is_within(candidates & needs[from], kept) }
+    invariant kept == candidates & needed(needs, from, at)
 
     wanted = kept | (candidates & needs[at])
-    if wanted.count_ones() >= stations { return trim(stations, wanted, kept) }
+    if wanted.count_ones() >= stations {
+      chosen = trim(stations, wanted, kept)
+      prove wanted == candidates & needed(needs, from, at + 1)
+      proof stopping_gives_soonest(stations, candidates, needs, from, at, chosen)
+      return chosen
+    }
+
     kept = wanted
   }
 
-  trim(stations, candidates, kept)
+  chosen = trim(stations, candidates, kept)
+  proof stopping_gives_soonest(stations, candidates, needs, from, needs.size, chosen)
+  chosen
 }
 
 // Drops inks from `wanted` until it just fills the press, but none of those in `kept`. The others
