@@ -1,0 +1,172 @@
+// The owner's file, which describes the press and lists the jobs.
+//
+//     stations: 4
+//     loaded: white, -, black
+//     2027-01-11 | Bike club tees | white, red
+import time
+import unicode
+import ./inks { Ink, InkSet, max_inks }
+
+pub type StationCount = Int where it >= 1
+
+pub data Job { name: Text, due: time.Date, inks: InkSet }
+
+pub data Shop {
+  stations: StationCount,
+  loaded: List<Ink?>,     // What each station starts with. Those past the end are empty.
+  ink_names: List<Text>,  // Each ink's name, as the file first spells it.
+  jobs: List<Job>,
+}
+
+pub type Problem =
+  | not_utf8
+  | unknown_line
+  | no_station_count
+  | bad_station_count
+  | repeated_setting
+  | overloaded(stations: Int)
+  | bad_date(Text)
+  | no_job_name
+  | no_ink_name
+  | repeated_ink(Text)
+  | too_many_inks(Text)
+  | job_too_large(inks: Int, stations: Int)
+
+// The line is none if the problem is with the file as a whole.
+pub data ParseError { line: Int?, problem: Problem }
+
+const byte_order_mark = "\u{feff}"
+const empty_station = "-"
+
+pub fn Shop.parse(file: [u8]) -> Shop {
+  var draft = Draft {}, number = 0
+  for line in (file.strip_prefix(byte_order_mark) else file).split('\n') {
+    number += 1
+    draft.read_line(number, line) catch problem { fail ParseError { line: number, problem } }
+  }
+
+  draft.finish()
+}
+
+// The inks that are on the press before the first job.
+pub fn Shop.start(self) -> InkSet {
+  var set: InkSet = 0
+  for station in @loaded {
+    if station is some(ink) { set |= inks.only(ink) }
+  }
+
+  set
+}
+
+pub fn Problem.message(self) -> Text {
+  match self {
+    :not_utf8 => "the text isn't UTF-8"
+    :unknown_line => "expected \"stations: COUNT\", \"loaded: INKS\" or \"DUE DAY | JOB | INKS\""
+    :no_station_count => "a line such as \"stations: 6\" has to say how many inks the press holds"
+    :bad_station_count => "the number of stations has to be a whole number, from 1 up"
+    :repeated_setting => "an earlier line has already set this"
+    :overloaded(stations) => "the press has only {stations.with_noun("station")}"
+    :bad_date(text) => "\"{text}\" isn't a day such as 2027-01-31"
+    :no_job_name => "the job has no name"
+    :no_ink_name => "an ink's name is missing"
+    :repeated_ink(name) => "\"{name}\" is listed twice"
+    :too_many_inks(name) => "\"{name}\" is one too many: a file can name {max_inks} different inks"
+    :job_too_large(count, stations) => "the job needs {count} inks, and the press holds {stations}"
+  }
+}
+
+// What has been read so far. Lines can come in any order, so some are only checked at the end.
+type Draft {
+  stations: StationCount? = none,
+  loaded: List<Ink?> = [],
+  loaded_line: Int? = none,
+  jobs: List<Job> = [],
+  job_lines: List<Int> = [],
+  ink_names: List<Text> = [],
+  ink_by_key: Map<Text, Ink> = Map(),
+}
+
+fn Draft.read_line(edit self, number: Int, bytes: [u8]) {
+  line = unicode.trim(bytes.utf8() else fail Problem.not_utf8)
+  if line.is_empty() or line.starts_with("#") { return }
+
+  if line.has('|') {
+    job = @read_job(line)
+    @jobs.push(job)
+    @job_lines.push(number)
+    return
+  }
+
+  (setting, some(value)) = line.cut(':') else fail Problem.unknown_line
+  match unicode.name_key(setting)[..] {
+    "stations" => {
+      if @stations is not none { fail Problem.repeated_setting }
+      count = unicode.trim(value).to_int() else fail Problem.bad_station_count
+      @stations = StationCount.of(count) else fail Problem.bad_station_count
+    }
+    "loaded" => {
+      if @loaded_line is not none { fail Problem.repeated_setting }
+      @loaded_line = number
+      if not unicode.trim(value).is_empty() { @loaded = @read_inks(value) }
+    }
+    else => fail Problem.unknown_line
+  }
+}
+
+fn Draft.read_job(edit self, line: Str) -> Job {
+  [day, name, ink_list] =
+    line.split('|').map(field => unicode.trim(field)) else fail Problem.unknown_line
+  due = time.Date.parse(day) else fail Problem.bad_date(day)
+  if name.is_empty() { fail Problem.no_job_name }
+
+  var set: InkSet = 0
+  for ink in @read_inks(ink_list) { set |= inks.only(ink else fail Problem.no_ink_name) }
+  Job { name, due, inks: set }
+}
+
+// Reads a list of different inks, in which none stands for an empty station.
+fn Draft.read_inks(edit self, list: Str) -> List<Ink?> {
+  var found = List<Ink?>(), seen: InkSet = 0
+  for item in list.split(',') {
+    name = unicode.trim(item)
+    if name == empty_station {
+      found.push(none)
+      continue
+    }
+
+    ink = @ink_named(name)
+    if seen & inks.only(ink) != 0 { fail Problem.repeated_ink(name) }
+    seen |= inks.only(ink)
+    found.push(ink)
+  }
+
+  found
+}
+
+// A name that hasn't come up before gets the next free bit.
+fn Draft.ink_named(edit self, name: Str) -> Ink {
+  if name.is_empty() { fail Problem.no_ink_name }
+  key = unicode.name_key(name)
+  if @ink_by_key.get(key) is some(known) { return known }
+
+  ink = Ink.of(@ink_names.size) else fail Problem.too_many_inks(name)
+  @ink_names.push(name)
+  @ink_by_key[key] = ink
+  ink
+}
+
+fn Draft.finish(take self) -> Shop {
+  stations = @stations else fail ParseError { line: none, problem: :no_station_count }
+  if @loaded.size > stations {
+    fail ParseError { line: @loaded_line, problem: :overloaded(stations) }
+  }
+
+  for i, job in @jobs {
+    count = job.inks.count_ones()
+    if count > stations {
+      fail ParseError { line: @job_lines[i], problem: :job_too_large(count, stations) }
+    }
+  }
+
+  Shop { stations, loaded: @loaded, ink_names: @ink_names, jobs: @jobs }
+}

@@ -1,0 +1,65 @@
+fn problem_in(file: [u8]) -> (Int?, Problem)? {
+  _ = Shop.parse(file) catch e { return (e.line, e.problem) }
+  none
+}
+
+test "reads the press and the jobs" {
+  shop = Shop.parse("""
+    # This week
+    stations: 4
+    loaded: white, -, black
+
+    2027-01-11 | Order #12: tees | red, white
+    """)
+  due = time.Date.of(2027, 1, 11) else panic("that's a date")
+  expect shop.stations == 4 and shop.loaded == [0, none, 1] and shop.start() == 0b011
+  expect shop.ink_names == ["white", "black", "red"]
+  expect shop.jobs == [Job { name: "Order #12: tees", due, inks: 0b101 }]
+}
+
+test "an ink is the same in any case, and keeps its first spelling" {
+  shop = Shop.parse("stations: 1\n2027-01-11 | a | Café\n2027-01-11 | b |\tCAFE\u{301} ")
+  expect shop.ink_names == ["Café"] and shop.jobs.map(job => job.inks) == [1, 1]
+}
+
+test "reads a file from Windows, with the settings last" {
+  shop = Shop.parse("\u{feff}2027-01-11|a|red\r\nLoaded:\r\nStations: 1\r\n")
+  expect shop.stations == 1 and shop.start() == 0 and shop.ink_names == ["red"]
+}
+
+test "a mistake in the settings is refused" {
+  expect problem_in("") == (none, :no_station_count)
+  expect problem_in("stations: {each("0", "-1", "six", "", "99999999999999999999")}")
+    == (1, :bad_station_count)
+  expect problem_in("stations: 2\nstations: 2") == (2, :repeated_setting)
+  expect problem_in("loaded:\nloaded: red") == (2, :repeated_setting)
+  expect problem_in("loaded: red, -, blue\nstations: 2") == (1, :overloaded(2))
+  expect problem_in("loaded: red, Red") == (1, :repeated_ink("Red"))
+  expect problem_in("loaded: red,, blue") == (1, :no_ink_name)
+}
+
+test "a mistake in a job is refused" {
+  expect problem_in(each("tees", "heads: 6", "2027-01-11 | red", "2027-01-11 | a | b | red"))
+    == (1, :unknown_line)
+  expect problem_in("2027-02-29 | a | red") == (1, :bad_date("2027-02-29"))
+  expect problem_in("2027-01-11 | | red") == (1, :no_job_name)
+  expect problem_in("2027-01-11 | a | {each("", "-", "red,")}") == (1, :no_ink_name)
+  expect problem_in("2027-01-11 | a | red, red") == (1, :repeated_ink("red"))
+  expect problem_in("\n2027-01-11 | a | red, blue\nstations: 1") == (2, :job_too_large(2, 1))
+  expect problem_in(['\n', 0xff]) == (2, :not_utf8)
+}
+
+test "a file can name 64 inks, and no more" {
+  file = "stations: 70\n2027-01-11 | all | {List.filled_by(64, n => "ink {n}").join(", ")}"
+  expect Shop.parse(file).jobs[0].inks == u64.max_value()
+  expect problem_in("{file}\nloaded: gold") == (3, :too_many_inks("gold"))
+}
+
+test "a damaged file is refused, or has jobs that fit" (position: u16, new_byte: u8?) {
+  var file = copy "stations: 3\nloaded: a, -, b\n# c\n2027-01-11 | d | a, e, f\n".bytes
+  at = Int(position) % file.size
+  if new_byte is some(byte) { file[at] = byte } else { file.truncate(at) }
+  shop = Shop.parse(file) catch _ { return }
+  expect shop.loaded.size <= shop.stations
+  expect shop.jobs.all(job => 1 <= job.inks.count_ones() <= shop.stations)
+}
