@@ -1,0 +1,74 @@
+// Turns a proposed order into what the sheet prints. Whatever proposed it isn't trusted, so the
+// order is checked here.
+import ./inks { InkSet }
+import ./loading
+import ./press_rules { can_run, changes }
+import ./shop { Job, Shop }
+
+pub data Schedule {
+  order: List<Size>,     // Positions in the shop's list of jobs.
+  setups: List<InkSet>,  // The inks on the press during each of those jobs.
+  changes: Int,
+}
+
+pub fn Schedule.of(shop: Shop, order: [Size]) -> Schedule {
+  claim result.order == order and is_valid_order(shop.jobs, order)
+  claim can_run(shop.stations, needs_in(shop.jobs, order), result.setups)
+  claim result.changes == changes(shop.start(), result.setups, order.size)
+  claim every other: List<InkSet> {
+    if can_run(shop.stations, needs_in(shop.jobs, order), other) {
+      result.changes <= changes(shop.start(), other, order.size)
+    }
+  }
+
+  if not check_order(shop.jobs, order) { panic("the order loses a job or breaks the due days") }
+  setups = loading.plan(shop.stations, shop.start(), needs_in(shop.jobs, order))
+  Schedule { order, changes: loading.count_changes(shop.start(), setups), setups }
+}
+
+// The jobs day by day, and in the owner's order within each day.
+pub fn listed_order(jobs: [Job]) -> List<Size> {
+  var order: List<Size> = List.filled_by(jobs.size, i => i)
+  order.sort_by(i => jobs[i].due)
+  order
+}
+
+pub fn needs_in(jobs: [Job], order: [Size]) -> List<InkSet> {
+  require every job in order { job < jobs.size }
+  claim result.size == order.size and every i, job in order { result[i] == jobs[job].inks }
+
+  order.map(job => jobs[job].inks)
+}
+
+// Every job runs once, and none runs after one with a later due day.
+pub spec fn is_valid_order(jobs: [Job], order: [Size]) -> Bool {
+  order.size == jobs.size
+    and (every job in order { job < jobs.size })
+    and every later in 0..order.size {
+      every earlier in 0..later {
+        order[earlier] != order[later] and jobs[order[earlier]].due <= jobs[order[later]].due
+      }
+    }
+}
+
+fn check_order(jobs: [Job], order: [Size]) -> Bool {
+  claim if result { is_valid_order(jobs, order) }
+
+  if order.size != jobs.size { return false }
+  var has_run = List.filled(jobs.size, false)
+  for at, job in order {
+    invariant has_run.size == jobs.size
+    invariant every i in 0..at { order[i] < jobs.size and has_run[order[i]] }
+    invariant every later in 0..at {
+      every earlier in 0..later {
+        order[earlier] != order[later] and jobs[order[earlier]].due <= jobs[order[later]].due
+      }
+    }
+
+    if job >= jobs.size or has_run[job] { return false }
+    if at > 0 and jobs[job].due < jobs[order[at - 1]].due { return false }
+    has_run[job] = true
+  }
+
+  true
+}

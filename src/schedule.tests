@@ -1,0 +1,30 @@
+const file = """
+  stations: 2
+  loaded: white
+  2027-02-01 | a | red, blue
+  2027-01-31 | b | white
+  9999-01-01 | c | white
+  2027-01-31 | d | red
+  """
+
+test "the listed order goes by due day, and then as the file does" {
+  expect listed_order(Shop.parse(file).jobs) == [1, 3, 0, 2]
+}
+
+test "the check refuses a late job, and one that's missing, repeated or unknown" {
+  jobs = Shop.parse(file).jobs
+  expect check_order(jobs, [1, 3, 0, 2]) and check_order(jobs, [3, 1, 0, 2])
+  expect not check_order(jobs, [1, 0, 3, 2])
+  expect not check_order(jobs, [1, 3, 0])
+  expect not check_order(jobs, [1, 1, 0, 2])
+  expect not check_order(jobs, [1, 3, 0, 4])
+}
+
+test "a schedule has a setup for each job" {
+  schedule = Schedule.of(Shop.parse(file), [1, 3, 0, 2])
+  expect schedule.setups == [0b001, 0b011, 0b110, 0b101] and schedule.changes == 2
+}
+
+test "a shop may have no jobs" {
+  expect Schedule.of(Shop.parse("stations: 1"), []).changes == 0
+}
