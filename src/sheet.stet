@@ -1,0 +1,41 @@
+// The run sheet, which says what to wash and load before each job.
+import printf
+import zone
+import ./inks { InkSet }
+import ./press { Press }
+import ./schedule { Schedule }
+import ./shop { Shop }
+
+pub fn write(shop: Shop, schedule: Schedule) -> Text {
+  names = shop.ink_names.map(name => printf.replace_control_chars(name))
+  var press = Press.new(shop)
+  var sheet =
+    "Run sheet: {shop.jobs.size.with_noun("job")} on {shop.stations.with_noun("station")}\n"
+  start = if shop.start() == 0 { "an empty press" } else { list_inks(press, names, shop.start()) }
+  sheet.add("Start with {start}\n")
+
+  width = "{shop.jobs.size}".size + 2
+  indent = " ".repeat(width + 2)
+  for at, index in schedule.order {
+    job = shop.jobs[index]
+    if at == 0 or shop.jobs[schedule.order[at - 1]].due != job.due {
+      sheet.add("\nDue {zone.format("%A", job.due.start_of_day())} {job.due}\n")
+    }
+
+    sheet.add("{"{at + 1}".pad_start(width)}. {printf.replace_control_chars(job.name)}\n")
+    for step in press.change_to(schedule.setups[at]) {
+      sheet.add("{indent}Station {step.station}: ")
+      if step.washed is some(ink) { sheet.add("wash out {names[ink]}, ") }
+      sheet.add("load {names[step.loaded]}\n")
+    }
+
+    sheet.add("{indent}Print with {list_inks(press, names, job.inks)}\n")
+  }
+
+  sheet.add("\n{schedule.changes.with_noun("ink change")}\n")
+  sheet
+}
+
+fn list_inks(press: Press, names: [Text], set: InkSet) -> Text {
+  press.locate(set).map(((station, ink)) => "{names[ink]} ({station})").join(", ")
+}
