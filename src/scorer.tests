@@ -1,0 +1,53 @@
+import random
+import ./loading
+import ./model { FewInks, FewStations }
+
+test "an order's score is the fewest changes of any plan" (
+  stations: FewStations,
+  loaded: FewInks,
+  jobs: List<FewInks>,
+) {
+  start = model.cut_to_fit(loaded, stations)
+  needs = jobs.map(job => model.cut_to_fit(job, stations))
+  expect new<8>(stations, start, needs).changes == model.fewest_changes(stations, start, needs)
+}
+
+// Some inks are far more common than others, so that they wait for both short and long times.
+fn random_inks(edit rng: random.Rng, palette: Int, most: Int) -> InkSet {
+  var set: InkSet = 0
+  for _ in 0..rng.below(most + 1) { set |= u64(1) << (63 - rng.below(1 + rng.below(palette))) }
+  set
+}
+
+// Shuffles parts of a random order, and compares each score with the plan that's proved best.
+fn check_edits<n>(stations: Int, seed: u32) {
+  var rng = random.new(seed)
+  palette = rng.between(stations, 64)
+  most = rng.between(1, stations)
+  start = random_inks(edit rng, palette, stations)
+  var needs = List<InkSet>()
+  for _ in 0..30 { needs.push(random_inks(edit rng, palette, most)) }
+
+  var scorer = new<n>(stations, start, needs)
+  for _ in 0..6 {
+    from = rng.below(needs.size)
+    end = rng.between(from + 1, needs.size)
+    rng.shuffle(edit needs[from..end])
+    expected = loading.count_changes(start, loading.plan(stations, start, needs))
+    expect scorer.changes + scorer.extra_changes(from, needs[from..end]) == expected
+
+    scorer.rearrange(from, needs[from..end])
+    expect scorer == new<n>(stations, start, needs) and scorer.changes == expected
+  }
+}
+
+test "an edit scores the same as planning the whole order again" (seed: u32) {
+  check_edits<8>(1 + Int(seed) % 8, seed)
+}
+
+test "so it does on a large press, with every mask in use or not" {
+  seed = u32(each(0..8))
+  check_edits<16>(each(9, 16), seed)
+  check_edits<32>(18 + 2 * Int(seed), seed)
+  check_edits<64>(36 + 4 * Int(seed), seed)
+}
