@@ -1,10 +1,11 @@
-// inkplan [FILE]
+// inkplan [FILE] [--orders N] [--seed N]
 //
 // Reads a shop's press and jobs, and prints a run sheet with few ink changes.
 import cli
 import io
 import system
 import ./schedule { Schedule }
+import ./search
 import ./sheet
 import ./shop { Shop }
 
@@ -14,7 +15,11 @@ import ./shop { Shop }
 //   stations: 4
 //   loaded: white, -, black
 //   2027-01-11 | Bike club tees | white, red
-data Options { file: cli.FileOrDash? }
+data Options {
+  file: cli.FileOrDash?,
+  orders: search.Budget = 2_000_000,  // score up to N orders; 0 keeps each day as it's listed
+  seed: Int = 1,                      // another seed may find another order
+}
 
 Options is cli.Cli { file as "FILE" }
 
@@ -33,7 +38,10 @@ fn main() -> u8 {
     return report_error(1, "{place}{e.problem.message()}")
   }
 
-  text = sheet.write(shop, Schedule.of(shop, schedule.listed_order(shop.jobs)))
+  listed = Schedule.of(shop, schedule.listed_order(shop.jobs))
+  found = search.improve(shop, listed.order, options.orders, options.seed)
+  text = sheet.write(shop, Schedule.of(shop, found.order))
+    + sheet.comparison(listed.changes, found.orders_scored)
   io.with_stdout(add => add(text)) catch e {
     return report_error(3, "the sheet is incomplete: {e.text()}")
   }

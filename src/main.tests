@@ -24,6 +24,7 @@ const week_sheet = """
        Print with white (1), gold (3)
 
   2 ink changes
+  The order as listed takes 2. The search scored 0 orders.
 
   """
 
@@ -39,10 +40,21 @@ test "prints the sheet for a file, or for standard input" with scenarios {
   })
 }
 
+test "jobs that share an ink are put together, unless the search is turned off" with scenarios {
+  day = "stations: 1\n2027-01-11 | a | red\n2027-01-11 | b | blue\n2027-01-11 | c | red"
+  with_tool(() => {
+    expect run_command("--orders 100 --seed 5", input: day).stdout
+      .ends_with("\n1 ink change\nThe order as listed takes 2. The search scored 100 orders.\n")
+    expect run_command("--orders 0", input: day).stdout.contains("\n2 ink changes\n")
+    expect run_command("--orders -1", input: day).exit_code == 2
+  })
+}
+
 test "a file with no jobs gets an empty sheet" with scenarios {
   with_tool(() => {
     expect run_command("", input: "stations: 1").stdout
       == "Run sheet: 0 jobs on 1 station\nStart with an empty press\n\n0 ink changes\n"
+        + "The order as listed takes 0. The search scored 0 orders.\n"
   })
 }
 

@@ -26,3 +26,39 @@ pub fn fewest_changes(stations: Int, start: u64, needs: [u64]) -> Int {
 
   reached.map(((_, washes)) => washes).min() else panic("every job fits on the press")
 }
+
+pub type FewDays = Int where 1 <= it <= 3
+pub data SmallJob { day: FewDays, inks: FewInks } where inks != 0
+pub data SmallShop { stations: FewStations, loaded: FewInks, jobs: List<SmallJob> }
+
+pub fn SmallShop.start(self) -> u64 { cut_to_fit(@loaded, @stations) }
+pub fn SmallShop.needs(self, job: Int) -> u64 { cut_to_fit(@jobs[job].inks, @stations) }
+
+// The job at position 0 is called "job0", and the ink for bit 0 is "ink0".
+pub fn SmallShop.file(self) -> Text {
+  var file = "stations: {@stations}\nloaded: {ink_list(@start())}\n"
+  for at, job in @jobs {
+    file.add("2027-01-0{job.day} | job{at} | {ink_list(@needs(at))}\n")
+  }
+
+  file
+}
+
+fn ink_list(set: u64) -> Text {
+  List.filled_by(ink_count, n => n).filter(n => (set >> n) & 1 == 1).map(n => "ink{n}").join(", ")
+}
+
+pub fn SmallShop.fewest_changes(self, order: [Int]) -> Int {
+  fewest_changes(@stations, @start(), order.map(job => @needs(job)))
+}
+
+// Tries every order that begins with `first` and keeps to the due days.
+pub fn SmallShop.fewest_in_any_order(self, first: [Int]) -> Int {
+  rest = List.filled_by(@jobs.size, job => job).filter(job => not first.has(job))
+  soonest = rest.map(job => @jobs[job].day).min() else return @fewest_changes(first)
+  rest
+      .filter(job => @jobs[job].day == soonest)
+      .map(job => @fewest_in_any_order(first + [job]))
+      .min()
+    else panic("some job is due soonest")
+}

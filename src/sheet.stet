@@ -36,6 +36,12 @@ pub fn write(shop: Shop, schedule: Schedule) -> Text {
   sheet
 }
 
+// The last line, which shows what the search was worth.
+pub fn comparison(listed_changes: Int, orders_scored: Int) -> Text {
+  searched = "The search scored {orders_scored.with_noun("order")}."
+  "The order as listed takes {listed_changes.with_commas()}. {searched}\n"
+}
+
 fn list_inks(press: Press, names: [Text], set: InkSet) -> Text {
   press.locate(set).map(((station, ink)) => "{names[ink]} ({station})").join(", ")
 }

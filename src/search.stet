@@ -1,0 +1,99 @@
+// Improves an order by simulated annealing. It takes every move that adds no ink changes. At first
+// it also takes some that do, to get out of dead ends, and then fewer and fewer.
+import random
+import ./inks { InkSet, max_inks }
+import ./moves { Day, Move, max_span }
+import ./schedule
+import ./scorer
+import ./shop { Shop }
+
+// A move that adds one change is taken once in this many times, in each stage of the search.
+const odds_by_stage = [
+  8, 12, 16, 24, 32, 48, 64, 96, 128, 192, 256, 512, 1024, 4096, 16_384, 65_536,
+]
+
+pub type Budget = Int where it >= 0
+
+pub data Found { order: List<Size>, changes: Int, orders_scored: Int }
+
+// Tries up to `budget` other orders, and returns the best. If none beats `order`, that's returned.
+// Its jobs have to be in order of due day.
+pub fn improve(shop: Shop, order: [Size], budget: Budget, seed: Int) -> Found {
+  problem = Problem {
+    stations: min(shop.stations, max_inks),  // Any more would stay empty.
+    start: shop.start(),
+    needs: schedule.needs_in(shop.jobs, order),
+    days: moves.open_days(order.map(job => shop.jobs[job].due)),
+    order,
+  }
+
+  var rng = random.new(seed)
+  match problem.stations {
+    1..=8 => anneal<8>(problem, budget, edit rng)
+    9..=16 => anneal<16>(problem, budget, edit rng)
+    17..=32 => anneal<32>(problem, budget, edit rng)
+    else => anneal<64>(problem, budget, edit rng)
+  }
+}
+
+type Problem {
+  stations: Int,
+  start: InkSet,
+  needs: List<InkSet>,
+  days: List<Day>,
+  order: List<Size>,
+}
+
+fn anneal<n>(problem: Problem, budget: Budget, edit rng: random.Rng) -> Found {
+  var current = scorer.new<n>(problem.stations, problem.start, problem.needs)
+  var trail = Trail { current: problem.order, best: problem.order, moves: [] }
+  var fewest = current.changes, scored = 0, buffer = [InkSet(0); max_span]
+  for stage, odds in odds_by_stage {
+    stage_end = scored + (budget - scored) / (odds_by_stage.size - stage)
+    while scored < stage_end and fewest > 0 and not problem.days.is_empty() {
+      scored += 1
+      move = Move.pick(edit rng, problem.days[rng.below(problem.days.size)])
+      edit window = buffer[..move.end - move.from]
+      window.copy_from(current.needs[move.from..move.end])
+      move.apply(edit window)
+      if not accepts(edit rng, odds, current.extra_changes(move.from, window)) { continue }
+
+      current.rearrange(move.from, window)
+      trail.follow(move)
+      if current.changes < fewest {
+        fewest = current.changes
+        trail.mark_best()
+      }
+    }
+  }
+
+  Found { order: trail.best, changes: fewest, orders_scored: scored }
+}
+
+// Each extra change has to beat the odds.
+inline fn accepts(edit rng: random.Rng, odds: Int, extra_changes: Int) -> Bool {
+  for _ in 0..extra_changes {
+    if rng.below(odds) != 0 { return false }
+  }
+
+  true
+}
+
+// A long order gets better so often that copying it each time would take most of the search. So the
+// best order catches up by the moves that were made since, unless there were as many as jobs.
+type Trail { current: List<Size>, best: List<Size>, moves: List<Move> }
+
+fn Trail.follow(edit self, move: Move) {
+  move.apply(edit @current[move.from..move.end])
+  if @moves.size < @current.size { @moves.push(move) }
+}
+
+fn Trail.mark_best(edit self) {
+  if @moves.size == @current.size {
+    @best.copy_from(@current)
+  } else {
+    for move in @moves { move.apply(edit @best[move.from..move.end]) }
+  }
+
+  @moves.clear()
+}

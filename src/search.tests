@@ -1,0 +1,50 @@
+import ./model { SmallShop }
+import ./schedule { Schedule }
+
+fn search(shop: Shop, budget: Budget, seed: Int) -> Found {
+  improve(shop, schedule.listed_order(shop.jobs), budget, seed)
+}
+
+test "it finds the best of all orders for a few jobs" (drawn: SmallShop, seed: Int) {
+  small = SmallShop { ..drawn, jobs: drawn.jobs.first_items(4) }
+  expect search(Shop.parse(small.file()), 400, seed).changes == small.fewest_in_any_order([])
+}
+
+test "the order keeps to the days, has the changes that it was scored at, and is no worse" (
+  small: SmallShop,
+  budget: u8,
+  seed: Int,
+) {
+  shop = Shop.parse(small.file())
+  listed = Schedule.of(shop, schedule.listed_order(shop.jobs))
+  found = search(shop, budget, seed)
+  expect Schedule.of(shop, found.order).changes == found.changes
+  expect found.changes < listed.changes or found.order == listed.order
+  expect found.orders_scored <= budget
+}
+
+// Each job has all but one of the inks of the job before it, so the best order takes one change for
+// each job after the first. They're listed out of order.
+fn shuffled_chain(stations: Int, jobs: Int) -> Shop {
+  var lines = List.filled_by(jobs, first => {
+    "2027-01-11 | job | {List.filled_by(stations, i => "ink {first + i}").join(", ")}"
+  })
+
+  var rng = random.new(7)
+  rng.shuffle(edit lines)
+  Shop.parse("stations: {stations}\n{lines.join("\n")}")
+}
+
+test "it puts a shuffled chain of jobs back together, on each size of press" {
+  shop = shuffled_chain(each(8, 9, 16, 17, 32, 33), 8)
+  found = search(shop, 2000, 1)
+  expect found.changes == 7 and Schedule.of(shop, found.order).changes == 7
+  expect found.orders_scored == 2000
+}
+
+test "it doesn't search when there's no choice, or nothing to wash" {
+  one_a_day = "stations: 1\n2027-01-11 | a | red\n2027-01-12 | b | blue"
+  all_fit = "stations: 1000\n2027-01-11 | a | red\n2027-01-11 | b | blue"
+  found = search(Shop.parse(each(one_a_day, all_fit)), Int.max_value(), 1)
+  expect found.order == [0, 1] and found.orders_scored == 0
+}
