@@ -1,5 +1,7 @@
 // These tests run the real main on a simulated machine.
 import server/scenarios { CommandResult, run_command, start_command }
+import ./model { SmallShop }
+import ./replay
 
 const week = """
   stations: 3
@@ -47,6 +49,14 @@ test "jobs that share an ink are put together, unless the search is turned off" 
       .ends_with("\n1 ink change\nThe order as listed takes 2. The search scored 100 orders.\n")
     expect run_command("--orders 0", input: day).stdout.contains("\n2 ink changes\n")
     expect run_command("--orders -1", input: day).exit_code == 2
+  })
+}
+
+test "a printer who follows the sheet keeps every rule" (shop: SmallShop, seed: u8) with scenarios {
+  with_tool(() => {
+    run = run_command("--orders 60 --seed {seed}", input: shop.file())
+    expect run.exit_code == 0
+    replay.follow(shop, run.stdout)
   })
 }
 

@@ -1,0 +1,65 @@
+// Follows a printed sheet as a printer would, and checks the shop's rules at each line. It reads
+// only the text, and uses none of the program's code.
+import ./model { SmallShop }
+
+pub fn follow(shop: SmallShop, sheet: Str) {
+  // The file lists the starting inks lowest first.
+  var stations = List<Int?>(), order = List<Int>(), washes = 0, prints = 0, day = ""
+  for ink in 0..model.ink_count {
+    if (shop.start() >> ink) & 1 == 1 { stations.push(ink) }
+  }
+
+  stations.grow_to(shop.stations, none)
+  for line in sheet.lines() {
+    match line.words().list() {
+      ["Due", _, date] => day = date
+      [number, name] if name.starts_with("job") => {
+        job = number_in(name)
+        expect number == "{order.size + 1}." and day == "2027-01-0{shop.jobs[job].day}"
+        expect order.all(earlier => earlier != job and shop.jobs[earlier].day <= shop.jobs[job].day)
+        order.push(job)
+      }
+      ["Station", station, "load", ink] => {
+        expect stations[number_in(station) - 1] is none
+        stations[number_in(station) - 1] = number_in(ink)
+      }
+      ["Station", station, "wash", "out", washed, "load", ink] => {
+        expect stations[number_in(station) - 1] == number_in(washed)
+        stations[number_in(station) - 1] = number_in(ink)
+        washes += 1
+      }
+      ["Start", "with", "an", "empty", "press"] => expect shop.start() == 0
+      ["Start", "with", ..] => expect inks_at(stations, line) == shop.start()
+      ["Print", "with", ..] => {
+        expect inks_at(stations, line) == shop.needs(order[prints])
+        prints += 1
+      }
+      [count, "ink", "change" | "changes"] => expect number_in(count) == washes
+      ["The", "order", "as", "listed", "takes", count, ..] => {
+        listed = List.filled_by(shop.jobs.size, job => job).sorted_by(job => shop.jobs[job].day)
+        expect number_in(count) == shop.fewest_changes(listed) and washes <= number_in(count)
+      }
+      ["Run", "sheet:", ..] | [] => {}
+      else => panic("the sheet has an unknown line: {line}")
+    }
+  }
+
+  expect order.size == shop.jobs.size and prints == order.size
+  expect washes == shop.fewest_changes(order)
+}
+
+// Reads a line such as "Print with ink3 (1), ink0 (2)", and checks that each ink is where it says.
+fn inks_at(stations: [Int?], line: Str) -> u64 {
+  words = line.words().list()
+  var set: u64 = 0
+  for at in 2..words.size by 2 {
+    expect stations[number_in(words[at + 1]) - 1] == number_in(words[at])
+    set |= u64(1) << number_in(words[at])
+  }
+
+  set
+}
+
+fn number_in(word: Str) -> Int {
+  word.bytes.filter(byte => byte.is_digit()).to_int() else panic("{word} has no number")
+}
