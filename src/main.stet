@@ -17,7 +17,7 @@ import ./shop { Shop }
 //   2027-01-11 | Bike club tees | white, red
 data Options {
   file: cli.FileOrDash?,
-  orders: search.Budget = 2_000_000,  // score up to N orders; 0 keeps each day as it's listed
+  orders: search.Budget = 8_000_000,  // score up to N orders; 0 keeps each day as it's listed
   seed: Int = 1,                      // another seed may find another order
 }
 

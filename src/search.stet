@@ -1,5 +1,6 @@
 // Improves an order by simulated annealing. It takes every move that adds no ink changes. At first
 // it also takes some that do, to get out of dead ends, and then fewer and fewer.
+import parallel
 import random
 import ./inks { InkSet, max_inks }
 import ./moves { Day, Move, max_span }
@@ -11,6 +12,10 @@ import ./shop { Shop }
 const odds_by_stage = [
   8, 12, 16, 24, 32, 48, 64, 96, 128, 192, 256, 512, 1024, 4096, 16_384, 65_536,
 ]
+
+// The number of searches that share the budget. It's fixed, so that every machine prints the same
+// sheet however many cores it has.
+const searches = 4
 
 pub type Budget = Int where it >= 0
 
@@ -27,7 +32,18 @@ pub fn improve(shop: Shop, order: [Size], budget: Budget, seed: Int) -> Found {
     order,
   }
 
-  var rng = random.new(seed)
+  results = parallel.filled_by(searches, index => {
+    share = budget / searches + Int(index < budget % searches)
+    var rng = random.stream(seed, index)
+    search(problem, share, edit rng)
+  })
+
+  best = results.min_by(found => found.changes) else panic("there are several searches")
+  Found { ..best, orders_scored: results.sum(found => found.orders_scored) }
+}
+
+// Picks the smallest stack of masks that will do for the press.
+fn search(problem: Problem, budget: Budget, edit rng: random.Rng) -> Found {
   match problem.stations {
     1..=8 => anneal<8>(problem, budget, edit rng)
     9..=16 => anneal<16>(problem, budget, edit rng)

@@ -1,13 +1,14 @@
 import ./model { SmallShop }
 import ./schedule { Schedule }
 
-fn search(shop: Shop, budget: Budget, seed: Int) -> Found {
+fn improve_listed(shop: Shop, budget: Budget, seed: Int) -> Found {
   improve(shop, schedule.listed_order(shop.jobs), budget, seed)
 }
 
 test "it finds the best of all orders for a few jobs" (drawn: SmallShop, seed: Int) {
   small = SmallShop { ..drawn, jobs: drawn.jobs.first_items(4) }
-  expect search(Shop.parse(small.file()), 400, seed).changes == small.fewest_in_any_order([])
+  expect improve_listed(Shop.parse(small.file()), 1600, seed).changes
+    == small.fewest_in_any_order([])
 }
 
 test "the order keeps to the days, has the changes that it was scored at, and is no worse" (
@@ -17,7 +18,7 @@ test "the order keeps to the days, has the changes that it was scored at, and is
 ) {
   shop = Shop.parse(small.file())
   listed = Schedule.of(shop, schedule.listed_order(shop.jobs))
-  found = search(shop, budget, seed)
+  found = improve_listed(shop, budget, seed)
   expect Schedule.of(shop, found.order).changes == found.changes
   expect found.changes < listed.changes or found.order == listed.order
   expect found.orders_scored <= budget
@@ -37,14 +38,20 @@ fn shuffled_chain(stations: Int, jobs: Int) -> Shop {
 
 test "it puts a shuffled chain of jobs back together, on each size of press" {
   shop = shuffled_chain(each(8, 9, 16, 17, 32, 33), 8)
-  found = search(shop, 2000, 1)
+  found = improve_listed(shop, 8003, 1)
   expect found.changes == 7 and Schedule.of(shop, found.order).changes == 7
-  expect found.orders_scored == 2000
+  expect found.orders_scored == 8003
 }
 
 test "it doesn't search when there's no choice, or nothing to wash" {
   one_a_day = "stations: 1\n2027-01-11 | a | red\n2027-01-12 | b | blue"
   all_fit = "stations: 1000\n2027-01-11 | a | red\n2027-01-11 | b | blue"
-  found = search(Shop.parse(each(one_a_day, all_fit)), Int.max_value(), 1)
+  found = improve_listed(Shop.parse(each(one_a_day, all_fit)), Int.max_value(), 1)
   expect found.order == [0, 1] and found.orders_scored == 0
+}
+
+test "a seed always gives the same order, and another seed searches differently" {
+  shop = shuffled_chain(4, 20)
+  expect improve_listed(shop, 200, 1) == improve_listed(shop, 200, 1)
+  expect improve_listed(shop, 200, 1).order != improve_listed(shop, 200, 2).order
 }
