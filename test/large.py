@@ -1,0 +1,62 @@
+#!/usr/bin/env python3
+# Runs the built program on large files, times it, and follows each sheet to check the shop's rules.
+import datetime
+import os
+import random
+import re
+import subprocess
+import time
+
+
+def make_jobs(count, days, inks, least, most):
+    rng = random.Random(count)
+    weights = [1 / (ink + 1) for ink in range(inks)]
+    jobs = {}
+    for number in range(count):
+        size, needs = rng.randint(least, most), set()
+        while len(needs) < size:
+            needs.add(f"ink{rng.choices(range(inks), weights)[0]}")
+        due = datetime.date(2027, 1, 11) + datetime.timedelta(rng.randrange(days))
+        jobs[f"job{number}"] = (due, needs)
+    return jobs
+
+
+# Returns the number of washes.
+def follow(sheet, stations, jobs):
+    press, waiting, washes, today = {}, dict(jobs), 0, datetime.date.min
+    for line in map(str.strip, sheet.splitlines()):
+        if found := re.fullmatch(r"\d+\. (\w+)", line):
+            job = found[1]
+        elif found := re.fullmatch(r"Station (\d+): (?:wash out (\w+), )?load (\w+)", line):
+            station = int(found[1])
+            assert 1 <= station <= stations and press.get(station) == found[2], line
+            press[station] = found[3]
+            washes += found[2] is not None
+        elif line.startswith("Print with"):
+            due, needs = waiting.pop(job)
+            assert due >= today and needs <= set(press.values()), job
+            today = due
+    assert not waiting
+    return washes
+
+
+def check(stations, jobs, orders, share_left):
+    lines = [f"{due} | {name} | {', '.join(sorted(needs))}" for name, (due, needs) in jobs.items()]
+    began = time.monotonic()
+    sheet = subprocess.run(
+        [os.environ["PROGRAM"], "--orders", str(orders)],
+        input="\n".join([f"stations: {stations}"] + lines),
+        stdout=subprocess.PIPE, text=True, check=True,
+    ).stdout
+    seconds = time.monotonic() - began
+    summary = " ".join(sheet.splitlines()[-2:]).replace(",", "")
+    changes, listed, scored = map(int, re.findall(r"\d+", summary))
+    print(f"{len(jobs)} jobs: {listed} changes down to {changes}, {scored} orders in {seconds:.2f}s")
+    assert follow(sheet, stations, jobs) == changes
+    assert scored == orders and changes <= share_left * listed
+    assert seconds < 10
+
+
+check(8, make_jobs(300, 10, 40, 1, 6), orders=900_000, share_left=0.65)
+check(63, make_jobs(200, 2, 64, 20, 50), orders=300_000, share_left=0.6)
+check(8, make_jobs(100_000, 1, 64, 1, 6), orders=900_000, share_left=0.9)
