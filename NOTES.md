@@ -15,3 +15,19 @@
 4. No job runs after one with a later due day.
 5. Every job that I listed is on the sheet, once.
 6. The sheet never has more changes than my own order would, taken day by day.
+
+## Other rules
+- Due days only set the order. Nothing limits how many jobs a day holds, or looks at today's date.
+- The press isn't cleaned between days or after the last job.
+- Any ink can go on any station, and an ink stays on its station until it's washed out.
+- If the search finds nothing better than the listed order, that order is kept.
+- There's no search if nothing needs washing or no day has two jobs, and each of the four searches
+  stops if it gets down to no changes.
+- Ink names are the same in upper or lower case, and the sheet uses the first spelling in the file.
+- Starting inks count toward the 64, even if no job needs them.
+- Lines can come in any order. Blank ones, and those that begin with `#`, are skipped.
+- A job needs a name and at least one ink. Two jobs may have the same name.
+- A name can't contain `|`, and an ink's can't contain a comma or be just `-`.
+- A job with more inks than the press has stations is a mistake in the file, so no sheet is printed.
+- Control characters in names are printed as U+FFFD.
+- If the sheet can't be written in full, the exit code isn't 0.
