@@ -49,6 +49,7 @@ pub proof fn stopping_gives_soonest(
   require stop == needs.size or is_within(kept, needed(needs, from, stop + 1))
   claim are_soonest(stations, candidates, needs, from, kept)
 
+  // A shorter run of jobs needs no more inks, and a longer one needs no fewer.
   prove every to in from..=stop { is_within(candidates & needed(needs, from, to), kept) } by {
     needed_grows(needs, from, to, stop)
   }
@@ -102,7 +103,6 @@ proof fn stays_ahead(
   stays_ahead(stations, start, needs, ours, other, last, now)
   needed_from_front(needs, last, to)
   prove needed(needs, last, now) == needs[last]
-  prove are_soonest(stations, setup_after(start, ours, last) | needs[last], needs, last, ours[last])
   one_job(
     stations,
     needs[last],
@@ -160,16 +160,11 @@ spec fn added(before: InkSet, after: InkSet) -> Int {
 
 proof fn gains_at_most_it_adds(before: InkSet, after: InkSet, set: InkSet) {
   claim (after & set).count_ones() <= (before & set).count_ones() + added(before, after)
-
-  prove added(before, after) == (after & ~before).count_ones()
 }
 
 proof fn gains_all_it_adds(before: InkSet, after: InkSet, set: InkSet) {
   require is_within(after & ~before, set), is_within(before & set, after)
   claim (after & set).count_ones() == (before & set).count_ones() + added(before, after)
-
-  prove added(before, after) == (after & ~before).count_ones()
-  prove after & set == (before & set) | (after & ~before)
 }
 
 proof fn only_washes_when_full(
@@ -186,8 +181,6 @@ proof fn only_washes_when_full(
   last = now - 1
   only_washes_when_full(stations, start, needs, ours, last)
   before = setup_after(start, ours, last)
-  prove are_soonest(stations, before | needs[last], needs, last, ours[last])
-  prove before & ~(before | needs[last]) == 0
   prove before.count_ones() <= (before | needs[last]).count_ones()
 }
 

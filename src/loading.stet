@@ -25,6 +25,7 @@ pub fn plan(stations: Int, start: InkSet, needs: [InkSet]) -> List<InkSet> {
       is_within(needs[i], setups[i]) and setups[i].count_ones() <= stations
     }
 
+    // This is all that the proof of fewest changes needs to know about the choices.
     invariant every i in 0..at {
       are_soonest(stations, setup_after(start, setups, i) | needs[i], needs, i, setups[i])
     }

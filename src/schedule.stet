@@ -57,13 +57,7 @@ fn check_order(jobs: [Job], order: [Size]) -> Bool {
   if order.size != jobs.size { return false }
   var has_run = List.filled(jobs.size, false)
   for at, job in order {
-    invariant has_run.size == jobs.size
     invariant every i in 0..at { order[i] < jobs.size and has_run[order[i]] }
-    invariant every later in 0..at {
-      every earlier in 0..later {
-        order[earlier] != order[later] and jobs[order[earlier]].due <= jobs[order[later]].due
-      }
-    }
 
     if job >= jobs.size or has_run[job] { return false }
     if at > 0 and jobs[job].due < jobs[order[at - 1]].due { return false }
