@@ -71,8 +71,8 @@ These hold for the inks that are chosen to be on the press for each job, in any 
 every job runs once, and none runs after one with a later due day.
 
 **Only tested:**
-- Reading the file, giving each ink a station, and writing the sheet. The tests follow printed
-  sheets line by line.
+- Reading the jobs and the starting inks from the file, giving each ink a station, and writing the
+  sheet. The tests follow printed sheets line by line.
 - The search's fast score, against the proved plan and against trying every setup.
 - That the search never makes the order worse. It finds a good order, which may not be the best.
 
