@@ -1,4 +1,5 @@
 import ./model { SmallShop }
+import ./plain_search
 import ./schedule { Schedule }
 
 fn improve_listed(shop: Shop, budget: Budget, seed: Int) -> Found {
@@ -54,4 +55,36 @@ test "a seed always gives the same order, and another seed searches differently"
   shop = shuffled_chain(4, 20)
   expect improve_listed(shop, 200, 1) == improve_listed(shop, 200, 1)
   expect improve_listed(shop, 200, 1).order != improve_listed(shop, 200, 2).order
+}
+
+fn expect_same_as_plain(shop: Shop, budget: Budget, seed: Int) {
+  listed = schedule.listed_order(shop.jobs)
+  expect improve(shop, listed, budget, seed) == plain_search.improve(shop, listed, budget, seed)
+}
+
+test "it finds what the plain search does" (small: SmallShop, budget: u8, seed: Int) {
+  expect_same_as_plain(Shop.parse(small.file()), budget, seed)
+}
+
+// A few inks are in many jobs, and most are rare.
+fn random_inks(edit rng: random.Rng, count: Int) -> Text {
+  var picked = List<Int>()
+  while picked.size < count { picked.push_unique(rng.below(1 + rng.below(max_inks))) }
+  picked.map(ink => "ink {ink}").join(", ")
+}
+
+test "so it does for a busy shop, with small and large jobs on each size of press" {
+  set_time_limit(120s)
+  stations = each(2, 6, 8, 9, 12, 16, 17, 33)
+  most_inks = each(min(stations, 8), stations)
+  days = each(1, 4)
+  var rng = random.new(100 * stations + 10 * most_inks + days)
+  var file = "stations: {stations}\nloaded: {random_inks(edit rng, stations / 2)}\n"
+  for _ in 0..rng.between(60, 70) {
+    day = 1 + rng.below(days)
+    count = 1 + rng.below(most_inks)
+    file.add("2027-01-0{day} | job | {random_inks(edit rng, count)}\n")
+  }
+
+  expect_same_as_plain(Shop.parse(file), 400, stations)
 }

@@ -1,6 +1,7 @@
 #!/usr/bin/env python3
 # Runs the built program on large files, times it, and follows each sheet to check the shop's rules.
 import datetime
+import hashlib
 import os
 import random
 import re
@@ -57,6 +58,38 @@ def check(stations, jobs, orders, share_left):
     assert seconds < 10
 
 
+# A busy shop's quarter, on a partly loaded press. A few inks are in many jobs, and most are rare.
+def make_quarter(stations):
+    rng = random.Random(1)
+    weights = [1 / (ink + 1) for ink in range(64)]
+    loaded = ["-" if ink % 3 == 2 else f"ink{ink}" for ink in range(stations * 2 // 3)]
+    lines = [f"stations: {stations}", f"loaded: {', '.join(loaded)}"]
+    for number in range(1200):
+        size, needs = rng.randint(1, min(8, stations)), set()
+        while len(needs) < size:
+            needs.add(rng.choices(range(64), weights)[0])
+        due = datetime.date(2027, 1, 11) + datetime.timedelta(rng.randrange(60))
+        lines.append(f"{due} | job{number} | {', '.join(f'ink{ink}' for ink in sorted(needs))}")
+    return "\n".join(lines)
+
+
+# The digest is of the sheet that was printed before the search was tuned.
+def check_quarter(stations, expected):
+    file = make_quarter(stations).encode()
+    began = time.monotonic()
+    sheet = subprocess.run(
+        [os.environ["PROGRAM"], "--orders", "2000000"],
+        input=file, stdout=subprocess.PIPE, check=True,
+    ).stdout
+    print(f"a quarter on {stations} stations: {time.monotonic() - began:.2f}s")
+    digest = hashlib.sha256(sheet).hexdigest()[:16]
+    assert digest == expected, digest
+
+
 check(8, make_jobs(300, 10, 40, 1, 6), orders=900_000, share_left=0.65)
 check(63, make_jobs(200, 2, 64, 20, 50), orders=300_000, share_left=0.6)
 check(8, make_jobs(100_000, 1, 64, 1, 6), orders=900_000, share_left=0.9)
+check_quarter(6, "0997ccce7511c8e8")
+check_quarter(8, "0c263f01bc0669f0")
+check_quarter(12, "8af22fde5c92b0fa")
+check_quarter(16, "872dc20f1de08c57")

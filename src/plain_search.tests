@@ -1,0 +1,62 @@
+// The search, written plainly. It makes the same random choices as search.improve, and scores each
+// order from scratch with the plan that's proved best. Tuning mustn't make the two differ.
+import random
+import ./loading
+import ./search { Found }
+import ./shop { Shop }
+
+const odds_by_stage = [
+  8, 12, 16, 24, 32, 48, 64, 96, 128, 192, 256, 512, 1024, 4096, 16_384, 65_536,
+]
+
+pub fn improve(shop: Shop, order: [Size], budget: Int, seed: Int) -> Found {
+  results = List.filled_by(4, index => {
+    anneal(shop, order, budget / 4 + Int(index < budget % 4), random.stream(seed, index))
+  })
+
+  best = results.min_by(found => found.changes) else panic("there are four searches")
+  Found { ..best, orders_scored: results.sum(found => found.orders_scored) }
+}
+
+fn anneal(shop: Shop, listed: [Size], budget: Int, take rng: random.Rng) -> Found {
+  due_days = listed.map(job => shop.jobs[job].due)
+  open_days = due_days.filter(day => due_days.count(other => other == day) >= 2)
+  var order = listed.list(), changes = count_changes(shop, listed), scored = 0
+  var best = Found { order, changes, orders_scored: 0 }
+  for stage, odds in odds_by_stage {
+    for _ in 0..(budget - scored) / (odds_by_stage.size - stage) {
+      if best.changes == 0 or open_days.is_empty() { break }
+      scored += 1
+      day = open_days[rng.below(open_days.size)]
+      from = due_days.count(other => other < day)
+      var tried = copy order
+      rearrange(edit rng, edit tried[from..from + due_days.count(other => other == day)])
+
+      tried_changes = count_changes(shop, tried)
+      var extra = tried_changes - changes
+      while extra > 0 and rng.below(odds) == 0 { extra -= 1 }
+      if extra <= 0 { (order, changes) = (tried, tried_changes) }
+      if changes < best.changes { best = Found { order, changes, orders_scored: 0 } }
+    }
+  }
+
+  Found { ..best, orders_scored: scored }
+}
+
+fn rearrange(edit rng: random.Rng, edit day: [Size]) {
+  size = 2 + rng.below(min(day.size, 48) - 1)
+  from = rng.below(day.size - size + 1)
+  block = 1 + rng.below(min(size - 1, 4))
+  edit span = day[from..from + size]
+  match rng.below(4) {
+    0 => span.reverse()
+    1 => span.swap(0, size - 1)
+    2 => span.rotate_left(block)
+    else => span.rotate_right(block)
+  }
+}
+
+fn count_changes(shop: Shop, order: [Size]) -> Int {
+  needs = order.map(job => shop.jobs[job].inks)
+  loading.count_changes(shop.start(), loading.plan(shop.stations, shop.start(), needs))
+}
