@@ -1,4 +1,5 @@
 // The small edits to an order that the search tries. Each stays within one due day.
+import arrays
 import random
 
 // No move covers more jobs than this, so it takes no longer to score on a very full day.
@@ -10,10 +11,35 @@ const max_block = 4
 // The positions from..end in an order, whose jobs have the same due day.
 pub data Day { from: Size, end: Size } where from + 2 <= end
 
-pub type Kind = turn_around | swap_ends | rotate(Size)
+// Rearranges the jobs at from..end. Its kind is a row in a table, since a processor can't predict
+// a branch on a random choice.
+pub data Move { from: Size, end: Size, layout: Size }
 
-// Rearranges the jobs at from..end.
-pub data Move { from: Size, end: Size, kind: Kind }
+// A move's places are counted from the start of the pair of jobs that it begins in.
+pub const max_places = 64
+pub type Place = u8 where it < max_places
+
+// A move turns its span around, swaps its ends, or carries a block from one end to the other.
+const kinds = 2 + 2 * max_block
+
+// For each span, kind and start within a pair, the place that each job comes from.
+const layouts: [[Place; max_places]; (max_span - 1) * kinds * 2] =
+  arrays.filled_by(row => layout(2 + row / 2 / kinds, row / 2 % kinds, row % 2))
+
+fn layout(size: Int, kind: Int, start: Int) -> [Place; max_places] {
+  var places: [Place; max_places] = arrays.filled_by(place => u8(place))
+  edit span = places[start..start + size]
+  match kind {
+    0 => span.reverse()
+    1 => span.swap(0, size - 1)
+    else => {
+      block = min(kind / 2, size)
+      if kind % 2 == 0 { span.rotate_left(block) } else { span.rotate_right(block) }
+    }
+  }
+
+  places
+}
 
 // Finds the days that have a choice of order. Each is listed once for each of its jobs, so that a
 // day that's picked at random gets its share of the search.
@@ -32,21 +58,32 @@ pub inline fn Move.pick(edit rng: random.Rng, day: Day) -> Move {
   span = 2 + rng.below(min(day.end - day.from, max_span) - 1)
   from = day.from + rng.below(day.end - day.from - span + 1)
   block = 1 + rng.below(min(span - 1, max_block))
-  kind: Kind = match rng.below(4) {
-    0 => :turn_around
-    1 => :swap_ends
-    2 => :rotate(block)
-    else => :rotate(span - block)
-  }
-
-  Move { from, end: from + span, kind }
+  choice = rng.below(4)
+  kind = choice % 2 + choice / 2 * 2 * block
+  Move { from, end: from + span, layout: ((span - 2) * kinds + kind) * 2 + from % 2 }
 }
 
-// `span` holds just the jobs that the move covers.
-pub inline fn Move.apply<T>(self, edit span: [T]) {
-  match @kind {
-    :turn_around => span.reverse()
-    :swap_ends => span.swap(0, span.size - 1)
-    :rotate(places) => span.rotate_left(places)
+// The range of pairs that the move has jobs in.
+pub inline fn Move.pairs(self) -> (Size, Size) { (@from / 2, (@end + 1) / 2) }
+
+// After the move, the job at place i is the one that was at places[i].
+pub inline fn Move.places(self) -> [Place] { layouts[@layout][..] }
+
+// `order` has an item for every job.
+pub inline fn Move.apply<T: Plain>(self, edit order: [T]) {
+  edit rest = order[@from / 2 * 2..]
+  size = @end - @from / 2 * 2
+  places = @places()
+
+  // Most moves that are made are short, and take just a shuffle of two vectors.
+  if size <= 16 <= rest.size {
+    var was = [rest[0]; 16], moved = [rest[0]; 16]
+    for i in 0..16 { was[i] = rest[i] }
+    for i in 0..16 { moved[i] = was[Int(places[i] % 16)] }
+    for i in 0..16 { rest[i] = moved[i] }
+  } else {
+    var was = [rest[0]; max_places]
+    for i in 0..size { was[i] = rest[i] }
+    for i in 0..size { rest[i] = was[places[i]] }
   }
 }

@@ -10,8 +10,9 @@ test "a move reorders jobs of its own day" (seed: u32, first: u8, more: u8) {
   move = Move.pick(edit rng, day)
   expect day.from <= move.from and move.end <= day.end and move.end - move.from <= max_span
 
-  before = List.filled_by(move.end - move.from, i => i)
+  before = List.filled_by(day.end + each(0, 20), i => i)
   var after = copy before
   move.apply(edit after)
   expect after != before and after.sorted() == before
+  expect after[..move.from] == before[..move.from] and after[move.end..] == before[move.end..]
 }

@@ -1,107 +1,123 @@
-// Counts the ink changes for an order, and how many more a small edit to it would take.
+// Counts the ink changes for an order, and how many more a move would take.
 //
-// The count is the one that loading.plan gets by looking ahead for the inks that are needed
-// soonest. But a look ahead can be any length, so an edit could alter choices made long before it.
-// Here the choice is put off instead. A stack of masks records which inks could still have been
-// kept, and the first jobs to ask for them get them. That depends only on the past, so an edit is
-// scored from its first job, until the masks are again what they were.
+// It stores what a stack of masks has when it's run forward from the first job, and backward from
+// the last. A move is scored by running both stacks on from its two ends until they meet, so no job
+// outside it is looked at. Only a move that's made has to be followed further.
+//
+// Jobs are taken in pairs, so that the two stacks always have as far to go, and only half as many
+// are stored. Pair p is the jobs 2p and 2p + 1.
 import ./inks { InkSet }
+import ./moves { Move, max_places }
+import ./stack { InkCount, Stack }
 
-// Mask k has the inks for which a station has been free during every job since they were last used,
-// with at least k more to spare. So each mask is within the one before it. There have to be as many
-// masks as stations, and n is a constant so that they fit in vector registers.
 pub type Scorer<n> {
-  stations: Int,
-  pub readonly needs: List<InkSet>,
-  keepable: List<[InkSet; n]>,  // The masks before each job, and after the last.
-  loads: List<Int>,             // How many inks are loaded for each job.
+  stations: InkCount,
+  needs: List<InkSet>,        // Jobs with no inks come after the last, for a move to read.
+  before: List<[InkSet; n]>,  // The forward stack where each pair starts, and after the last.
+  after: List<[InkSet; n]>,   // The backward stack at the same places.
+  kept: List<Kept>,           // So is this.
   pub readonly changes: Int,
 }
 
-pub fn new<n>(stations: Int, start: InkSet, needs: [InkSet]) -> Scorer<n> {
+// How many inks needn't be loaded. All that the order keeps is `across` at any one place, with
+// `forward` for the pairs before it and `backward` for the rest.
+data Kept { forward: u8 = 0, backward: u8 = 0, across: u8 = 0 }
+
+pub simd fn new<n>(stations: InkCount, start: InkSet, needs: [InkSet]) -> Scorer<n> {
   require start.count_ones() <= stations <= n
   require every need in needs { need.count_ones() <= stations }
 
-  var masks = [start; n], used = start
-  var keepable: List<[InkSet; n]> = [masks], loads = List<Int>()
-  for need in needs {
-    loads.push(run_job(edit masks, stations, need))
-    keepable.push(masks)
-    used |= need
+  pairs = needs.size.ceil_div(2)
+  var scorer = Scorer {
+    stations,
+    needs: List.filled_by(needs.size + max_places, at => needs.get(at) else 0),
+    before: List.filled(pairs + 1, [start; n]),
+    after: List.filled(pairs + 1, [InkSet(0); n]),
+    kept: List.filled(pairs + 1, Kept {}),
+    changes: 0,
   }
+
+  scorer.rescore(0, pairs)
+  var used = start
+  for need in needs { used |= need }
 
   // Every load takes a wash, apart from those into empty stations, whose number no order alters.
-  into_empty = min(stations, used.count_ones()) - start.count_ones()
-  Scorer { stations, needs, keepable, changes: loads.sum() - into_empty, loads }
+  loads = needs.sum(need => need.count_ones()) - scorer.kept.sum(kept => Int(kept.forward))
+  scorer.changes = loads - (min(stations, used.count_ones()) - start.count_ones())
+  scorer
 }
 
-// Returns how many more changes there would be if the jobs that start at `from` were rearranged as
-// `window`. It's negative for a better order.
-pub simd fn Scorer.extra_changes(self, from: Size, window: [InkSet]) -> Int {
-  require from + window.size <= @needs.size
-
-  var masks = @keepable[from], extra = 0, at = from
-  for need in window {
-    extra += run_job(edit masks, @stations, need) - @loads[at]
-    at += 1
+// Returns how many more changes there would be after the move. It's negative for a better order.
+pub inline fn Scorer.extra_changes(self, move: Move) -> Int {
+  (first, end) = move.pairs()
+  needs = @needs[2 * first..2 * first + max_places]
+  places = move.places()[..2 * (end - first)]
+  var forward = stack.of(@before[first]), backward = stack.of(@after[end])
+  var extra = Int(@kept[first].across)
+  for step, kept in @kept[first..end] {
+    extra += kept.backward
+      - forward.run_job(@stations, needs[places[step]])
+      - backward.run_job(@stations, needs[places[places.size - 1 - step]])
   }
 
-  while at < @needs.size and differ(masks, @keepable[at]) {
-    extra += run_job(edit masks, @stations, @needs[at]) - @loads[at]
-    at += 1
-  }
-
-  extra
+  extra - forward.kept_across(backward)
 }
 
-// Makes the edit that extra_changes scores. The window has to hold the jobs that it replaces.
-pub simd fn Scorer.rearrange(edit self, from: Size, window: [InkSet]) {
-  require from + window.size <= @needs.size
+// `extra_changes` is the move's score.
+pub inline fn Scorer.make(edit self, move: Move, extra_changes: Int) {
+  move.apply(edit @needs)
+  @changes += extra_changes
+  (first, end) = move.pairs()
+  @rescore(first, end)
+}
 
-  end = from + window.size
-  @needs[from..end].copy_from(window)
-  var masks = @keepable[from]
-  for at in from..@needs.size {
-    loads = run_job(edit masks, @stations, @needs[at])
-    @changes += loads - @loads[at]
-    @loads[at] = loads
-    if at + 1 >= end and not differ(masks, @keepable[at + 1]) { return }
-    @keepable[at + 1] = masks
+// Runs both stacks over the pairs first..end, and on until each is again what it was.
+inline fn Scorer.rescore(edit self, first: Size, end: Size) {
+  pairs = @kept.size - 1
+  var forward = stack.of(@before[first]), high = first, high_changed = true
+  var backward = stack.of(@after[end]), low = end, low_changed = true
+
+  // Each job has to wait for the one before, so two stacks take little longer than one.
+  while high < pairs and low > 0 and (high < end or (high_changed & low_changed)) {
+    high_changed = @run_forward(edit forward, high)
+    low_changed = @run_backward(edit backward, low - 1)
+    (low, high) = (low - 1, high + 1)
+  }
+
+  while high < pairs and (high < end or high_changed) {
+    high_changed = @run_forward(edit forward, high)
+    high += 1
+  }
+
+  while low > 0 and (low > first or low_changed) {
+    low_changed = @run_backward(edit backward, low - 1)
+    low -= 1
+  }
+
+  // What's kept across `high` hasn't changed, and the total is the same at every place.
+  var across = Int(@kept[high].across)
+  for pair in reverse low..high {
+    edit kept = @kept[pair]
+    across += Int(kept.forward) - kept.backward
+    kept.across = u8(across)
   }
 }
 
-// Moves the masks past one job, and returns how many of its inks have to be loaded.
-inline fn run_job<n>(edit masks: [InkSet; n], stations: Int, need: InkSet) -> Int {
-  var loads = (need & ~masks[0]).count_ones()
-
-  // The last mask has the previous job's inks, which stay without taking a free station.
-  var waiting = need & masks[0] & ~masks[n - 1]
-  while waiting != 0 {
-    ink = waiting & ~(waiting - 1)
-    waiting ^= ink
-
-    // An ink earlier in this loop may have taken the last free station.
-    kept = ink & masks[0]
-    loads += Int(kept == 0)
-
-    // Keeping it takes a station from every ink that had at least as many to spare.
-    var next = copy masks
-    for k in 0..n - 1 { next[k] = masks[k + 1] }
-    for k in 0..n {
-      masks[k] = if kept & ~next[k] != 0 { next[k] } else { masks[k] }
-    }
-  }
-
-  free = stations - need.count_ones()
-  for k in 0..n {
-    masks[k] = need | (if k < free { masks[k] } else { 0 })
-  }
-
-  loads
+// Runs a pair and stores the stack after it. Returns whether that has changed.
+inline fn Scorer.run_forward(edit self, edit forward: Stack<n>, pair: Size) -> Bool {
+  kept = forward.run_job(@stations, @needs[2 * pair])
+  @kept[pair].forward = u8(kept + forward.run_job(@stations, @needs[2 * pair + 1]))
+  store(edit @before[pair + 1], forward.masks)
 }
 
-inline fn differ<n>(a: [InkSet; n], b: [InkSet; n]) -> Bool {
-  var difference: InkSet = 0
-  for k in 0..n { difference |= a[k] ^ b[k] }
-  difference != 0
+inline fn Scorer.run_backward(edit self, edit backward: Stack<n>, pair: Size) -> Bool {
+  kept = backward.run_job(@stations, @needs[2 * pair + 1])
+  @kept[pair].backward = u8(kept + backward.run_job(@stations, @needs[2 * pair]))
+  store(edit @after[pair], backward.masks)
+}
+
+inline fn store<n>(edit stored: [InkSet; n], masks: [InkSet; n]) -> Bool {
+  changed = stack.differ(stored, masks)
+  stored = masks
+  changed
 }

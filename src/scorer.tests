@@ -19,24 +19,24 @@ fn random_inks(edit rng: random.Rng, palette: Int, most: Int) -> InkSet {
   set
 }
 
-// Shuffles parts of a random order, and compares each score with the plan that's proved best.
+// Makes moves in a random order, and compares each score with the plan that's proved best.
 fn check_edits<n>(stations: Int, seed: u32) {
   var rng = random.new(seed)
   palette = rng.between(stations, 64)
   most = rng.between(1, stations)
   start = random_inks(edit rng, palette, stations)
   var needs = List<InkSet>()
-  for _ in 0..30 { needs.push(random_inks(edit rng, palette, most)) }
+  for _ in 0..30 + rng.below(2) { needs.push(random_inks(edit rng, palette, most)) }
 
   var scorer = new<n>(stations, start, needs)
   for _ in 0..6 {
-    from = rng.below(needs.size)
-    end = rng.between(from + 1, needs.size)
-    rng.shuffle(edit needs[from..end])
+    move = Move.pick(edit rng, moves.Day { from: 0, end: needs.size })
+    move.apply(edit needs)
     expected = loading.count_changes(start, loading.plan(stations, start, needs))
-    expect scorer.changes + scorer.extra_changes(from, needs[from..end]) == expected
+    extra_changes = scorer.extra_changes(move)
+    expect scorer.changes + extra_changes == expected
 
-    scorer.rearrange(from, needs[from..end])
+    scorer.make(move, extra_changes)
     expect scorer == new<n>(stations, start, needs) and scorer.changes == expected
   }
 }

@@ -3,7 +3,7 @@
 import parallel
 import random
 import ./inks { InkSet, max_inks }
-import ./moves { Day, Move, max_span }
+import ./moves { Day, Move }
 import ./schedule
 import ./scorer
 import ./shop { Shop }
@@ -60,21 +60,19 @@ type Problem {
   order: List<Size>,
 }
 
-fn anneal<n>(problem: Problem, budget: Budget, edit rng: random.Rng) -> Found {
+simd fn anneal<n>(problem: Problem, budget: Budget, edit rng: random.Rng) -> Found {
   var current = scorer.new<n>(problem.stations, problem.start, problem.needs)
   var trail = Trail { current: problem.order, best: problem.order, moves: [] }
-  var fewest = current.changes, scored = 0, buffer = [InkSet(0); max_span]
+  var fewest = current.changes, scored = 0
   for stage, odds in odds_by_stage {
     stage_end = scored + (budget - scored) / (odds_by_stage.size - stage)
     while scored < stage_end and fewest > 0 and not problem.days.is_empty() {
       scored += 1
       move = Move.pick(edit rng, problem.days[rng.below(problem.days.size)])
-      edit window = buffer[..move.end - move.from]
-      window.copy_from(current.needs[move.from..move.end])
-      move.apply(edit window)
-      if not accepts(edit rng, odds, current.extra_changes(move.from, window)) { continue }
+      extra_changes = current.extra_changes(move)
+      if not accepts(edit rng, odds, extra_changes) { continue }
 
-      current.rearrange(move.from, window)
+      current.make(move, extra_changes)
       trail.follow(move)
       if current.changes < fewest {
         fewest = current.changes
@@ -99,8 +97,8 @@ inline fn accepts(edit rng: random.Rng, odds: Int, extra_changes: Int) -> Bool {
 // best order catches up by the moves that were made since, unless there were as many as jobs.
 type Trail { current: List<Size>, best: List<Size>, moves: List<Move> }
 
-fn Trail.follow(edit self, move: Move) {
-  move.apply(edit @current[move.from..move.end])
+inline fn Trail.follow(edit self, move: Move) {
+  move.apply(edit @current)
   if @moves.size < @current.size { @moves.push(move) }
 }
 
@@ -108,7 +106,7 @@ fn Trail.mark_best(edit self) {
   if @moves.size == @current.size {
     @best.copy_from(@current)
   } else {
-    for move in @moves { move.apply(edit @best[move.from..move.end]) }
+    for move in @moves { move.apply(edit @best) }
   }
 
   @moves.clear()

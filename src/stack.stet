@@ -1,0 +1,98 @@
+// A stack of masks, which follows the jobs and counts the inks that needn't be loaded again.
+//
+// The count is the one that loading.plan gets by looking ahead for the inks that are needed
+// soonest. But a look ahead can be any length, so here the choice is put off instead. The masks
+// record which inks could still have been kept, and the first jobs to ask for them get them. That
+// works just as well from the last job backward.
+import ./inks { InkSet, max_inks }
+
+pub type InkCount = Int where 0 <= it <= max_inks
+
+// Mask k has the inks for which a station has been free during every job since they were last used,
+// with at least k more to spare. So each mask is within the one before it. There have to be as many
+// masks as stations, and n is a constant multiple of 8 so that they fit in vector registers.
+pub type Stack<n> { pub readonly masks: [InkSet; n] }
+
+pub inline fn of<n>(masks: [InkSet; n]) -> Stack<n> { Stack { masks } }
+
+// Moves the masks past one job, and returns how many of its inks were kept for it.
+pub inline fn Stack.run_job(edit self, stations: InkCount, need: InkSet) -> InkCount {
+  keep_one_by_one(edit @masks, stations, need)
+}
+
+inline fn keep_one_by_one<n>(
+  edit stack: [InkSet; n],
+  stations: InkCount,
+  need: InkSet,
+) -> InkCount {
+  // The last mask has the previous job's inks, which stay without taking a free station.
+  var kept = need & stack[n - 1], waiting = need & stack[0] & ~stack[n - 1]
+  while waiting != 0 {
+    lowest = waiting & ~(waiting - 1)
+    waiting ^= lowest
+
+    // An ink earlier in this loop may have taken the last free station.
+    ink = lowest & stack[0]
+    kept |= ink
+
+    // Keeping it takes a station from every ink that had at least as many to spare.
+    var next = copy stack
+    for k in 0..n - 1 { next[k] = stack[k + 1] }
+    for k in 0..n {
+      stack[k] = if ink & ~next[k] != 0 { next[k] } else { stack[k] }
+    }
+  }
+
+  free = stations - need.count_ones()
+  for k in 0..n {
+    stack[k] = need | (if k < free { stack[k] } else { 0 })
+  }
+
+  kept.count_ones()
+}
+
+// Returns how many inks can be kept across the place where a stack that ran forward meets one that
+// ran backward. At most k of them can be outside mask k of a stack. So every pair of masks sets a
+// limit, which is k + l + the inks that they share, and the lowest limit can always be reached.
+pub inline fn Stack.kept_across(self, other: Stack<n>) -> InkCount {
+  var least = max_inks, rows = new_masks(@masks)
+  columns = new_masks(other.masks)
+  while rows != 0 {
+    k = rows.trailing_zeros()
+    rows &= rows - 1
+    var rest = columns
+    while rest != 0 {
+      l = rest.trailing_zeros()
+      rest &= rest - 1
+      least = min(least, k + l + (@masks[k] & other.masks[l]).count_ones())
+    }
+  }
+
+  least
+}
+
+// Has a bit for each mask that isn't just the one before it again.
+inline fn new_masks<n>(stack: [InkSet; n]) -> u64 {
+  var found: u64 = 1
+  for k in 1..n { found |= u64(Int(stack[k] != stack[k - 1])) << k }
+  found
+}
+
+pub inline fn differ<n>(a: [InkSet; n], b: [InkSet; n]) -> Bool {
+  var difference = [InkSet(0); 8]
+  for part in 0..n / 8 {
+    for k in 0..8 { difference[k] |= a[8 * part + k] ^ b[8 * part + k] }
+  }
+
+  zero_lanes(difference) != 0xff
+}
+
+// Has bit k set if row[k] is 0, for the first eight lanes.
+inline fn zero_lanes<n>(row: [u64; n]) -> u8 {
+  var found: u8 = 0
+  for k in 0..8 {
+    found |= if row[k] == 0 { u8(1) << k } else { 0 }
+  }
+
+  found
+}
