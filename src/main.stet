@@ -39,7 +39,7 @@ fn main() -> u8 {
   }
 
   listed = Schedule.of(shop, schedule.listed_order(shop.jobs))
-  found = search.improve(shop, listed.order, options.orders, options.seed)
+  found = search.improve(shop, listed.order, options.orders, options.seed, Chip.vector_width())
   text = sheet.write(shop, Schedule.of(shop, found.order))
     + sheet.comparison(listed.changes, found.orders_scored)
   io.with_stdout(add => add(text)) catch e {

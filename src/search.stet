@@ -1,9 +1,12 @@
 // Improves an order by simulated annealing. It takes every move that adds no ink changes. At first
 // it also takes some that do, to get out of dead ends, and then fewer and fewer.
+import chip { VectorWidth }
 import parallel
 import random
+import cpu/simd512
 import ./inks { InkSet, max_inks }
 import ./moves { Day, Move }
+import ./ring
 import ./schedule
 import ./scorer
 import ./shop { Shop }
@@ -22,8 +25,8 @@ pub type Budget = Int where it >= 0
 pub data Found { order: List<Size>, changes: Int, orders_scored: Int }
 
 // Tries up to `budget` other orders, and returns the best. If none beats `order`, that's returned.
-// Its jobs have to be in order of due day.
-pub fn improve(shop: Shop, order: [Size], budget: Budget, seed: Int) -> Found {
+// Its jobs have to be in order of due day. The width of the processor's vectors only affects speed.
+pub fn improve(shop: Shop, order: [Size], budget: Budget, seed: Int, width: VectorWidth) -> Found {
   problem = Problem {
     stations: min(shop.stations, max_inks),  // Any more would stay empty.
     start: shop.start(),
@@ -35,20 +38,24 @@ pub fn improve(shop: Shop, order: [Size], budget: Budget, seed: Int) -> Found {
   results = parallel.filled_by(searches, index => {
     share = budget / searches + Int(index < budget % searches)
     var rng = random.stream(seed, index)
-    search(problem, share, edit rng)
+    search(problem, share, width, edit rng)
   })
 
   best = results.min_by(found => found.changes) else panic("there are several searches")
   Found { ..best, orders_scored: results.sum(found => found.orders_scored) }
 }
 
-// Picks the smallest stack of masks that will do for the press.
-fn search(problem: Problem, budget: Budget, edit rng: random.Rng) -> Found {
+// Picks the smallest stack of masks that will do for the press, and the fastest way to run it.
+fn search(problem: Problem, budget: Budget, width: VectorWidth, edit rng: random.Rng) -> Found {
+  fits_ring =
+    width is :bytes64 and problem.needs.all(need => need.count_ones() <= ring.max_job_size)
   match problem.stations {
-    1..=8 => anneal<8>(problem, budget, edit rng)
-    9..=16 => anneal<16>(problem, budget, edit rng)
-    17..=32 => anneal<32>(problem, budget, edit rng)
-    else => anneal<64>(problem, budget, edit rng)
+    1..=8 if fits_ring => anneal<8, ring.max_job_size>(problem, budget, edit rng)
+    9..=16 if fits_ring => anneal<16, ring.max_job_size>(problem, budget, edit rng)
+    1..=8 => anneal<8, 1>(problem, budget, edit rng)
+    9..=16 => anneal<16, 1>(problem, budget, edit rng)
+    17..=32 => anneal<32, 1>(problem, budget, edit rng)
+    else => anneal<64, 1>(problem, budget, edit rng)
   }
 }
 
@@ -60,8 +67,9 @@ type Problem {
   order: List<Size>,
 }
 
-simd fn anneal<n>(problem: Problem, budget: Budget, edit rng: random.Rng) -> Found {
-  var current = scorer.new<n>(problem.stations, problem.start, problem.needs)
+simd fn anneal<n, at_once>(problem: Problem, budget: Budget, edit rng: random.Rng) -> Found {
+  simd512.enable()
+  var current = scorer.new<n, at_once>(problem.stations, problem.start, problem.needs)
   var trail = Trail { current: problem.order, best: problem.order, moves: [] }
   var fewest = current.changes, scored = 0
   for stage, odds in odds_by_stage {

@@ -1,9 +1,10 @@
+import chip { VectorWidth }
 import ./model { SmallShop }
 import ./plain_search
 import ./schedule { Schedule }
 
 fn improve_listed(shop: Shop, budget: Budget, seed: Int) -> Found {
-  improve(shop, schedule.listed_order(shop.jobs), budget, seed)
+  improve(shop, schedule.listed_order(shop.jobs), budget, seed, :bytes64)
 }
 
 test "it finds the best of all orders for a few jobs" (drawn: SmallShop, seed: Int) {
@@ -59,7 +60,10 @@ test "a seed always gives the same order, and another seed searches differently"
 
 fn expect_same_as_plain(shop: Shop, budget: Budget, seed: Int) {
   listed = schedule.listed_order(shop.jobs)
-  expect improve(shop, listed, budget, seed) == plain_search.improve(shop, listed, budget, seed)
+  expected = plain_search.improve(shop, listed, budget, seed)
+  for width in VectorWidth.all {
+    expect improve(shop, listed, budget, seed, width) == expected
+  }
 }
 
 test "it finds what the plain search does" (small: SmallShop, budget: u8, seed: Int) {

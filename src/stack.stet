@@ -5,19 +5,34 @@
 // record which inks could still have been kept, and the first jobs to ask for them get them. That
 // works just as well from the last job backward.
 import ./inks { InkSet, max_inks }
+import ./ring { Ring, zero_lanes }
 
 pub type InkCount = Int where 0 <= it <= max_inks
 
 // Mask k has the inks for which a station has been free during every job since they were last used,
 // with at least k more to spare. So each mask is within the one before it. There have to be as many
 // masks as stations, and n is a constant multiple of 8 so that they fit in vector registers.
-pub type Stack<n> { pub readonly masks: [InkSet; n] }
+//
+// `at_once` is how many of a job's inks are dealt with together. It's 1, or with 64-byte vectors
+// and up to 16 masks it can be ring.max_job_size. The answers are the same.
+pub type Stack<n, at_once> { ring: Ring<n> }
 
-pub inline fn of<n>(masks: [InkSet; n]) -> Stack<n> { Stack { masks } }
+pub inline fn of<n, at_once>(masks: [InkSet; n]) -> Stack<n, at_once> {
+  Stack { ring: ring.of(masks) }
+}
+
+pub inline fn Stack.masks(self) -> [InkSet; n] {
+  if at_once == 1 { @ring.lanes } else { @ring.masks() }
+}
 
 // Moves the masks past one job, and returns how many of its inks were kept for it.
 pub inline fn Stack.run_job(edit self, stations: InkCount, need: InkSet) -> InkCount {
-  keep_one_by_one(edit @masks, stations, need)
+  if at_once > 1 { return @ring.run_job(stations, need) }
+
+  var masks = @masks()
+  kept = keep_one_by_one(edit masks, stations, need)
+  @ring = ring.of(masks)
+  kept
 }
 
 inline fn keep_one_by_one<n>(
@@ -54,9 +69,43 @@ inline fn keep_one_by_one<n>(
 // Returns how many inks can be kept across the place where a stack that ran forward meets one that
 // ran backward. At most k of them can be outside mask k of a stack. So every pair of masks sets a
 // limit, which is k + l + the inks that they share, and the lowest limit can always be reached.
-pub inline fn Stack.kept_across(self, other: Stack<n>) -> InkCount {
-  var least = max_inks, rows = new_masks(@masks)
-  columns = new_masks(other.masks)
+pub inline fn Stack.kept_across(self, other: Stack<n, at_once>) -> InkCount {
+  if at_once == 1 {
+    least_of_new_masks(@masks(), other.masks())
+  } else {
+    least_of_all_masks(@masks(), other.masks())
+  }
+}
+
+// Works out 8 by 8 limits at a time, a byte each. The lowest has k + l below n.
+inline fn least_of_all_masks<n>(ours: [InkSet; n], theirs: [InkSet; n]) -> InkCount {
+  var least = [u8(max_inks); 64]
+  for our_part in 0..n / 8 {
+    for their_part in 0..n / 8 - our_part {
+      var shared = [u64(0); 8]
+      for k in 0..8 {
+        for l in 0..8 {
+          count = (ours[8 * our_part + k] & theirs[8 * their_part + l]).count_ones()
+          shared[l] = (shared[l] >> 8) | (u64(count) << 56)
+        }
+      }
+
+      counts = ring.bytes_of(shared)
+      for at in 0..64 {
+        least[at] = min(least[at], counts[at] + u8(8 * (our_part + their_part) + at / 8 + at % 8))
+      }
+    }
+  }
+
+  var lowest = u8(max_inks)
+  for at in 0..64 { lowest = min(lowest, least[at]) }
+  lowest
+}
+
+// Without vectors that count bits, it's faster to leave out the masks that repeat.
+inline fn least_of_new_masks<n>(ours: [InkSet; n], theirs: [InkSet; n]) -> InkCount {
+  var least = max_inks, rows = new_masks(ours)
+  columns = new_masks(theirs)
   while rows != 0 {
     k = rows.trailing_zeros()
     rows &= rows - 1
@@ -64,7 +113,7 @@ pub inline fn Stack.kept_across(self, other: Stack<n>) -> InkCount {
     while rest != 0 {
       l = rest.trailing_zeros()
       rest &= rest - 1
-      least = min(least, k + l + (@masks[k] & other.masks[l]).count_ones())
+      least = min(least, k + l + (ours[k] & theirs[l]).count_ones())
     }
   }
 
@@ -85,14 +134,4 @@ pub inline fn differ<n>(a: [InkSet; n], b: [InkSet; n]) -> Bool {
   }
 
   zero_lanes(difference) != 0xff
-}
-
-// Has bit k set if row[k] is 0, for the first eight lanes.
-inline fn zero_lanes<n>(row: [u64; n]) -> u8 {
-  var found: u8 = 0
-  for k in 0..8 {
-    found |= if row[k] == 0 { u8(1) << k } else { 0 }
-  }
-
-  found
 }

@@ -1,0 +1,121 @@
+// Moves a stack of 8 or 16 masks past a whole job, in 64-byte vectors and with no branch.
+//
+// Say that mask k has c[k] of the job's inks. At most k others can be kept, so the number kept is
+// the lowest c[k] + k. Keeping them leaves, as mask t, the last mask whose c[k] + k is at most
+// t + kept. That goes in lane t + kept, so that a lane can find its mask without waiting for the
+// count. So the masks start at a different lane after each job, and wrap around.
+import arrays
+import ./inks { InkSet }
+
+// A lane of 8 bytes can compare 8 masks, which is as far as a job of this size can shift them.
+pub const max_job_size = 8
+
+// The lane that has mask 0.
+type Turn = Int where 0 <= it <= max_job_size
+
+pub type Ring<n> { pub readonly lanes: [InkSet; n], turn: Turn }
+
+pub inline fn of<n>(masks: [InkSet; n]) -> Ring<n> { Ring { lanes: masks, turn: 0 } }
+
+pub inline fn Ring.masks(self) -> [InkSet; n] {
+  var masks = [InkSet(0); n]
+  for k in 0..n { masks[k] = @lanes[Int(lane_of_mask[@turn][k] % u64(n))] }
+  masks
+}
+
+// Returns how many of the job's inks were kept for it. It can't have more than max_job_size, which
+// scorer.new tests for all jobs at once.
+pub inline fn Ring.run_job(edit self, stations: Int, need: InkSet) -> Turn {
+  limits = beyond_limits[stations - need.count_ones()]
+
+  // Lanes k and k + 8 have their counts in bytes 8k and 8k + 1.
+  var packed = [u64(0); 8]
+  for lane in 0..8 {
+    packed[lane] = u64((@lanes[lane] & need).count_ones())
+    if n > 8 {
+      packed[lane] |= u64((@lanes[n - 8 + lane] & need).count_ones()) << 8
+    }
+  }
+
+  // Each lane gets a byte for the count of each mask that it could take.
+  counts = bytes_of(packed)
+  var choices = [u8(0); 8 * n]
+  for at in 0..8 * n {
+    choices[at] =
+      counts[Int((if n == 8 { count_in_8[@turn][at] } else { count_in_16[@turn][at] }) % 64)]
+  }
+
+  // A byte of `fits` isn't 0 if that mask fits the lane, and `beyond` isn't 0 for the lanes that
+  // are past the job's free stations.
+  var fit_bytes = [u8(0); 8 * n], beyond_bytes = [u8(0); 8 * n]
+  for at in 0..8 * n { fit_bytes[at] = fit_limits[at].saturating_sub(choices[at]) }
+  for at in 0..8 * n {
+    beyond_bytes[at] = limits[at].saturating_sub(choices[at % 64])
+  }
+
+  var fits = [u64(0); n], beyond = [u64(0); n], from = [u64(0); n], moved = [InkSet(0); n]
+  for lane in 0..n { fits[lane] = fit_bytes.load_le64(8 * lane) }
+  for lane in 0..n { beyond[lane] = beyond_bytes.load_le64(8 * lane) }
+  for lane in 0..n {
+    from[lane] = (last_choice[@turn][lane] -% u64(fits[lane].leading_zeros())) >> 3
+  }
+
+  for lane in 0..n { moved[lane] = @lanes[Int(from[lane] % u64(n))] }
+  for lane in 0..n {
+    is_spare = (lane < 8 and fits[lane] == 0) | (beyond[lane] != 0)
+    @lanes[lane] = (if is_spare { 0 } else { moved[lane] }) | need
+  }
+
+  // No mask fits the lanes below the number kept.
+  @turn = zero_lanes(fits).count_ones()
+  @turn
+}
+
+// The mask that a byte of `choices` stands for. The first 8 lanes choose among the first 8 masks,
+// and a later one among the 8 up to its own. If none of those fits, the one before them does.
+fn mask_at(at: Int) -> Int { max(at / 8 - 7, 0) + at % 8 }
+
+const lane_of_mask: [[u64; 16]; max_job_size + 1] =
+  arrays.filled_by(turn => arrays.filled_by(k => u64(k + turn)))
+
+const count_in_8 = count_places(8)
+const count_in_16 = count_places(16)
+
+// For each turn, where each byte of `choices` finds its count.
+fn count_places(lanes: Int) -> [[u8; 128]; max_job_size + 1] {
+  arrays.filled_by(turn => {
+    arrays.filled_by(at => {
+      lane = (mask_at(at) + turn) % lanes
+      u8(lane % 8 * 8 + lane / 8)
+    })
+  })
+}
+
+// Eight times the lane that has each lane's last choice, and 7 to round with. Each choice that
+// doesn't fit is 8 leading zeros, which go back a lane around the ring.
+const last_choice: [[u64; 16]; max_job_size + 1] =
+  arrays.filled_by(turn => arrays.filled_by(lane => u64(8 * (mask_at(8 * lane + 7) + turn) + 7)))
+
+// Mask k fits a lane if its count is below this.
+const fit_limits: [u8; 128] = arrays.filled_by(at => u8(max(at / 8 - mask_at(at) + 1, 0)))
+
+// A lane is beyond the free stations if some mask fits the lane that's that many lower. Only the
+// first 8 masks have to be tried. There's a row for each number of free stations.
+const beyond_limits: [[u8; 128]; 17] =
+  arrays.filled_by(free => arrays.filled_by(at => u8(max(at / 8 - free - at % 8 + 1, 0))))
+
+pub inline fn bytes_of(words: [u64; 8]) -> [u8; 64] {
+  var bytes = [u8(0); 64]
+  for at in 0..64 { bytes[at] = u8.wrap(words[at / 8] >> (8 * (at % 8))) }
+  bytes
+}
+
+// Has bit k set if row[k] is 0, for the first eight lanes.
+pub inline fn zero_lanes<n>(row: [u64; n]) -> u8 {
+  var found: u8 = 0
+  for k in 0..8 {
+    found |= if row[k] == 0 { u8(1) << k } else { 0 }
+  }
+
+  found
+}
