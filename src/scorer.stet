@@ -8,9 +8,10 @@
 // are stored. Pair p is the jobs 2p and 2p + 1.
 import ./inks { InkSet }
 import ./moves { Move, max_places }
+import ./ring
 import ./stack { InkCount, Stack }
 
-pub type Scorer<n, at_once> {
+pub type Scorer<n, method> {
   stations: InkCount,
   needs: List<InkSet>,        // Jobs with no inks come after the last, for a move to read.
   before: List<[InkSet; n]>,  // The forward stack where each pair starts, and after the last.
@@ -23,17 +24,19 @@ pub type Scorer<n, at_once> {
 // `forward` for the pairs before it and `backward` for the rest.
 data Kept { forward: u8 = 0, backward: u8 = 0, across: u8 = 0 }
 
-pub simd fn new<n, at_once>(
+pub simd fn new<n, method>(
   stations: InkCount,
   start: InkSet,
   needs: [InkSet],
-) -> Scorer<n, at_once> {
+) -> Scorer<n, method> {
   require start.count_ones() <= stations <= n
   require every need in needs { need.count_ones() <= stations }
-  require at_once == 1 or every need in needs { need.count_ones() <= at_once }
+  require if method == stack.by_ring {
+    n <= 16 and every need in needs { need.count_ones() <= ring.max_job_size }
+  }
 
   pairs = needs.size.ceil_div(2)
-  var scorer: Scorer<n, at_once> = Scorer {
+  var scorer: Scorer<n, method> = Scorer {
     stations,
     needs: List.filled_by(needs.size + max_places, at => needs.get(at) else 0),
     before: List.filled(pairs + 1, [start; n]),
@@ -57,7 +60,7 @@ pub inline fn Scorer.extra_changes(self, move: Move) -> Int {
   (first, end) = move.pairs()
   needs = @needs[2 * first..2 * first + max_places]
   places = move.places()[..2 * (end - first)]
-  var forward = stack.of<n, at_once>(@before[first]), backward = stack.of<n, at_once>(@after[end])
+  var forward = stack.of<n, method>(@before[first]), backward = stack.of<n, method>(@after[end])
   var extra = Int(@kept[first].across)
   for step, kept in @kept[first..end] {
     extra += kept.backward
@@ -79,8 +82,8 @@ pub inline fn Scorer.make(edit self, move: Move, extra_changes: Int) {
 // Runs both stacks over the pairs first..end, and on until each is again what it was.
 inline fn Scorer.rescore(edit self, first: Size, end: Size) {
   pairs = @kept.size - 1
-  var forward = stack.of<n, at_once>(@before[first]), high = first, high_changed = true
-  var backward = stack.of<n, at_once>(@after[end]), low = end, low_changed = true
+  var forward = stack.of<n, method>(@before[first]), high = first, high_changed = true
+  var backward = stack.of<n, method>(@after[end]), low = end, low_changed = true
 
   // Each job has to wait for the one before, so two stacks take little longer than one.
   while high < pairs and low > 0 and (high < end or (high_changed & low_changed)) {
@@ -109,13 +112,13 @@ inline fn Scorer.rescore(edit self, first: Size, end: Size) {
 }
 
 // Runs a pair and stores the stack after it. Returns whether that has changed.
-inline fn Scorer.run_forward(edit self, edit forward: Stack<n, at_once>, pair: Size) -> Bool {
+inline fn Scorer.run_forward(edit self, edit forward: Stack<n, method>, pair: Size) -> Bool {
   kept = forward.run_job(@stations, @needs[2 * pair])
   @kept[pair].forward = u8(kept + forward.run_job(@stations, @needs[2 * pair + 1]))
   store(edit @before[pair + 1], forward.masks())
 }
 
-inline fn Scorer.run_backward(edit self, edit backward: Stack<n, at_once>, pair: Size) -> Bool {
+inline fn Scorer.run_backward(edit self, edit backward: Stack<n, method>, pair: Size) -> Bool {
   kept = backward.run_job(@stations, @needs[2 * pair + 1])
   @kept[pair].backward = u8(kept + backward.run_job(@stations, @needs[2 * pair]))
   store(edit @after[pair], backward.masks())

@@ -1,6 +1,7 @@
 import random
 import ./loading
 import ./model { FewInks, FewStations }
+import ./stack { by_loop, by_ring }
 
 test "an order's score is the fewest changes of any plan" (
   stations: FewStations,
@@ -10,8 +11,9 @@ test "an order's score is the fewest changes of any plan" (
   start = model.cut_to_fit(loaded, stations)
   needs = jobs.map(job => model.cut_to_fit(job, stations))
   expected = model.fewest_changes(stations, start, needs)
-  expect new<8, 1>(stations, start, needs).changes == expected
-  expect new<8, 8>(stations, start, needs).changes == expected
+  expect new<8, by_loop>(stations, start, needs).changes == expected
+  expect new<16, by_loop>(stations, start, needs).changes == expected
+  expect new<8, by_ring>(stations, start, needs).changes == expected
 }
 
 // Some inks are far more common than others, so that they wait for both short and long times.
@@ -22,15 +24,15 @@ fn random_inks(edit rng: random.Rng, palette: Int, most: Int) -> InkSet {
 }
 
 // Makes moves in a random order, and compares each score with the plan that's proved best.
-fn check_edits<n, at_once>(stations: Int, seed: u32) {
+fn check_edits<n, method>(stations: Int, seed: u32) {
   var rng = random.new(seed)
   palette = rng.between(stations, 64)
-  most = rng.between(1, if at_once == 1 { stations } else { min(stations, at_once) })
+  most = rng.between(1, if method == by_loop { stations } else { min(stations, ring.max_job_size) })
   start = random_inks(edit rng, palette, stations)
   var needs = List<InkSet>()
   for _ in 0..30 + rng.below(2) { needs.push(random_inks(edit rng, palette, most)) }
 
-  var scorer = new<n, at_once>(stations, start, needs)
+  var scorer = new<n, method>(stations, start, needs)
   for _ in 0..6 {
     move = Move.pick(edit rng, moves.Day { from: 0, end: needs.size })
     move.apply(edit needs)
@@ -39,22 +41,22 @@ fn check_edits<n, at_once>(stations: Int, seed: u32) {
     expect scorer.changes + extra_changes == expected
 
     scorer.make(move, extra_changes)
-    expect scorer == new<n, at_once>(stations, start, needs) and scorer.changes == expected
+    expect scorer == new<n, method>(stations, start, needs) and scorer.changes == expected
   }
 }
 
 test "an edit scores the same as planning the whole order again" (seed: u32) {
-  check_edits<8, 1>(1 + Int(seed) % 8, seed)
+  check_edits<8, by_loop>(1 + Int(seed) % 8, seed)
 }
 
 test "so it does on a large press, with every mask in use or not" {
   seed = u32(each(0..8))
-  check_edits<16, 1>(each(9, 16), seed)
-  check_edits<32, 1>(18 + 2 * Int(seed), seed)
-  check_edits<64, 1>(36 + 4 * Int(seed), seed)
+  check_edits<16, by_loop>(each(9, 16), seed)
+  check_edits<32, by_loop>(18 + 2 * Int(seed), seed)
+  check_edits<64, by_loop>(36 + 4 * Int(seed), seed)
 }
 
-test "so it does when all of a job's inks are kept at once" (seed: u32) {
-  check_edits<8, 8>(1 + Int(seed) % 8, seed)
-  check_edits<16, 8>(9 + Int(seed) % 8, seed)
+test "so it does with the ring" (seed: u32) {
+  check_edits<8, by_ring>(1 + Int(seed) % 8, seed)
+  check_edits<16, by_ring>(9 + Int(seed) % 8, seed)
 }

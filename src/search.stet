@@ -10,6 +10,7 @@ import ./ring
 import ./schedule
 import ./scorer
 import ./shop { Shop }
+import ./stack { by_loop, by_ring }
 
 // A move that adds one change is taken once in this many times, in each stage of the search.
 const odds_by_stage = [
@@ -50,12 +51,12 @@ fn search(problem: Problem, budget: Budget, width: VectorWidth, edit rng: random
   fits_ring =
     width is :bytes64 and problem.needs.all(need => need.count_ones() <= ring.max_job_size)
   match problem.stations {
-    1..=8 if fits_ring => anneal<8, ring.max_job_size>(problem, budget, edit rng)
-    9..=16 if fits_ring => anneal<16, ring.max_job_size>(problem, budget, edit rng)
-    1..=8 => anneal<8, 1>(problem, budget, edit rng)
-    9..=16 => anneal<16, 1>(problem, budget, edit rng)
-    17..=32 => anneal<32, 1>(problem, budget, edit rng)
-    else => anneal<64, 1>(problem, budget, edit rng)
+    1..=8 if fits_ring => anneal<8, by_ring>(problem, budget, edit rng)
+    9..=16 if fits_ring => anneal<16, by_ring>(problem, budget, edit rng)
+    1..=8 => anneal<8, by_loop>(problem, budget, edit rng)
+    9..=16 => anneal<16, by_loop>(problem, budget, edit rng)
+    17..=32 => anneal<32, by_loop>(problem, budget, edit rng)
+    else => anneal<64, by_loop>(problem, budget, edit rng)
   }
 }
 
@@ -67,9 +68,9 @@ type Problem {
   order: List<Size>,
 }
 
-simd fn anneal<n, at_once>(problem: Problem, budget: Budget, edit rng: random.Rng) -> Found {
+simd fn anneal<n, method>(problem: Problem, budget: Budget, edit rng: random.Rng) -> Found {
   simd512.enable()
-  var current = scorer.new<n, at_once>(problem.stations, problem.start, problem.needs)
+  var current = scorer.new<n, method>(problem.stations, problem.start, problem.needs)
   var trail = Trail { current: problem.order, best: problem.order, moves: [] }
   var fewest = current.changes, scored = 0
   for stage, odds in odds_by_stage {

@@ -9,28 +9,35 @@ import ./ring { Ring, zero_lanes }
 
 pub type InkCount = Int where 0 <= it <= max_inks
 
+// The two methods of running a job, which give the same answers. The ring is far faster with
+// 64-byte vectors, but only takes up to 16 masks, and jobs of up to ring.max_job_size inks.
+pub const by_loop = 0
+pub const by_ring = 1
+
 // Mask k has the inks for which a station has been free during every job since they were last used,
 // with at least k more to spare. So each mask is within the one before it. There have to be as many
 // masks as stations, and n is a constant multiple of 8 so that they fit in vector registers.
-//
-// `at_once` is how many of a job's inks are dealt with together. It's 1, or with 64-byte vectors
-// and up to 16 masks it can be ring.max_job_size. The answers are the same.
-pub type Stack<n, at_once> { ring: Ring<n> }
+pub type Stack<n, method> { ring: Ring<n> }
 
-pub inline fn of<n, at_once>(masks: [InkSet; n]) -> Stack<n, at_once> {
+pub inline fn of<n, method>(masks: [InkSet; n]) -> Stack<n, method> {
   Stack { ring: ring.of(masks) }
 }
 
 pub inline fn Stack.masks(self) -> [InkSet; n] {
-  if at_once == 1 { @ring.lanes } else { @ring.masks() }
+  if method == by_loop { @ring.lanes } else { @ring.masks() }
 }
 
 // Moves the masks past one job, and returns how many of its inks were kept for it.
 pub inline fn Stack.run_job(edit self, stations: InkCount, need: InkSet) -> InkCount {
-  if at_once > 1 { return @ring.run_job(stations, need) }
+  if method == by_ring { return @ring.run_job(stations, need) }
 
   var masks = @masks()
-  kept = keep_one_by_one(edit masks, stations, need)
+  kept = if n <= 8 {
+    keep_one_by_one(edit masks, stations, need)
+  } else {
+    keep_by_counts(edit masks, stations, need)
+  }
+
   @ring = ring.of(masks)
   kept
 }
@@ -66,11 +73,29 @@ inline fn keep_one_by_one<n>(
   kept.count_ones()
 }
 
+// Mask k has some count of the job's inks, and at most k others can be kept. So the number kept is
+// the lowest count + k, and keeping them leaves the last mask with each sum from there up.
+inline fn keep_by_counts<n>(edit stack: [InkSet; n], stations: InkCount, need: InkSet) -> InkCount {
+  var by_sum = [InkSet(0); 2 * n], kept = n
+  for k in 0..n {
+    sum = (stack[k] & need).count_ones() + k
+    by_sum[sum] = stack[k]
+    kept = min(kept, sum)
+  }
+
+  free = stations - need.count_ones()
+  for k in 0..n {
+    stack[k] = need | (if k < free { by_sum[kept + k] } else { 0 })
+  }
+
+  kept
+}
+
 // Returns how many inks can be kept across the place where a stack that ran forward meets one that
 // ran backward. At most k of them can be outside mask k of a stack. So every pair of masks sets a
 // limit, which is k + l + the inks that they share, and the lowest limit can always be reached.
-pub inline fn Stack.kept_across(self, other: Stack<n, at_once>) -> InkCount {
-  if at_once == 1 {
+pub inline fn Stack.kept_across(self, other: Stack<n, method>) -> InkCount {
+  if method == by_loop {
     least_of_new_masks(@masks(), other.masks())
   } else {
     least_of_all_masks(@masks(), other.masks())

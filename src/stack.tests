@@ -11,8 +11,8 @@ fn check_same_masks<n>(stations: Int, seed: Int) {
   var rng = random.new(seed)
   palette = rng.between(stations, 3 * stations)
   start = random_inks(edit rng, palette, rng.between(0, stations))
-  var plain = of<n, 1>([start; n]), fast = of<n, ring.max_job_size>([start; n])
-  var plain_other = of<n, 1>([InkSet(0); n]), fast_other = of<n, ring.max_job_size>([InkSet(0); n])
+  var plain = of<n, by_loop>([start; n]), fast = of<n, by_ring>([start; n])
+  var plain_other = of<n, by_loop>([InkSet(0); n]), fast_other = of<n, by_ring>([InkSet(0); n])
   for _ in 0..20 {
     need = random_inks(edit rng, palette, rng.between(1, min(stations, ring.max_job_size)))
     expect fast.run_job(stations, need) == plain.run_job(stations, need)
@@ -25,7 +25,7 @@ fn check_same_masks<n>(stations: Int, seed: Int) {
   }
 }
 
-test "keeping a job's inks at once is the same as keeping them one by one" (seed: u32) {
+test "the ring has the same masks and counts as the loops" (seed: u32) {
   check_same_masks<8>(1 + Int(seed) % 8, seed)
   check_same_masks<16>(1 + Int(seed) % 16, seed)
 }
