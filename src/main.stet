@@ -40,9 +40,11 @@ fn main() -> u8 {
 
   listed = Schedule.of(shop, schedule.listed_order(shop.jobs))
   found = search.improve(shop, listed.order, options.orders, options.seed, Chip.vector_width())
-  text = sheet.write(shop, Schedule.of(shop, found.order))
-    + sheet.comparison(listed.changes, found.orders_scored)
-  io.with_stdout(add => add(text)) catch e {
+  best = Schedule.of(shop, found.order)
+  io.with_stdout(add => {
+    sheet.write(shop, best, add)
+    add(sheet.comparison(listed.changes, found.orders_scored))
+  }) catch e {
     return report_error(3, "the sheet is incomplete: {e.text()}")
   }
 

@@ -103,16 +103,19 @@ inline fn accepts(edit rng: random.Rng, odds: Int, extra_changes: Int) -> Bool {
 }
 
 // A long order gets better so often that copying it each time would take most of the search. So the
-// best order catches up by the moves that were made since, unless there were as many as jobs.
+// best order catches up by the moves that were made since, unless a copy would be quicker.
 type Trail { current: List<Size>, best: List<Size>, moves: List<Move> }
+
+// Making a move takes longer than copying 16 jobs.
+fn Trail.is_full(self) -> Bool { @moves.size > @current.size / 16 }
 
 inline fn Trail.follow(edit self, move: Move) {
   move.apply(edit @current)
-  if @moves.size < @current.size { @moves.push(move) }
+  if not @is_full() { @moves.push(move) }
 }
 
 fn Trail.mark_best(edit self) {
-  if @moves.size == @current.size {
+  if @is_full() {
     @best.copy_from(@current)
   } else {
     for move in @moves { move.apply(edit @best) }

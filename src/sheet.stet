@@ -6,34 +6,37 @@ import ./press { Press }
 import ./schedule { Schedule }
 import ./shop { Shop }
 
-pub fn write(shop: Shop, schedule: Schedule) -> Text {
+// Passes the sheet to `add` a job at a time, so that it's never all in memory.
+pub fn write<E>(shop: Shop, schedule: Schedule, add: fn([u8]) fails E) {
   names = shop.ink_names.map(name => printf.replace_control_chars(name))
   var press = Press.new(shop)
-  var sheet =
+  var text =
     "Run sheet: {shop.jobs.size.with_noun("job")} on {shop.stations.with_noun("station")}\n"
   start = if shop.start() == 0 { "an empty press" } else { list_inks(press, names, shop.start()) }
-  sheet.add("Start with {start}\n")
+  text.add("Start with {start}\n")
 
   width = "{shop.jobs.size}".size + 2
   indent = " ".repeat(width + 2)
   for at, index in schedule.order {
     job = shop.jobs[index]
     if at == 0 or shop.jobs[schedule.order[at - 1]].due != job.due {
-      sheet.add("\nDue {zone.format("%A", job.due.start_of_day())} {job.due}\n")
+      text.add("\nDue {zone.format("%A", job.due.start_of_day())} {job.due}\n")
     }
 
-    sheet.add("{"{at + 1}".pad_start(width)}. {printf.replace_control_chars(job.name)}\n")
+    text.add("{"{at + 1}".pad_start(width)}. {printf.replace_control_chars(job.name)}\n")
     for step in press.change_to(schedule.setups[at]) {
-      sheet.add("{indent}Station {step.station}: ")
-      if step.washed is some(ink) { sheet.add("wash out {names[ink]}, ") }
-      sheet.add("load {names[step.loaded]}\n")
+      text.add("{indent}Station {step.station}: ")
+      if step.washed is some(ink) { text.add("wash out {names[ink]}, ") }
+      text.add("load {names[step.loaded]}\n")
     }
 
-    sheet.add("{indent}Print with {list_inks(press, names, job.inks)}\n")
+    text.add("{indent}Print with {list_inks(press, names, job.inks)}\n")
+    add(text)
+    text.clear()
   }
 
-  sheet.add("\n{schedule.changes.with_noun("ink change")}\n")
-  sheet
+  text.add("\n{schedule.changes.with_noun("ink change")}\n")
+  add(text)
 }
 
 // The last line, which shows what the search was worth.
