@@ -57,8 +57,11 @@ counted.
 | `--orders N` | Scores up to N orders, and 8,000,000 by default. With 0, each day's jobs stay as they're listed. |
 | `--seed N` | Searches differently. The same file and options always give the same sheet. |
 
-The default search takes about a second for 300 jobs on 8 stations, on four cores. It can take ten
-or more times as long on a press with dozens of stations, or over thousands of jobs with no wash.
+On four cores, the default search takes about a third of a second for 300 jobs on 8 stations. A
+quarter's 1,200 jobs with `--orders 40000000` take 1 to 3 seconds on 6 to 16 stations, in under 4 MB.
+Those times are with AVX-512. Without it, or if a job has more than 8 inks, the search takes two or
+three times as long, and on a press with dozens of stations it can take 20 times as long or more.
+The sheet is the same on every processor.
 
 The exit code is 1 for a mistake in the file, and 2 for a wrong option or a file that can't be read.
 
@@ -74,6 +77,8 @@ every job runs once, and none runs after one with a later due day.
 - Reading the jobs and the starting inks from the file, giving each ink a station, and writing the
   sheet. The tests follow printed sheets line by line.
 - The search's fast score, against the proved plan and against trying every setup.
+- That the search finds the same order with any size of vector, and the same as a plain search that
+  scores every order with the proved plan.
 - That the search never makes the order worse. It finds a good order, which may not be the best.
 
 ## The code
@@ -81,7 +86,8 @@ every job runs once, and none runs after one with a later due day.
 |-|-|
 | shop.stet, inks.stet | The file, and a set of inks as one word |
 | search.stet, moves.stet | Simulated annealing within each due day |
-| scorer.stet | The masks that score an edit to an order |
+| scorer.stet | The score of a move, worked out from both of its ends |
+| stack.stet, ring.stet | The masks of inks that can be kept, and their version for 64-byte vectors |
 | schedule.stet, loading.stet | The check of the order, and which inks stay on the press |
 | press_rules.stet, fewest_changes.stet | The rules that are claimed, and the proof of fewest changes |
 | press.stet, sheet.stet | The stations, and the printed sheet |
