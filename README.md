@@ -58,7 +58,7 @@ counted.
 | `--seed N` | Searches differently. The same file and options always give the same sheet. |
 
 On four cores, the default search takes about a third of a second for 300 jobs on 8 stations. A
-quarter's 1,200 jobs with `--orders 40000000` take 1 to 3 seconds on 6 to 16 stations, in under 4 MB.
+quarter's 1,200 jobs with `--orders 40000000` take 1 to 3 seconds on 6 to 16 stations, in 3 to 4 MB.
 Those times are with AVX-512. Without it, or if a job has more than 8 inks, the search takes two or
 three times as long, and on a press with dozens of stations it can take 20 times as long or more.
 The sheet is the same on every processor.

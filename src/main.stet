@@ -38,8 +38,9 @@ fn main() -> u8 {
     return report_error(1, "{place}{e.problem.message()}")
   }
 
+  vectors: search.Vectors = if Chip.vector_width() is :bytes64 { :wide } else { :narrow }
   listed = Schedule.of(shop, schedule.listed_order(shop.jobs))
-  found = search.improve(shop, listed.order, options.orders, options.seed, Chip.vector_width())
+  found = search.improve(shop, listed.order, options.orders, options.seed, vectors)
   best = Schedule.of(shop, found.order)
   io.with_stdout(add => {
     sheet.write(shop, best, add)

@@ -1,5 +1,4 @@
 // The small edits to an order that the search tries. Each stays within one due day.
-import arrays
 import random
 
 // No move covers more jobs than this, so it takes no longer to score on a very full day.
@@ -23,11 +22,21 @@ pub type Place = u8 where it < max_places
 const kinds = 2 + 2 * max_block
 
 // For each span, kind and start within a pair, the place that each job comes from.
-const layouts: [[Place; max_places]; (max_span - 1) * kinds * 2] =
-  arrays.filled_by(row => layout(2 + row / 2 / kinds, row / 2 % kinds, row % 2))
+const layouts = all_layouts()
+const layout_count = (max_span - 1) * kinds * 2
+
+fn all_layouts() -> [[Place; max_places]; layout_count] {
+  var rows = [[Place(0); max_places]; layout_count]
+  for row in 0..layout_count {
+    rows[row] = layout(2 + row / 2 / kinds, row / 2 % kinds, row % 2)
+  }
+
+  rows
+}
 
 fn layout(size: Int, kind: Int, start: Int) -> [Place; max_places] {
-  var places: [Place; max_places] = arrays.filled_by(place => u8(place))
+  var places = [Place(0); max_places]
+  for place in 0..max_places { places[place] = u8(place) }
   edit span = places[start..start + size]
   match kind {
     0 => span.reverse()

@@ -4,7 +4,6 @@
 // the lowest c[k] + k. Keeping them leaves, as mask t, the last mask whose c[k] + k is at most
 // t + kept. That goes in lane t + kept, so that a lane can find its mask without waiting for the
 // count. So the masks start at a different lane after each job, and wrap around.
-import arrays
 import ./inks { InkSet }
 
 // A lane of 8 bytes can compare 8 masks, which is as far as a job of this size can shift them.
@@ -75,34 +74,38 @@ pub inline fn Ring.run_job(edit self, stations: Int, need: InkSet) -> Turn {
 // and a later one among the 8 up to its own. If none of those fits, the one before them does.
 fn mask_at(at: Int) -> Int { max(at / 8 - 7, 0) + at % 8 }
 
-const lane_of_mask: [[u64; 16]; max_job_size + 1] =
-  arrays.filled_by(turn => arrays.filled_by(k => u64(k + turn)))
+// Makes a table from each item's row and column.
+fn tabulate<T: Plain, rows, columns>(item: fn(Int, Int) -> T) -> [[T; columns]; rows] {
+  var items = [[item(0, 0); columns]; rows]
+  for row in 0..rows {
+    for column in 0..columns { items[row][column] = item(row, column) }
+  }
 
-const count_in_8 = count_places(8)
-const count_in_16 = count_places(16)
+  items
+}
+
+const turns = max_job_size + 1
+const lane_of_mask: [[u64; 16]; turns] = tabulate((turn, k) => u64(k + turn))
 
 // For each turn, where each byte of `choices` finds its count.
-fn count_places(lanes: Int) -> [[u8; 128]; max_job_size + 1] {
-  arrays.filled_by(turn => {
-    arrays.filled_by(at => {
-      lane = (mask_at(at) + turn) % lanes
-      u8(lane % 8 * 8 + lane / 8)
-    })
-  })
-}
+const count_in_8: [[u8; 128]; turns] = tabulate((turn, at) => count_of((mask_at(at) + turn) % 8))
+const count_in_16: [[u8; 128]; turns] = tabulate((turn, at) => count_of((mask_at(at) + turn) % 16))
+
+fn count_of(lane: Int) -> u8 { u8(lane % 8 * 8 + lane / 8) }
 
 // Eight times the lane that has each lane's last choice, and 7 to round with. Each choice that
 // doesn't fit is 8 leading zeros, which go back a lane around the ring.
-const last_choice: [[u64; 16]; max_job_size + 1] =
-  arrays.filled_by(turn => arrays.filled_by(lane => u64(8 * (mask_at(8 * lane + 7) + turn) + 7)))
+const last_choice: [[u64; 16]; turns] =
+  tabulate((turn, lane) => u64(8 * (mask_at(8 * lane + 7) + turn) + 7))
 
 // Mask k fits a lane if its count is below this.
-const fit_limits: [u8; 128] = arrays.filled_by(at => u8(max(at / 8 - mask_at(at) + 1, 0)))
+const fit_limits: [u8; 128] =
+  tabulate<u8, 1, 128>((_, at) => u8(max(at / 8 - mask_at(at) + 1, 0)))[0]
 
 // A lane is beyond the free stations if some mask fits the lane that's that many lower. Only the
 // first 8 masks have to be tried. There's a row for each number of free stations.
 const beyond_limits: [[u8; 128]; 17] =
-  arrays.filled_by(free => arrays.filled_by(at => u8(max(at / 8 - free - at % 8 + 1, 0))))
+  tabulate((free, at) => u8(max(at / 8 - free - at % 8 + 1, 0)))
 
 pub inline fn bytes_of(words: [u64; 8]) -> [u8; 64] {
   var bytes = [u8(0); 64]

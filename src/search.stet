@@ -1,9 +1,7 @@
 // Improves an order by simulated annealing. It takes every move that adds no ink changes. At first
 // it also takes some that do, to get out of dead ends, and then fewer and fewer.
-import chip { VectorWidth }
 import parallel
 import random
-import cpu/simd512
 import ./inks { InkSet, max_inks }
 import ./moves { Day, Move }
 import ./ring
@@ -23,11 +21,14 @@ const searches = 4
 
 pub type Budget = Int where it >= 0
 
+// A processor's vectors are wide if they have 64 bytes.
+pub type Vectors = narrow | wide
+
 pub data Found { order: List<Size>, changes: Int, orders_scored: Int }
 
 // Tries up to `budget` other orders, and returns the best. If none beats `order`, that's returned.
-// Its jobs have to be in order of due day. The width of the processor's vectors only affects speed.
-pub fn improve(shop: Shop, order: [Size], budget: Budget, seed: Int, width: VectorWidth) -> Found {
+// Its jobs have to be in order of due day. `vectors` only affects the speed.
+pub fn improve(shop: Shop, order: [Size], budget: Budget, seed: Int, vectors: Vectors) -> Found {
   problem = Problem {
     stations: min(shop.stations, max_inks),  // Any more would stay empty.
     start: shop.start(),
@@ -39,7 +40,7 @@ pub fn improve(shop: Shop, order: [Size], budget: Budget, seed: Int, width: Vect
   results = parallel.filled_by(searches, index => {
     share = budget / searches + Int(index < budget % searches)
     var rng = random.stream(seed, index)
-    search(problem, share, width, edit rng)
+    search(problem, share, vectors, edit rng)
   })
 
   best = results.min_by(found => found.changes) else panic("there are several searches")
@@ -47,9 +48,8 @@ pub fn improve(shop: Shop, order: [Size], budget: Budget, seed: Int, width: Vect
 }
 
 // Picks the smallest stack of masks that will do for the press, and the fastest way to run it.
-fn search(problem: Problem, budget: Budget, width: VectorWidth, edit rng: random.Rng) -> Found {
-  fits_ring =
-    width is :bytes64 and problem.needs.all(need => need.count_ones() <= ring.max_job_size)
+fn search(problem: Problem, budget: Budget, vectors: Vectors, edit rng: random.Rng) -> Found {
+  fits_ring = vectors is :wide and problem.needs.all(need => need.count_ones() <= ring.max_job_size)
   match problem.stations {
     1..=8 if fits_ring => anneal<8, by_ring>(problem, budget, edit rng)
     9..=16 if fits_ring => anneal<16, by_ring>(problem, budget, edit rng)
@@ -69,7 +69,6 @@ type Problem {
 }
 
 simd fn anneal<n, method>(problem: Problem, budget: Budget, edit rng: random.Rng) -> Found {
-  simd512.enable()
   var current = scorer.new<n, method>(problem.stations, problem.start, problem.needs)
   var trail = Trail { current: problem.order, best: problem.order, moves: [] }
   var fewest = current.changes, scored = 0

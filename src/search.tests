@@ -1,10 +1,9 @@
-import chip { VectorWidth }
 import ./model { SmallShop }
 import ./plain_search
 import ./schedule { Schedule }
 
 fn improve_listed(shop: Shop, budget: Budget, seed: Int) -> Found {
-  improve(shop, schedule.listed_order(shop.jobs), budget, seed, :bytes64)
+  improve(shop, schedule.listed_order(shop.jobs), budget, seed, :wide)
 }
 
 test "it finds the best of all orders for a few jobs" (drawn: SmallShop, seed: Int) {
@@ -61,8 +60,8 @@ test "a seed always gives the same order, and another seed searches differently"
 fn expect_same_as_plain(shop: Shop, budget: Budget, seed: Int) {
   listed = schedule.listed_order(shop.jobs)
   expected = plain_search.improve(shop, listed, budget, seed)
-  for width in VectorWidth.all {
-    expect improve(shop, listed, budget, seed, width) == expected
+  for vectors in Vectors.all {
+    expect improve(shop, listed, budget, seed, vectors) == expected
   }
 }
 
