@@ -30,4 +30,3 @@
 - A name can't contain `|`, and an ink's can't contain a comma or be just `-`.
 - A job with more inks than the press has stations is a mistake in the file, so no sheet is printed.
 - Control characters in names are printed as U+FFFD.
-- If the sheet can't be written in full, the exit code isn't 0.

@@ -63,7 +63,13 @@ Those times are with AVX-512. Without it, or if a job has more than 8 inks, the 
 three times as long, and on a press with dozens of stations it can take 20 times as long or more.
 The sheet is the same on every processor.
 
-The exit code is 1 for a mistake in the file, and 2 for a wrong option or a file that can't be read.
+| Exit code | What it means |
+|-|-|
+| 0 | The whole sheet was written. |
+| 1 | There's a mistake in the file. |
+| 2 | An option is wrong, or the file can't be read. |
+| 3 | The sheet couldn't be written in full, as on a full disk. |
+| 141 | Whatever was reading the sheet stopped early, as `head` does. |
 
 ## What's proved
 These hold for the inks that are chosen to be on the press for each job, in any order of any jobs:

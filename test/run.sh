@@ -22,6 +22,15 @@ printf 'stations: 1\nloaded: white\n2027-01-11 | Tees | red\n' > in
 expect_exit 0 "$PROGRAM" in
 expect_text out 'Station 1: wash out white, load red'
 
+# Every write to /dev/full fails as it does on a full disk. A short sheet is only written at its
+# end, and a long one fails partway through.
+to_full_disk() { "$@" > /dev/full; }
+{ cat in; yes '2027-01-12 | Bags | red' | head -n 20000; } > long
+for file in in long; do
+  expect_exit 3 to_full_disk "$PROGRAM" "$file" --orders 0
+  expect_text err 'inkplan: the sheet is incomplete: '
+done
+
 echo 'Monday | Bags | red' >> in
 expect_exit 1 "$PROGRAM" in
 expect_text err 'line 4: "Monday"'
