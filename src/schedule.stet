@@ -28,6 +28,13 @@ pub fn Schedule.of(shop: Shop, order: [Size]) -> Schedule {
 
 // The jobs day by day, and in the owner's order within each day.
 pub fn listed_order(jobs: [Job]) -> List<Size> {
+  claim is_valid_order(jobs, result)
+  claim every later in 0..result.size {
+    every earlier in 0..later {
+      jobs[result[earlier]].due < jobs[result[later]].due or result[earlier] < result[later]
+    }
+  }
+
   var order: List<Size> = List.filled_by(jobs.size, i => i)
   order.sort_by(i => jobs[i].due)
   order
@@ -52,12 +59,18 @@ pub spec fn is_valid_order(jobs: [Job], order: [Size]) -> Bool {
 }
 
 fn check_order(jobs: [Job], order: [Size]) -> Bool {
-  claim if result { is_valid_order(jobs, order) }
+  claim result == is_valid_order(jobs, order)
+  claim never panics
 
   if order.size != jobs.size { return false }
   var has_run = List.filled(jobs.size, false)
   for at, job in order {
     invariant every i in 0..at { order[i] < jobs.size and has_run[order[i]] }
+    invariant every other in 0..jobs.size {
+      if has_run[other] {
+        any i in 0..at { order[i] == other }
+      }
+    }
 
     if job >= jobs.size or has_run[job] { return false }
     if at > 0 and jobs[job].due < jobs[order[at - 1]].due { return false }
