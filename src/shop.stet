@@ -11,11 +11,21 @@ pub type StationCount = Int where it >= 1
 
 pub data Job { name: Text, due: time.Date, inks: InkSet }
 
-pub data Shop {
-  stations: StationCount,
-  loaded: List<Ink?>,     // What each station starts with. Those past the end are empty.
-  ink_names: List<Text>,  // Each ink's name, as the file first spells it.
-  jobs: List<Job>,
+pub type Shop {
+  pub readonly stations: StationCount,
+  pub readonly loaded: List<Ink?>,     // Each station's first ink. Those past the end are empty.
+  pub readonly ink_names: List<Text>,  // Each ink's name, as the file first spells it.
+  pub readonly jobs: List<Job>,
+}
+  claim @loaded.size <= @stations and has_no_repeats(@loaded)
+  claim every job in @jobs { job.inks.count_ones() <= @stations }
+
+pub spec fn has_no_repeats(stations: [Ink?]) -> Bool {
+  every later in 0..stations.size {
+    every earlier in 0..later {
+      stations[later] is none or stations[earlier] != stations[later]
+    }
+  }
 }
 
 pub type Problem =
@@ -50,8 +60,15 @@ pub fn Shop.parse(file: [u8]) -> Shop {
 
 // The inks that are on the press before the first job.
 pub fn Shop.start(self) -> InkSet {
+  claim every ink: Ink { has_bit(result, ink) == @loaded.has(ink) }
+  claim result.count_ones() == @loaded.count(station => station is not none)
+  claim result.count_ones() <= @stations
+
   var set: InkSet = 0
-  for station in @loaded {
+  for at, station in @loaded {
+    invariant every ink: Ink { has_bit(set, ink) == @loaded[..at].has(ink) }
+    invariant set.count_ones() == @loaded[..at].count(earlier => earlier is not none)
+
     if station is some(ink) { set |= inks.only(ink) }
   }
 
@@ -85,6 +102,7 @@ type Draft {
   ink_names: List<Text> = [],
   ink_by_key: Map<Text, Ink> = Map(),
 }
+  claim has_no_repeats(@loaded)
 
 fn Draft.read_line(edit self, number: Int, bytes: [u8]) {
   line = unicode.trim(bytes.utf8() else fail Problem.not_utf8)
@@ -126,8 +144,15 @@ fn Draft.read_job(edit self, line: Str) -> Job {
 
 // Reads a list of different inks, in which none stands for an empty station.
 fn Draft.read_inks(edit self, list: Str) -> List<Ink?> {
+  claim if succeeds { has_no_repeats(result) }
+
   var found = List<Ink?>(), seen: InkSet = 0
   for item in list.split(',') {
+    invariant has_no_repeats(found)
+    invariant every station in found {
+      if station is some(ink) { has_bit(seen, ink) }
+    }
+
     name = unicode.trim(item)
     if name == empty_station {
       found.push(none)
