@@ -11,19 +11,41 @@ pub data Schedule {
   changes: Int,
 }
 
-pub fn Schedule.of(shop: Shop, order: [Size]) -> Schedule {
-  claim result.order == order and is_valid_order(shop.jobs, order)
-  claim can_run(shop.stations, needs_in(shop.jobs, order), result.setups)
-  claim result.changes == changes(shop.start(), result.setups, order.size)
-  claim every other: List<InkSet> {
-    if can_run(shop.stations, needs_in(shop.jobs, order), other) {
-      result.changes <= changes(shop.start(), other, order.size)
+// Rules 1 to 5 of NOTES.md hold, and the count is right.
+pub spec fn Schedule.keeps_rules(self, shop: Shop) -> Bool {
+  is_valid_order(shop.jobs, @order)
+    and can_run(shop.stations, needs_of(shop.jobs, @order), @setups)
+    and @changes == changes(shop.start(), @setups, @order.size)
+    and takes_at_least(shop, @order, @changes)
+}
+
+// However the press is loaded, this order takes at least `count` changes.
+pub spec fn takes_at_least(shop: Shop, order: [Size], count: Int) -> Bool {
+  every other: List<InkSet> {
+    if can_run(shop.stations, needs_of(shop.jobs, order), other) {
+      count <= changes(shop.start(), other, order.size)
     }
   }
+}
+
+pub fn Schedule.of(shop: Shop, order: [Size]) -> Schedule {
+  claim result.order == order and result.keeps_rules(shop)
 
   if not check_order(shop.jobs, order) { panic("the order loses a job or breaks the due days") }
   setups = loading.plan(shop.stations, shop.start(), needs_in(shop.jobs, order))
   Schedule { order, changes: loading.count_changes(shop.start(), setups), setups }
+}
+
+// Only changes to the proposed order if that really takes fewer changes, whatever it was scored at.
+pub fn Schedule.or_better(self, shop: Shop, proposed: [Size]) -> Schedule {
+  proved require @keeps_rules(shop)
+  claim result.keeps_rules(shop)
+  claim takes_at_least(shop, @order, result.changes)
+    and takes_at_least(shop, proposed, result.changes)
+  claim result.changes < @changes or result == self
+
+  other = Schedule.of(shop, proposed)
+  if other.changes < @changes { other } else { self }
 }
 
 // The jobs day by day, and in the owner's order within each day.
@@ -42,9 +64,14 @@ pub fn listed_order(jobs: [Job]) -> List<Size> {
 
 pub fn needs_in(jobs: [Job], order: [Size]) -> List<InkSet> {
   require every job in order { job < jobs.size }
-  claim result.size == order.size and every i, job in order { result[i] == jobs[job].inks }
+  claim result == needs_of(jobs, order)
 
   order.map(job => jobs[job].inks)
+}
+
+// The inks of each job in the order.
+pub spec fn needs_of(jobs: [Job], order: [Size]) -> [InkSet] {
+  order.map(job => if job < jobs.size { jobs[job].inks } else { 0 })
 }
 
 // Every job runs once, and none runs after one with a later due day.

@@ -28,3 +28,13 @@ test "a schedule has a setup for each job" {
 test "a shop may have no jobs" {
   expect Schedule.of(Shop.parse("stations: 1"), []).changes == 0
 }
+
+test "a proposed order is only taken if it has fewer changes" {
+  shop = Shop.parse("stations: 1\n2027-01-11|a|red\n2027-01-11|b|blue\n2027-01-11|c|red")
+  apart = Schedule.of(shop, [0, 1, 2])
+  together = Schedule.of(shop, [0, 2, 1])
+  expect apart.changes == 2 and together.changes == 1
+  expect apart.or_better(shop, together.order) == together
+  expect together.or_better(shop, apart.order) == together
+  expect together.or_better(shop, [1, 2, 0]) == together
+}

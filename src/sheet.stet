@@ -3,11 +3,14 @@ import printf
 import zone
 import ./inks { InkSet }
 import ./press { Press }
-import ./schedule { Schedule }
+import ./schedule { Schedule, listed_order, takes_at_least }
 import ./shop { Shop }
 
 // Passes the sheet to `add` a job at a time, so that it's never all in memory.
 pub fn write<E>(shop: Shop, schedule: Schedule, add: fn([u8]) fails E) {
+  proved require schedule.keeps_rules(shop)
+  proved require takes_at_least(shop, listed_order(shop.jobs), schedule.changes)
+
   names = shop.ink_names.map(name => printf.replace_control_chars(name))
   var press = Press.new(shop)
   var text =
