@@ -2,13 +2,13 @@
 // when its station is needed, and the inks that stay are those that are needed soonest.
 import ./inks { InkSet }
 import ./fewest_changes { are_soonest, needed, stopping_gives_soonest }
-import ./press_rules { can_run, changes, is_within, setup_after }
+import ./press_rules { can_run, changes, is_within, never_empties, setup_after }
 
 // Returns the inks that are on the press during each job.
 pub fn plan(stations: Int, start: InkSet, needs: [InkSet]) -> List<InkSet> {
   require start.count_ones() <= stations
   require every need in needs { need.count_ones() <= stations }
-  claim can_run(stations, needs, result)
+  claim can_run(stations, needs, result) and never_empties(start, result)
   claim every other: List<InkSet> {
     if can_run(stations, needs, other) {
       changes(start, result, needs.size) <= changes(start, other, needs.size)
@@ -20,7 +20,7 @@ pub fn plan(stations: Int, start: InkSet, needs: [InkSet]) -> List<InkSet> {
   var setups = List<InkSet>(), loaded = start
   for at in 0..needs.size {
     invariant setups.size == at and loaded.count_ones() <= stations
-    invariant loaded == setup_after(start, setups, at)
+    invariant loaded == setup_after(start, setups, at) and never_empties(start, setups)
     invariant every i in 0..at {
       is_within(needs[i], setups[i]) and setups[i].count_ones() <= stations
     }
@@ -30,6 +30,7 @@ pub fn plan(stations: Int, start: InkSet, needs: [InkSet]) -> List<InkSet> {
       are_soonest(stations, setup_after(start, setups, i) | needs[i], needs, i, setups[i])
     }
 
+    prove loaded.count_ones() <= (loaded | needs[at]).count_ones()
     loaded = keep_soonest(stations, loaded | needs[at], needs, at)
     setups.push(loaded)
   }

@@ -1,46 +1,191 @@
 // Tracks which station holds which ink, to turn each setup into steps for the printer.
 import ./inks { Ink, InkSet, max_inks }
+import ./printer { Step, can_follow, finds, ink_on, washes }
 import ./shop { Shop }
 
-// Stations are numbered from 1. `washed` is none if the station was empty.
-pub data Step { station: Int, washed: Ink?, loaded: Ink }
-
 pub type Press {
-  loaded: InkSet,
+  pub readonly loaded: InkSet,
   stations: [Int?; max_inks],  // The station of each ink that's loaded.
   empty: List<Int>,            // The next one to use comes last.
+  pub readonly shop: ProofOnly<Shop>,
+  pub readonly steps: ProofOnly<List<Step>>,  // All that change_to has returned.
+}
+  claim can_follow(@shop, @steps) and tracks(@shop, @steps, @stations, @empty)
+  claim every ink: Ink { has_bit(@loaded, ink) == (@stations[ink] is not none) }
+  claim @loaded.count_ones() + @empty.size >= min(@shop.stations, max_inks)
+
+// The inks and the empty stations are where a printer would find them after the steps.
+spec fn tracks(shop: Shop, steps: [Step], stations: [Int?; max_inks], empty: [Int]) -> Bool {
+  (every ink: Ink {
+    if stations[ink] is some(station) {
+      1 <= station <= shop.stations and ink_on(shop, steps, station) == ink
+    }
+  })
+    and (every station: Int {
+      if ink_on(shop, steps, station) is some(ink) { stations[ink] == station }
+    })
+    and (every station in empty {
+      1 <= station <= shop.stations and ink_on(shop, steps, station) is none
+    })
+    and empty.all_distinct(station => station)
 }
 
 pub fn Press.new(shop: Shop) -> Press {
+  claim identical(result.shop, shop) and result.steps.is_empty() and result.loaded == shop.start()
+
   var stations: [Int?; max_inks] = [none; max_inks], empty = List<Int>()
   for at, station in shop.loaded {
+    invariant every ink: Ink {
+      if stations[ink] is some(number) { 1 <= number <= at and shop.loaded[number - 1] == ink }
+    }
+
+    invariant every i in 0..at {
+      if shop.loaded[i] is some(ink) { stations[ink] == i + 1 }
+    }
+
+    invariant every number in empty { 1 <= number <= at and shop.loaded[number - 1] is none }
+    invariant empty.all_distinct(number => number)
+    invariant empty.size + shop.loaded[..at].count(earlier => earlier is not none) == at
+
     if station is some(ink) { stations[ink] = at + 1 } else { empty.push(at + 1) }
   }
 
   // However large the press is, there aren't enough inks to fill more stations than this.
-  for at in shop.loaded.size..min(shop.stations, max_inks) { empty.push(at + 1) }
+  for at in shop.loaded.size..min(shop.stations, max_inks) {
+    invariant every number in empty { 1 <= number <= at and ink_on(shop, [], number) is none }
+    invariant empty.all_distinct(number => number)
+    invariant empty.size + shop.start().count_ones() == at
+
+    empty.push(at + 1)
+  }
+
   empty.reverse()
-  Press { loaded: shop.start(), stations, empty }
+  Press { loaded: shop.start(), stations, empty, shop: proof_only(shop), steps: proof_only([]) }
 }
 
 // Returns the steps in order of station. Inks that stay don't move.
 pub fn Press.change_to(edit self, setup: InkSet) -> List<Step> {
-  require setup.count_ones() >= @loaded.count_ones()
+  proved require @loaded.count_ones() <= setup.count_ones() <= @shop.stations
+  claim @loaded == setup and @steps == old @steps + result and identical(@shop, old @shop)
+  claim washes(result) == (old @loaded & ~setup).count_ones()
+  claim never panics
 
+  arriving = inks.members(setup & ~@loaded)
   var leaving = inks.members(@loaded & ~setup), steps = List<Step>()
-  for ink in inks.members(setup & ~@loaded) {
+  spec to_wash = leaving.size
+  prove setup.count_ones() + to_wash == @loaded.count_ones() + arriving.size
+  prove every ink: Ink {
+    arriving.has(ink) == (has_bit(setup, ink) and not has_bit(@loaded, ink))
+  }
+
+  prove every ink: Ink {
+    leaving.has(ink) == (has_bit(@loaded, ink) and not has_bit(setup, ink))
+  }
+
+  for at, ink in arriving {
+    invariant leaving.size == max(to_wash - at, 0) and washes(steps) == to_wash - leaving.size
+    invariant @empty.size == old @empty.size - max(at - to_wash, 0) and steps.size == at
+    invariant leaving.all_distinct(other => other)
+    invariant every other in leaving {
+      has_bit(@loaded, other)
+        and not has_bit(setup, other)
+        and @stations[other] == (old @stations)[other]
+    }
+
+    invariant every other: Ink {
+      (@stations[other] is not none)
+        == ((has_bit(@loaded, other) and has_bit(setup, other))
+          or leaving.has(other)
+          or arriving[..at].has(other))
+    }
+
+    invariant tracks(@shop, @steps + steps, @stations, @empty)
+    invariant every step in steps {
+      ink_on(@shop, @steps + steps, step.station) == step.loaded
+        and not has_bit(@loaded, step.loaded)
+    }
+
+    invariant are_independent(@shop, @steps, steps)
+
+    prove @stations[ink] is none
     washed = leaving.pop()
     freed = if washed is some(old_ink) { @stations[old_ink].take() } else { @empty.pop() }
     station = freed else panic("every setup fits on the press")
+    prove ink_on(@shop, @steps + steps, station) == washed
+    prove every step in steps { step.station != station }
+    proof after_independent(@shop, @steps, steps, station)
     @stations[ink] = station
+    spec earlier = @steps + steps
     steps.push(Step { station, washed, loaded: ink })
+    prove @steps + steps == earlier + [steps[at]]
+    prove every other: Int {
+      ink_on(@shop, @steps + steps, other)
+        == if other == station { ink } else { ink_on(@shop, earlier, other) }
+    }
   }
 
+  prove leaving.is_empty()
+  prove every ink: Ink { has_bit(setup, ink) == (@stations[ink] is not none) }
+  spec unsorted = steps
+  sorted = steps.sorted_by(step => step.station)
+  proof any_order_will_do(@shop, @steps, unsorted, sorted)
   @loaded = setup
-  steps.sorted_by(step => step.station)
+  @steps = proof_only(@steps + sorted)
+  sorted
 }
 
 // Returns each of these inks after its station, in order of station.
 pub fn Press.locate(self, set: InkSet) -> List<(Int, Ink)> {
+  proved require set & ~@loaded == 0
+  claim finds(@shop, @steps, set, result)
+  claim never panics
+
   inks.members(set).map(ink => (@stations[ink] else panic("the ink is loaded"), ink)).sorted()
+}
+
+// The steps are at different stations, and any of them could come first after `done`.
+spec fn are_independent(shop: Shop, done: [Step], steps: [Step]) -> Bool {
+  steps.all_distinct(step => step.station) and every step in steps {
+    1 <= step.station <= shop.stations and step.washed == ink_on(shop, done, step.station)
+  }
+}
+
+proof fn after_independent(shop: Shop, done: [Step], steps: [Step], station: Int) {
+  require steps.all_distinct(step => step.station)
+  claim every step in steps {
+    if step.station == station { ink_on(shop, done + steps, station) == step.loaded }
+  }
+
+  claim if every step in steps { step.station != station } {
+    ink_on(shop, done + steps, station) == ink_on(shop, done, station)
+  }
+
+  if steps.size > 0 {
+    after_independent(shop, done, steps[..steps.size - 1], station)
+    prove (done + steps)[..done.size + steps.size - 1] == done + steps[..steps.size - 1]
+  }
+}
+
+proof fn any_order_will_do(shop: Shop, done: [Step], steps: [Step], reordered: [Step]) {
+  require can_follow(shop, done),
+    are_independent(shop, done, steps),
+    are_independent(shop, done, reordered)
+  require is_permutation(steps, reordered)
+  claim can_follow(shop, done + reordered)
+  claim every station: Int {
+    ink_on(shop, done + reordered, station) == ink_on(shop, done + steps, station)
+  } by {
+    after_independent(shop, done, steps, station)
+    after_independent(shop, done, reordered, station)
+  }
+
+  all = done + reordered
+  prove every i, step in all { step.washed == ink_on(shop, all[..i], step.station) } by {
+    if i < done.size {
+      prove all[..i] == done[..i]
+    } else {
+      prove all[..i] == done + reordered[..i - done.size]
+      after_independent(shop, done, reordered[..i - done.size], step.station)
+    }
+  }
 }

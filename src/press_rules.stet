@@ -8,6 +8,13 @@ pub spec fn can_run(stations: Int, needs: [InkSet], setups: [InkSet]) -> Bool {
   }
 }
 
+// An ink is only washed out to make room for another.
+pub spec fn never_empties(start: InkSet, setups: [InkSet]) -> Bool {
+  every i in 0..setups.size {
+    setup_after(start, setups, i).count_ones() <= setups[i].count_ones()
+  }
+}
+
 // The number of inks that are washed out for the first `jobs` jobs.
 pub spec fn changes(start: InkSet, setups: [InkSet], jobs: Int) -> Int {
   claim result >= 0

@@ -2,7 +2,7 @@
 // order is checked here.
 import ./inks { InkSet }
 import ./loading
-import ./press_rules { can_run, changes }
+import ./press_rules { can_run, changes, never_empties }
 import ./shop { Job, Shop }
 
 pub data Schedule {
@@ -15,6 +15,7 @@ pub data Schedule {
 pub spec fn Schedule.keeps_rules(self, shop: Shop) -> Bool {
   is_valid_order(shop.jobs, @order)
     and can_run(shop.stations, needs_of(shop.jobs, @order), @setups)
+    and never_empties(shop.start(), @setups)
     and @changes == changes(shop.start(), @setups, @order.size)
     and takes_at_least(shop, @order, @changes)
 }

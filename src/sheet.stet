@@ -3,6 +3,7 @@ import printf
 import zone
 import ./inks { InkSet }
 import ./press { Press }
+import ./press_rules { is_within, setup_after }
 import ./schedule { Schedule, listed_order, takes_at_least }
 import ./shop { Shop }
 
@@ -21,6 +22,9 @@ pub fn write<E>(shop: Shop, schedule: Schedule, add: fn([u8]) fails E) {
   width = "{shop.jobs.size}".size + 2
   indent = " ".repeat(width + 2)
   for at, index in schedule.order {
+    invariant identical(press.shop, shop)
+    invariant press.loaded == setup_after(shop.start(), schedule.setups, at)
+
     job = shop.jobs[index]
     if at == 0 or shop.jobs[schedule.order[at - 1]].due != job.due {
       text.add("\nDue {zone.format("%A", job.due.start_of_day())} {job.due}\n")
@@ -49,5 +53,7 @@ pub fn comparison(listed_changes: Int, orders_scored: Int) -> Text {
 }
 
 fn list_inks(press: Press, names: [Text], set: InkSet) -> Text {
+  proved require is_within(set, press.loaded)
+
   press.locate(set).map(((station, ink)) => "{names[ink]} ({station})").join(", ")
 }

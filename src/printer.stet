@@ -1,0 +1,45 @@
+// What happens at the press when a printer follows a sheet's steps. Claims are stated in these
+// terms, which don't depend on how the program tracks the stations.
+import ./inks { Ink, InkSet }
+import ./shop { Shop }
+
+// Stations are numbered from 1. `washed` is none if the station was empty.
+pub data Step { station: Int, washed: Ink?, loaded: Ink }
+
+// What a station holds after the steps.
+pub spec fn ink_on(shop: Shop, steps: [Step], station: Int) -> Ink? {
+  if steps.last() is some(step) {
+    if step.station == station {
+      step.loaded
+    } else {
+      ink_on(shop, steps[..steps.size - 1], station)
+    }
+  } else if 1 <= station <= shop.loaded.size {
+    shop.loaded[station - 1]
+  } else {
+    none
+  }
+}
+
+// Each step names a station that the press has, and says to wash out just what's on it.
+pub spec fn can_follow(shop: Shop, steps: [Step]) -> Bool {
+  every i, step in steps {
+    1 <= step.station <= shop.stations and step.washed == ink_on(shop, steps[..i], step.station)
+  }
+}
+
+pub spec fn washes(steps: [Step]) -> Int { steps.count(step => step.washed is not none) }
+
+// `places` lists just the inks of the set, each after the station that it's on.
+pub spec fn finds(shop: Shop, steps: [Step], set: InkSet, places: [(Int, Ink)]) -> Bool {
+  (every place in places {
+    has_bit(set, place.1)
+      and 1 <= place.0 <= shop.stations
+      and ink_on(shop, steps, place.0) == place.1
+  })
+    and every ink: Ink {
+      if has_bit(set, ink) {
+        any place in places { place.1 == ink }
+      }
+    }
+}
