@@ -1,0 +1,100 @@
+// The sheet's wording, with a method for each kind of line. A line can only be added where it's
+// proved true for a printer who has followed the lines above it.
+import printf
+import time
+import zone
+import ./inks { Ink }
+import ./printer { Step, can_follow, finds, washes }
+import ./schedule { Schedule }
+import ./shop { Job, Shop }
+
+pub type Page {
+  text: Text,  // The lines that haven't been passed on yet.
+  ink_names: List<Text>,
+  indent: Text,
+  pub readonly so_far: ProofOnly<Progress>,
+}
+
+// What the lines so far have told the printer to do. `job` is the one that's being set up.
+pub spec data Progress {
+  shop: Shop,
+  steps: List<Step> = [],
+  job: Job? = none,
+  printed: List<Job> = [],
+}
+
+pub spec fn Progress.after_printing(self) -> Progress {
+  job = @job else return self
+  Progress { ..self, job: none, printed: @printed + [job] }
+}
+
+pub spec fn Progress.has_printed(self, order: [Size]) -> Bool {
+  @printed.size == order.size and every i, job in @printed { @shop.jobs.get(order[i]) == job }
+}
+
+pub fn Page.new(shop: Shop, start: [(Int, Ink)]) -> Page {
+  proved require finds(shop, [], shop.start(), start)
+  claim identical(result.so_far, Progress { shop })
+
+  ink_names = shop.ink_names.map(name => printf.replace_control_chars(name))
+  title = "Run sheet: {shop.jobs.size.with_noun("job")} on {shop.stations.with_noun("station")}"
+  loaded = if start.is_empty() { "an empty press" } else { list_inks(ink_names, start) }
+  Page {
+    text: "{title}\nStart with {loaded}\n",
+    ink_names,
+    indent: " ".repeat("  {shop.jobs.size}. ".size),
+    so_far: proof_only(Progress { shop }),
+  }
+}
+
+pub fn Page.add_day(edit self, due: time.Date) {
+  claim identical(@so_far, old @so_far)
+
+  @text.add("\nDue {zone.format("%A", due.start_of_day())} {due}\n")
+}
+
+pub fn Page.add_job(edit self, number: Int, job: Job) {
+  proved require @so_far.job is none and number == @so_far.printed.size + 1
+  claim identical(@so_far, Progress { ..old @so_far, job })
+
+  @text.add("{"{number}. ".pad_start(@indent.size)}{printf.replace_control_chars(job.name)}\n")
+  @so_far = proof_only(Progress { ..@so_far, job })
+}
+
+pub fn Page.add_steps(edit self, steps: [Step]) {
+  proved require can_follow(@so_far.shop, @so_far.steps + steps)
+  claim identical(@so_far, Progress { ..old @so_far, steps: old @so_far.steps + steps })
+
+  for step in steps {
+    @text.add("{@indent}Station {step.station}: ")
+    if step.washed is some(ink) { @text.add("wash out {@ink_names[ink]}, ") }
+    @text.add("load {@ink_names[step.loaded]}\n")
+  }
+
+  @so_far = proof_only(Progress { ..@so_far, steps: @so_far.steps + steps })
+}
+
+pub fn Page.add_print(edit self, places: [(Int, Ink)]) {
+  proved require @so_far.job is some(job) and finds(@so_far.shop, @so_far.steps, job.inks, places)
+  claim identical(@so_far, (old @so_far).after_printing())
+
+  @text.add("{@indent}Print with {list_inks(@ink_names, places)}\n")
+  @so_far = proof_only(@so_far.after_printing())
+}
+
+pub fn Page.add_total(edit self, schedule: Schedule) {
+  proved require @so_far.has_printed(schedule.order) and schedule.changes == washes(@so_far.steps)
+
+  @text.add("\n{schedule.changes.with_noun("ink change")}\n")
+}
+
+pub fn Page.pass_on<E>(edit self, add: fn([u8]) fails E) {
+  claim identical(@so_far, old @so_far)
+
+  add(@text)
+  @text.clear()
+}
+
+fn list_inks(names: [Text], places: [(Int, Ink)]) -> Text {
+  places.map(((station, ink)) => "{names[ink]} ({station})").join(", ")
+}
