@@ -5,7 +5,11 @@
 // record which inks could still have been kept, and the first jobs to ask for them get them. That
 // works just as well from the last job backward.
 import ./inks { InkSet, max_inks }
+import ./masks { after_job, is_stack, keepable, last_within, limit, source }
+import ./press_rules { is_within }
 import ./ring { Ring, zero_lanes }
+
+part proofs/stack
 
 pub type InkCount = Int where 0 <= it <= max_inks
 
@@ -47,10 +51,21 @@ inline fn keep_one_by_one<n>(
   stations: InkCount,
   need: InkSet,
 ) -> InkCount {
+  proved require is_stack(stack), need.count_ones() <= stations <= n
+  claim result == keepable(old stack, need) and stack[..] == after_job(old stack, stations, need)
+
   // The last mask has the previous job's inks, which stay without taking a free station.
   var kept = need & stack[n - 1], waiting = need & stack[0] & ~stack[n - 1]
+  proof keeping_is_free(stack, need, need & ~waiting)
   while waiting != 0 {
+    invariant is_within(waiting, need) and kept & waiting == 0
+    invariant has_kept(old stack, need & ~waiting, stack, kept.count_ones())
+
     lowest = waiting & ~(waiting - 1)
+    spec was = stack
+    spec done = need & ~waiting
+    spec count = kept.count_ones()
+    proof taking_lowest(need, waiting, kept, stack[0], lowest)
     waiting ^= lowest
 
     // An ink earlier in this loop may have taken the last free station.
@@ -61,12 +76,22 @@ inline fn keep_one_by_one<n>(
     var next = copy stack
     for k in 0..n - 1 { next[k] = stack[k + 1] }
     for k in 0..n {
+      invariant every t in 0..n {
+        stack[t] == if t < k { shifted(was, lowest, t) } else { was[t] }
+      }
+
       stack[k] = if ink & ~next[k] != 0 { next[k] } else { stack[k] }
     }
+
+    proof keeping_one_more(old stack, done, lowest, was, stack, count)
   }
 
   free = stations - need.count_ones()
+  spec all_kept = stack
   for k in 0..n {
+    invariant every t in 0..k { stack[t] == after_job(old stack, stations, need)[t] }
+    invariant every t in k..n { stack[t] == all_kept[t] }
+
     stack[k] = need | (if k < free { stack[k] } else { 0 })
   }
 
@@ -76,15 +101,30 @@ inline fn keep_one_by_one<n>(
 // Mask k has some count of the job's inks, and at most k others can be kept. So the number kept is
 // the lowest count + k, and keeping them leaves the last mask with each sum from there up.
 inline fn keep_by_counts<n>(edit stack: [InkSet; n], stations: InkCount, need: InkSet) -> InkCount {
+  proved require is_stack(stack), need.count_ones() <= stations <= n
+  claim result == keepable(old stack, need) and stack[..] == after_job(old stack, stations, need)
+
   var by_sum = [InkSet(0); 2 * n], kept = n
   for k in 0..n {
+    invariant keepable(stack, need) <= kept and every j in 0..k { kept <= limit(stack, need, j) }
+    invariant every bound in 0..2 * n {
+      last = last_within(stack, need, bound, k)
+      if last >= 0 and limit(stack, need, last) == bound { by_sum[bound] == stack[last] }
+    }
+
     sum = (stack[k] & need).count_ones() + k
     by_sum[sum] = stack[k]
     kept = min(kept, sum)
   }
 
   free = stations - need.count_ones()
+  prove every t in 0..free { by_sum[kept + t] == stack[source(stack, need, t)] } by {
+    masks.source_is_exact(stack, need, t)
+  }
+
   for k in 0..n {
+    invariant every t in 0..k { stack[t] == after_job(old stack, stations, need)[t] }
+
     stack[k] = need | (if k < free { by_sum[kept + k] } else { 0 })
   }
 
