@@ -236,3 +236,13 @@ pub proof fn source_is_exact(masks: [InkSet], set: InkSet, t: Int) {
     prove limit(masks, set, k + 1) <= limit(masks, set, k) + 1
   }
 }
+
+pub proof fn across_is_at_most_size(ours: [InkSet], theirs: [InkSet]) {
+  require is_stack(ours), theirs.size > 0
+  claim across(ours, theirs) <= ours.size
+  claim any k in 0..ours.size { pair_limit(ours, theirs, k, 0) <= ours.size }
+
+  k = source(ours, u64.max_value(), 0)
+  prove (ours[k] & theirs[0]).count_ones() <= ours[k].count_ones()
+  prove pair_limit(ours, theirs, k, 0) <= limit(ours, u64.max_value(), k)
+}

@@ -108,6 +108,8 @@ const beyond_limits: [[u8; 128]; 17] =
   tabulate((free, at) => u8(max(at / 8 - free - at % 8 + 1, 0)))
 
 pub inline fn bytes_of(words: [u64; 8]) -> [u8; 64] {
+  claim every at in 0..64 { result[at] == byte_of(words[at / 8], at % 8) }
+
   var bytes = [u8(0); 64]
   for at in 0..64 { bytes[at] = u8.wrap(words[at / 8] >> (8 * (at % 8))) }
   bytes
@@ -115,8 +117,12 @@ pub inline fn bytes_of(words: [u64; 8]) -> [u8; 64] {
 
 // Has bit k set if row[k] is 0, for the first eight lanes.
 pub inline fn zero_lanes<n>(row: [u64; n]) -> u8 {
+  claim every k in 0..8 { has_bit(result, k) == (row[k] == 0) }
+
   var found: u8 = 0
   for k in 0..8 {
+    invariant every j in 0..8 { has_bit(found, j) == (j < k and row[j] == 0) }
+
     found |= if row[k] == 0 { u8(1) << k } else { 0 }
   }
 

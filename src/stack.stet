@@ -5,7 +5,7 @@
 // record which inks could still have been kept, and the first jobs to ask for them get them. That
 // works just as well from the last job backward.
 import ./inks { InkSet, max_inks }
-import ./masks { after_job, is_stack, keepable, last_within, limit, source }
+import ./masks { across, after_job, is_stack, keepable, last_within, limit, pair_limit, source }
 import ./press_rules { is_within }
 import ./ring { Ring, zero_lanes }
 
@@ -144,42 +144,132 @@ pub inline fn Stack.kept_across(self, other: Stack<n, method>) -> InkCount {
 
 // Works out 8 by 8 limits at a time, a byte each. The lowest has k + l below n.
 inline fn least_of_all_masks<n>(ours: [InkSet; n], theirs: [InkSet; n]) -> InkCount {
+  proved require is_stack(ours)
+  claim result == across(ours, theirs)
+
+  proof masks.across_is_at_most_size(ours, theirs)
   var least = [u8(max_inks); 64]
   for our_part in 0..n / 8 {
-    for their_part in 0..n / 8 - our_part {
-      var shared = [u64(0); 8]
-      for k in 0..8 {
-        for l in 0..8 {
-          count = (ours[8 * our_part + k] & theirs[8 * their_part + l]).count_ones()
-          shared[l] = (shared[l] >> 8) | (u64(count) << 56)
-        }
-      }
+    invariant has_limits(ours, theirs, least, our_part, 0)
 
-      counts = ring.bytes_of(shared)
+    for their_part in 0..n / 8 - our_part {
+      invariant has_limits(ours, theirs, least, our_part, their_part)
+
+      counts = shared_counts(ours, theirs, our_part, their_part)
+      spec was = least
       for at in 0..64 {
+        invariant every i in 0..64 {
+          least[i]
+            == if i < at {
+              min(Int(was[i]), block_limit(ours, theirs, our_part, their_part, i))
+            } else {
+              Int(was[i])
+            }
+        }
+
         least[at] = min(least[at], counts[at] + u8(8 * (our_part + their_part) + at / 8 + at % 8))
       }
+
+      proof adding_a_block(ours, theirs, was, least, our_part, their_part)
     }
   }
 
   var lowest = u8(max_inks)
-  for at in 0..64 { lowest = min(lowest, least[at]) }
+  for at in 0..64 {
+    invariant lowest >= across(ours, theirs) and every i in 0..at { lowest <= least[i] }
+
+    lowest = min(lowest, least[at])
+  }
+
+  proof other_blocks_are_no_lower(ours, theirs, least, lowest)
   lowest
+}
+
+// Byte 8l + k counts the inks that mask k of our part shares with mask l of theirs.
+inline fn shared_counts<n>(
+  ours: [InkSet; n],
+  theirs: [InkSet; n],
+  our_part: Size,
+  their_part: Size,
+) -> [u8; 64] {
+  proved require our_part < n / 8, their_part < n / 8
+  claim every at in 0..64 {
+    result[at] == (ours[8 * our_part + at % 8] & theirs[8 * their_part + at / 8]).count_ones()
+  }
+
+  var shared = [u64(0); 8]
+  for k in 0..8 {
+    invariant every lane in 0..8 {
+      has_counts(shared[lane], ours, 8 * our_part, k, theirs[8 * their_part + lane])
+    }
+
+    for l in 0..8 {
+      invariant every lane in 0..8 {
+        has_counts(
+          shared[lane],
+          ours,
+          8 * our_part,
+          k + Int(lane < l),
+          theirs[8 * their_part + lane],
+        )
+      }
+
+      count = (ours[8 * our_part + k] & theirs[8 * their_part + l]).count_ones()
+      proof shifting_in(shared[l], u64(count))
+      shared[l] = (shared[l] >> 8) | (u64(count) << 56)
+    }
+  }
+
+  ring.bytes_of(shared)
 }
 
 // Without vectors that count bits, it's faster to leave out the masks that repeat.
 inline fn least_of_new_masks<n>(ours: [InkSet; n], theirs: [InkSet; n]) -> InkCount {
+  proved require is_stack(ours)
+  claim result == across(ours, theirs)
+
+  proof masks.across_is_at_most_size(ours, theirs)
   var least = max_inks, rows = new_masks(ours)
   columns = new_masks(theirs)
   while rows != 0 {
+    invariant least >= across(ours, theirs) and every i in 0..64 {
+      if has_bit(rows, i) { is_new(ours, i) }
+    }
+
+    invariant every i in 0..n {
+      every j in 0..n {
+        if is_new(ours, i) and is_new(theirs, j) and not has_bit(rows, i) {
+          least <= pair_limit(ours, theirs, i, j)
+        }
+      }
+    }
+
+    proof inks.without_lowest(rows)
+    spec earlier = least
     k = rows.trailing_zeros()
     rows &= rows - 1
     var rest = columns
     while rest != 0 {
+      invariant across(ours, theirs) <= least <= earlier
+      invariant every j in 0..64 {
+        if has_bit(rest, j) {
+          is_new(theirs, j)
+        } else {
+          not is_new(theirs, j) or least <= pair_limit(ours, theirs, k, j)
+        }
+      }
+
+      proof inks.without_lowest(rest)
       l = rest.trailing_zeros()
       rest &= rest - 1
       least = min(least, k + l + (ours[k] & theirs[l]).count_ones())
     }
+  }
+
+  prove every k in 0..n {
+    every l in 0..n { least <= pair_limit(ours, theirs, k, l) }
+  } by {
+    repeats_are_no_lower(ours, theirs, least, k, l)
   }
 
   least
@@ -187,15 +277,33 @@ inline fn least_of_new_masks<n>(ours: [InkSet; n], theirs: [InkSet; n]) -> InkCo
 
 // Has a bit for each mask that isn't just the one before it again.
 inline fn new_masks<n>(stack: [InkSet; n]) -> u64 {
+  claim every k in 0..64 { has_bit(result, k) == is_new(stack, k) }
+
   var found: u64 = 1
-  for k in 1..n { found |= u64(Int(stack[k] != stack[k - 1])) << k }
+  for k in 1..n {
+    invariant every j in 0..64 { has_bit(found, j) == (j < k and is_new(stack, j)) }
+
+    proof set_bit_if(found, k, stack[k] != stack[k - 1])
+    found |= u64(Int(stack[k] != stack[k - 1])) << k
+  }
+
   found
 }
 
 pub inline fn differ<n>(a: [InkSet; n], b: [InkSet; n]) -> Bool {
+  claim result == (a != b)
+
   var difference = [InkSet(0); 8]
   for part in 0..n / 8 {
-    for k in 0..8 { difference[k] |= a[8 * part + k] ^ b[8 * part + k] }
+    invariant (every lane in 0..8 { difference[lane] == 0 })
+      == every i in 0..8 * part { a[i] == b[i] }
+
+    for k in 0..8 {
+      invariant (every lane in 0..8 { difference[lane] == 0 })
+        == every i in 0..8 * part + k { a[i] == b[i] }
+
+      difference[k] |= a[8 * part + k] ^ b[8 * part + k]
+    }
   }
 
   zero_lanes(difference) != 0xff

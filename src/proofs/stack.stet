@@ -1,4 +1,4 @@
-// Why keeping a job's inks one by one comes to the same as keeping them all at once.
+// Why the stack's shortcuts give the answers that masks.stet defines.
 part of stack
 
 // Keeping all that it could of `done` kept `count` inks, and turned the masks `first` into `now`.
@@ -116,4 +116,98 @@ proof fn counts_one_more(mask: InkSet, done: InkSet, ink: InkSet) {
 proof fn is_outside(ink: InkSet, outer: InkSet, inner: InkSet) {
   require is_one_ink(ink)
   claim (ink & outer & ~inner != 0) == (ink & outer != 0 and ink & inner == 0)
+}
+
+spec fn block_limit(
+  ours: [InkSet],
+  theirs: [InkSet],
+  our_part: Int,
+  their_part: Int,
+  at: Int,
+) -> Int {
+  pair_limit(ours, theirs, 8 * our_part + at % 8, 8 * their_part + at / 8)
+}
+
+// `least` has the lowest limits of the 8 by 8 blocks that come before this one.
+spec fn has_limits(
+  ours: [InkSet],
+  theirs: [InkSet],
+  least: [u8; 64],
+  our_part: Int,
+  their_part: Int,
+) -> Bool {
+  (every at in 0..64 { least[at] >= across(ours, theirs) }) and every k in 0..ours.size {
+    every l in 0..theirs.size {
+      if (k / 8 < our_part and k / 8 + l / 8 < ours.size / 8)
+          or (k / 8 == our_part and l / 8 < their_part) {
+        least[l % 8 * 8 + k % 8] <= pair_limit(ours, theirs, k, l)
+      }
+    }
+  }
+}
+
+proof fn adding_a_block(
+  ours: [InkSet],
+  theirs: [InkSet],
+  was: [u8; 64],
+  least: [u8; 64],
+  our_part: Int,
+  their_part: Int,
+) {
+  require 0 <= our_part < ours.size / 8, 0 <= their_part < theirs.size / 8
+  require has_limits(ours, theirs, was, our_part, their_part)
+  require every at in 0..64 {
+    least[at] == min(Int(was[at]), block_limit(ours, theirs, our_part, their_part, at))
+  }
+
+  claim has_limits(ours, theirs, least, our_part, their_part + 1)
+}
+
+proof fn other_blocks_are_no_lower(ours: [InkSet], theirs: [InkSet], least: [u8; 64], lowest: Int) {
+  require is_stack(ours), ours.size == theirs.size, ours.size % 8 == 0
+  require has_limits(ours, theirs, least, ours.size / 8, 0),
+    every at in 0..64 { lowest <= least[at] }
+  claim lowest <= across(ours, theirs)
+
+  masks.across_is_at_most_size(ours, theirs)
+  prove lowest <= ours.size
+  prove every k in 0..ours.size {
+    every l in 0..theirs.size { lowest <= pair_limit(ours, theirs, k, l) }
+  }
+}
+
+// The word's top bytes count what `other` shares with each of the `done` masks from `first` on.
+spec fn has_counts(word: u64, ours: [InkSet], first: Int, done: Int, other: InkSet) -> Bool {
+  require 0 <= first, 0 <= done <= 8, first + done <= ours.size
+
+  every at in 8 - done..8 {
+    byte_of(word, at) == (ours[first + at + done - 8] & other).count_ones()
+  }
+}
+
+proof fn shifting_in(word: u64, byte: u64) {
+  require byte < 256
+  claim byte_of((word >> 8) | (byte << 56), 7) == byte
+  claim every at in 0..7 {
+    byte_of((word >> 8) | (byte << 56), at) == byte_of(word, at + 1)
+  }
+}
+
+spec fn is_new(stack: [InkSet], k: Int) -> Bool {
+  k == 0 or (0 < k < stack.size and stack[k] != stack[k - 1])
+}
+
+proof fn repeats_are_no_lower(ours: [InkSet], theirs: [InkSet], least: Int, k: Int, l: Int) {
+  require 0 <= k < ours.size, 0 <= l < theirs.size
+  require every i in 0..ours.size {
+    every j in 0..theirs.size {
+      if is_new(ours, i) and is_new(theirs, j) { least <= pair_limit(ours, theirs, i, j) }
+    }
+  }
+
+  decreases k + l
+  claim least <= pair_limit(ours, theirs, k, l)
+
+  if not is_new(ours, k) { repeats_are_no_lower(ours, theirs, least, k - 1, l) }
+  if not is_new(theirs, l) { repeats_are_no_lower(ours, theirs, least, k, l - 1) }
 }
