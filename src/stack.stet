@@ -5,7 +5,9 @@
 // record which inks could still have been kept, and the first jobs to ask for them get them. That
 // works just as well from the last job backward.
 import ./inks { InkSet, max_inks }
-import ./masks { across, after_job, is_stack, keepable, last_within, limit, pair_limit, source }
+import ./masks {
+  across, after_job, is_stack, keepable, last_within, limit, pair_limit, source, stays_a_stack,
+}
 import ./press_rules { is_within }
 import ./ring { Ring, zero_lanes }
 
@@ -24,15 +26,35 @@ pub const by_ring = 1
 pub type Stack<n, method> { ring: Ring<n> }
 
 pub inline fn of<n, method>(masks: [InkSet; n]) -> Stack<n, method> {
+  claim result.in_order() == masks[..]
+
   Stack { ring: ring.of(masks) }
 }
 
+pub spec fn Stack.in_order(self) -> [InkSet] {
+  if method == by_loop { @ring.lanes[..] } else { @ring.in_order() }
+}
+
 pub inline fn Stack.masks(self) -> [InkSet; n] {
+  claim result[..] == @in_order()
+
   if method == by_loop { @ring.lanes } else { @ring.masks() }
+}
+
+// A stack of `size` masks can run the job by this method.
+pub spec fn can_take(size: Int, method: Int, stations: Int, need: InkSet) -> Bool {
+  need.count_ones() <= stations <= size
+    and (method == by_loop
+      or (method == by_ring and size <= 16 and need.count_ones() <= ring.max_job_size))
 }
 
 // Moves the masks past one job, and returns how many of its inks were kept for it.
 pub inline fn Stack.run_job(edit self, stations: InkCount, need: InkSet) -> InkCount {
+  proved require is_stack(@in_order()), can_take(n, method, stations, need)
+  claim result == keepable((old self).in_order(), need)
+  claim @in_order() == after_job((old self).in_order(), stations, need) and is_stack(@in_order())
+
+  proof stays_a_stack(@in_order(), stations, need)
   if method == by_ring { return @ring.run_job(stations, need) }
 
   var masks = @masks()
@@ -135,6 +157,9 @@ inline fn keep_by_counts<n>(edit stack: [InkSet; n], stations: InkCount, need: I
 // ran backward. At most k of them can be outside mask k of a stack. So every pair of masks sets a
 // limit, which is k + l + the inks that they share, and the lowest limit can always be reached.
 pub inline fn Stack.kept_across(self, other: Stack<n, method>) -> InkCount {
+  proved require is_stack(@in_order())
+  claim result == across(@in_order(), other.in_order())
+
   if method == by_loop {
     least_of_new_masks(@masks(), other.masks())
   } else {

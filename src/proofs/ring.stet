@@ -1,0 +1,149 @@
+// Why each lane of the ring ends up with the mask that masks.stet defines.
+part of ring
+
+spec fn are_choices(choices: [u8], stack: [InkSet], need: InkSet) -> Bool {
+  stack.size >= 8
+    and choices.size == 8 * stack.size
+    and choices.size <= 128
+    and every at in 0..choices.size { choices[at] == (stack[mask_at(at)] & need).count_ones() }
+}
+
+// The word has a byte for each of 8 masks from `first` on, which is 0 if its limit is over `bound`.
+spec fn marks(word: u64, stack: [InkSet], need: InkSet, first: Int, bound: Int) -> Bool {
+  every j in 0..8 {
+    (byte_of(word, j) != 0) == (limit(stack, need, first + j) <= bound)
+  }
+}
+
+// The highest byte that isn't 0, or -1.
+spec fn top_byte(word: u64) -> Int {
+  opaque
+
+  claim result == 7 - word.leading_zeros() / 8
+  claim -1 <= result < 8 and (result == -1) == (word == 0)
+  claim every j in 0..8 {
+    if j >= result { (byte_of(word, j) != 0) == (j == result) }
+  }
+
+  7 - word.leading_zeros() / 8
+}
+
+spec fn chosen(lane: Int, fits: u64) -> Int { max(lane - 7, 0) + top_byte(fits) }
+
+spec fn is_chosen(mask: InkSet, stack: [InkSet], lane: Int, fits: u64) -> Bool {
+  chosen(lane, fits) < 0 or stack.get(chosen(lane, fits)) == mask
+}
+
+spec fn new_lane(lane: Int, fits: u64, beyond: u64, moved: InkSet, need: InkSet) -> InkSet {
+  if (lane < 8 and fits == 0) or beyond != 0 { need } else { need | moved }
+}
+
+proof fn lane_is_right(
+  stack: [InkSet],
+  stations: Int,
+  need: InkSet,
+  lane: Int,
+  fits: u64,
+  beyond: u64,
+  moved: InkSet,
+) {
+  require need.count_ones() <= min(stations, max_job_size), stack.size >= 8, 0 <= lane < stack.size
+  require marks(fits, stack, need, max(lane - 7, 0), lane), is_chosen(moved, stack, lane, fits)
+  require marks(beyond, stack, need, 0, lane - (stations - need.count_ones()))
+  claim lane >= 8 or (fits == 0) == (lane < keepable(stack, need))
+  claim new_lane(lane, fits, beyond, moved, need)
+    == mask_after(stack, stations, need, lane - keepable(stack, need))
+
+  // A job has at most 8 inks, so one of the first 8 masks has the lowest limit.
+  kept = keepable(stack, need)
+  prove every k in 0..stack.size { k <= limit(stack, need, k) <= k + max_job_size } by {
+    prove (stack[k] & need).count_ones() <= need.count_ones()
+  }
+
+  tight = if source(stack, need, 0) < 8 { source(stack, need, 0) } else { 0 }
+  prove limit(stack, need, tight) == kept
+  prove (byte_of(beyond, tight) != 0) == (top_byte(beyond) >= 0)
+  prove lane >= 8 or (byte_of(fits, tight) != 0) == (top_byte(fits) >= 0)
+  if lane >= kept {
+    first = max(lane - 7, 0)
+    right = source(stack, need, lane - kept)
+    prove chosen(lane, fits) >= 0 and limit(stack, need, chosen(lane, fits)) <= lane
+    prove right <= lane
+    prove right < first or byte_of(fits, right - first) != 0
+    prove chosen(lane, fits) == right
+  }
+}
+
+proof fn counting_low_bits(bits: u8, count: Int) {
+  require 0 <= count <= 8, every k in 0..8 { has_bit(bits, k) == (k < count) }
+  claim bits.count_ones() == count
+}
+
+proof fn packing(low: u64, high: u64) {
+  require low < 256, high < 256
+  claim byte_of(low, 0) == low
+    and byte_of(low | (high << 8), 0) == low
+    and byte_of(low | (high << 8), 1) == high
+}
+
+// A proof can't work out a table, so the build goes through each one, and a lemma cites the answer.
+const lanes_are_right = check_lanes(lane_of_mask, last_choice)
+const counts_are_right = check_counts(count_in_8, count_in_16)
+const limits_are_right = check_limits(fit_limits, beyond_limits)
+
+fn check_lanes(lanes: [[u64; 16]; turns], last: [[u64; 16]; turns]) -> Bool {
+  every turn in 0..turns {
+    every k in 0..16 {
+      lanes[turn][k] == u64(k + turn) and last[turn][k] == u64(8 * (max(k, 7) + turn) + 7)
+    }
+  }
+}
+
+fn check_counts(in_8: [[u8; 128]; turns], in_16: [[u8; 128]; turns]) -> Bool {
+  every turn in 0..turns {
+    every at in 0..128 {
+      in_8[turn][at] == count_of((mask_at(at) + turn) % 8)
+        and in_16[turn][at] == count_of((mask_at(at) + turn) % 16)
+    }
+  }
+}
+
+fn check_limits(fit: [u8; 128], beyond: [[u8; 128]; 17]) -> Bool {
+  every free in 0..17 {
+    every at in 0..128 {
+      fit[at] == max(at / 8 - mask_at(at) + 1, 0)
+        and beyond[free][at] == max(at / 8 - free - at % 8 + 1, 0)
+    }
+  }
+}
+
+proof fn lane_table(turn: Turn) {
+  claim every k in 0..16 { lane_of_mask[turn][k] == k + turn }
+
+  prove lanes_are_right
+}
+
+proof fn going_back(turn: Turn, lane: Int, fits: u64) {
+  require 0 <= lane < 16
+  claim chosen(lane, fits) < 0
+    or (last_choice[turn][lane] -% u64(fits.leading_zeros())) >> 3 == chosen(lane, fits) + turn
+
+  prove lanes_are_right
+  prove last_choice[turn][lane] == 8 * (max(lane, 7) + turn) + 7
+}
+
+proof fn count_tables(turn: Turn, at: Int) {
+  require 0 <= at < 128
+  claim count_in_8[turn][at] == count_of((mask_at(at) + turn) % 8)
+  claim count_in_16[turn][at] == count_of((mask_at(at) + turn) % 16)
+
+  prove counts_are_right
+}
+
+proof fn limit_tables(free: Int, at: Int) {
+  require 0 <= free <= 16, 0 <= at < 128
+  claim fit_limits[at] == max(at / 8 - mask_at(at) + 1, 0)
+  claim beyond_limits[free][at] == max(at / 8 - free - at % 8 + 1, 0)
+
+  prove limits_are_right
+}
