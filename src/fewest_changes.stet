@@ -74,7 +74,7 @@ pub proof fn no_plan_does_better(
 }
 
 // Every ink that has been loaded, counting the starting ones, is either washed out or still there.
-spec fn loads(start: InkSet, setups: [InkSet], jobs: Int) -> Int {
+pub spec fn loads(start: InkSet, setups: [InkSet], jobs: Int) -> Int {
   changes(start, setups, jobs) + setup_after(start, setups, jobs).count_ones()
 }
 
@@ -154,7 +154,7 @@ proof fn one_job(
 }
 
 // How much `loads` goes up from one setup to the next.
-spec fn added(before: InkSet, after: InkSet) -> Int {
+pub spec fn added(before: InkSet, after: InkSet) -> Int {
   (before & ~after).count_ones() + after.count_ones() - before.count_ones()
 }
 
@@ -162,7 +162,7 @@ proof fn gains_at_most_it_adds(before: InkSet, after: InkSet, set: InkSet) {
   claim (after & set).count_ones() <= (before & set).count_ones() + added(before, after)
 }
 
-proof fn gains_all_it_adds(before: InkSet, after: InkSet, set: InkSet) {
+pub proof fn gains_all_it_adds(before: InkSet, after: InkSet, set: InkSet) {
   require is_within(after & ~before, set), is_within(before & set, after)
   claim (after & set).count_ones() == (before & set).count_ones() + added(before, after)
 }
@@ -184,7 +184,7 @@ proof fn only_washes_when_full(
   prove before.count_ones() <= (before | needs[last]).count_ones()
 }
 
-proof fn needed_from_front(needs: [InkSet], from: Int, to: Int) {
+pub proof fn needed_from_front(needs: [InkSet], from: Int, to: Int) {
   require 0 <= from < to <= needs.size
   claim needed(needs, from, to) == needs[from] | needed(needs, from + 1, to)
 

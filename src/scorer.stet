@@ -9,6 +9,7 @@
 import ./inks { InkSet }
 import ./moves { Move, max_places }
 import ./ring
+import ./score
 import ./stack { InkCount, Stack }
 
 pub type Scorer<n, method> {
