@@ -1,6 +1,8 @@
 // The small edits to an order that the search tries. Each stays within one due day.
 import random
 
+part proofs/moves
+
 // No move covers more jobs than this, so it takes no longer to score on a very full day.
 pub const max_span = 48
 
@@ -10,9 +12,14 @@ const max_block = 4
 // The positions from..end in an order, whose jobs have the same due day.
 pub data Day { from: Size, end: Size } where from + 2 <= end
 
+pub spec fn Day.is_one_day<T: Equal>(self, due_days: [T]) -> Bool {
+  @end <= due_days.size and every at in @from..@end { due_days[at] == due_days[@from] }
+}
+
 // Rearranges the jobs at from..end. Its kind is a row in a table, since a processor can't predict
 // a branch on a random choice.
-pub data Move { from: Size, end: Size, layout: Size }
+pub type Move { pub readonly from: Size, pub readonly end: Size, layout: Size }
+  claim @layout < layout_count and @end - @from == span_of(@layout) and @from % 2 == @layout % 2
 
 // A move's places are counted from the start of the pair of jobs that it begins in.
 pub const max_places = 64
@@ -25,16 +32,32 @@ const kinds = 2 + 2 * max_block
 const layouts = all_layouts()
 const layout_count = (max_span - 1) * kinds * 2
 
-fn all_layouts() -> [[Place; max_places]; layout_count] {
+type Layouts { rows: [[Place; max_places]; layout_count] }
+  claim every row in 0..layout_count { is_shuffle(@rows[row], row % 2, span_of(row)) }
+
+fn span_of(row: Size) -> Int { 2 + row / 2 / kinds }
+
+// The places in the span are shuffled, and the others are left alone.
+spec fn is_shuffle(places: [Place], start: Int, size: Int) -> Bool {
+  places.all_distinct(place => place) and every at, place in places {
+    if start <= at < start + size { start <= place < start + size } else { place == at }
+  }
+}
+
+fn all_layouts() -> Layouts {
   var rows = [[Place(0); max_places]; layout_count]
   for row in 0..layout_count {
-    rows[row] = layout(2 + row / 2 / kinds, row / 2 % kinds, row % 2)
+    invariant every done in 0..row { is_shuffle(rows[done], done % 2, span_of(done)) }
+
+    rows[row] = layout(span_of(row), row / 2 % kinds, row % 2)
   }
 
-  rows
+  Layouts { rows }
 }
 
 fn layout(size: Int, kind: Int, start: Int) -> [Place; max_places] {
+  claim is_shuffle(result, start, size)
+
   var places = [Place(0); max_places]
   for place in 0..max_places { places[place] = u8(place) }
   edit span = places[start..start + size]
@@ -53,8 +76,14 @@ fn layout(size: Int, kind: Int, start: Int) -> [Place; max_places] {
 // Finds the days that have a choice of order. Each is listed once for each of its jobs, so that a
 // day that's picked at random gets its share of the search.
 pub fn open_days<T: Equal + Copy>(due_days: [T]) -> List<Day> {
+  claim every day in result { day.is_one_day(due_days) }
+
   var days = List<Day>(), from = 0
   for end in 1..=due_days.size {
+    invariant from < end
+      and every at in from..min(end, due_days.size) { due_days[at] == due_days[from] }
+    invariant every day in days { day.is_one_day(due_days) }
+
     if end < due_days.size and due_days[end] == due_days[from] { continue }
     if end - from >= 2 { days.grow_by(end - from, Day { from, end }) }
     from = end
@@ -64,6 +93,8 @@ pub fn open_days<T: Equal + Copy>(due_days: [T]) -> List<Day> {
 }
 
 pub inline fn Move.pick(edit rng: random.Rng, day: Day) -> Move {
+  claim day.from <= result.from and result.end <= day.end
+
   span = 2 + rng.below(min(day.end - day.from, max_span) - 1)
   from = day.from + rng.below(day.end - day.from - span + 1)
   block = 1 + rng.below(min(span - 1, max_block))
@@ -76,10 +107,36 @@ pub inline fn Move.pick(edit rng: random.Rng, day: Day) -> Move {
 pub inline fn Move.pairs(self) -> (Size, Size) { (@from / 2, (@end + 1) / 2) }
 
 // After the move, the job at place i is the one that was at places[i].
-pub inline fn Move.places(self) -> [Place] { layouts[@layout][..] }
+pub inline fn Move.places(self) -> [Place] { layouts.rows[@layout][..] }
+
+// The position that the job at `at` has come from.
+pub spec fn Move.origin(self, at: Int) -> Int {
+  opaque
+  spec place = at - @from / 2 * 2
+  claim if 0 <= place < max_places { result == @from / 2 * 2 + @places()[place] }
+  claim if @from <= at < @end { @from <= result < @end } else { result == at }
+
+  first = @from / 2 * 2
+  if first <= at < first + max_places { first + layouts.rows[@layout][at - first] } else { at }
+}
+
+// The order after the move.
+pub spec fn Move.applied<T: Exact>(self, order: [T]) -> [T] {
+  opaque
+
+  claim result.size == order.size
+  claim if @end <= order.size {
+    every at in 0..order.size { identical(result[at], order[@origin(at)]) }
+  }
+
+  if @end <= order.size { range_list(0, order.size).map(at => order[@origin(at)]) } else { order }
+}
 
 // `order` has an item for every job.
 pub inline fn Move.apply<T: Plain>(self, edit order: [T]) {
+  proved require @end <= order.size
+  claim identical(order, @applied(old order))
+
   edit rest = order[@from / 2 * 2..]
   size = @end - @from / 2 * 2
   places = @places()

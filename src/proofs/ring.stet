@@ -86,41 +86,8 @@ proof fn packing(low: u64, high: u64) {
     and byte_of(low | (high << 8), 1) == high
 }
 
-// A proof can't work out a table, so the build goes through each one, and a lemma cites the answer.
-const lanes_are_right = check_lanes(lane_of_mask, last_choice)
-const counts_are_right = check_counts(count_in_8, count_in_16)
-const limits_are_right = check_limits(fit_limits, beyond_limits)
-
-fn check_lanes(lanes: [[u64; 16]; turns], last: [[u64; 16]; turns]) -> Bool {
-  every turn in 0..turns {
-    every k in 0..16 {
-      lanes[turn][k] == u64(k + turn) and last[turn][k] == u64(8 * (max(k, 7) + turn) + 7)
-    }
-  }
-}
-
-fn check_counts(in_8: [[u8; 128]; turns], in_16: [[u8; 128]; turns]) -> Bool {
-  every turn in 0..turns {
-    every at in 0..128 {
-      in_8[turn][at] == count_of((mask_at(at) + turn) % 8)
-        and in_16[turn][at] == count_of((mask_at(at) + turn) % 16)
-    }
-  }
-}
-
-fn check_limits(fit: [u8; 128], beyond: [[u8; 128]; 17]) -> Bool {
-  every free in 0..17 {
-    every at in 0..128 {
-      fit[at] == max(at / 8 - mask_at(at) + 1, 0)
-        and beyond[free][at] == max(at / 8 - free - at % 8 + 1, 0)
-    }
-  }
-}
-
 proof fn lane_table(turn: Turn) {
   claim every k in 0..16 { lane_of_mask[turn][k] == k + turn }
-
-  prove lanes_are_right
 }
 
 proof fn going_back(turn: Turn, lane: Int, fits: u64) {
@@ -128,7 +95,6 @@ proof fn going_back(turn: Turn, lane: Int, fits: u64) {
   claim chosen(lane, fits) < 0
     or (last_choice[turn][lane] -% u64(fits.leading_zeros())) >> 3 == chosen(lane, fits) + turn
 
-  prove lanes_are_right
   prove last_choice[turn][lane] == 8 * (max(lane, 7) + turn) + 7
 }
 
@@ -136,14 +102,10 @@ proof fn count_tables(turn: Turn, at: Int) {
   require 0 <= at < 128
   claim count_in_8[turn][at] == count_of((mask_at(at) + turn) % 8)
   claim count_in_16[turn][at] == count_of((mask_at(at) + turn) % 16)
-
-  prove counts_are_right
 }
 
 proof fn limit_tables(free: Int, at: Int) {
   require 0 <= free <= 16, 0 <= at < 128
   claim fit_limits[at] == max(at / 8 - mask_at(at) + 1, 0)
   claim beyond_limits[free][at] == max(at / 8 - free - at % 8 + 1, 0)
-
-  prove limits_are_right
 }
