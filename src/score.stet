@@ -144,6 +144,44 @@ pub proof fn step_back(run: Run, at: Int) {
   claim run.kept_after(at) == run.kept_after(at + 1) + keepable(run.backward(at + 1), run.need(at))
 }
 
+pub proof fn same_before(run: Run, other: Run, at: Int) {
+  require other == Run { ..run, needs: other.needs },
+    every i in 0..at { other.need(i) == run.need(i) }
+  claim other.forward(at) == run.forward(at) and other.kept_before(at) == run.kept_before(at)
+
+  if at > 0 { same_before(run, other, at - 1) }
+}
+
+pub proof fn same_after(run: Run, other: Run, at: Int) {
+  require other == Run { ..run, needs: other.needs }, other.needs.size == run.needs.size
+  require every i in at..run.needs.size { other.need(i) == run.need(i) }
+  decreases run.needs.size - at
+  claim other.backward(at) == run.backward(at) and other.kept_after(at) == run.kept_after(at)
+
+  if at < run.needs.size { same_after(run, other, at + 1) }
+}
+
+pub proof fn same_in_any_order(run: Run, other: Run) {
+  require other == Run { ..run, needs: other.needs }, is_permutation(other.needs, run.needs)
+  claim other.most_changes() == run.most_changes()
+
+  ours = needed(run.needs, 0, run.needs.size)
+  theirs = needed(other.needs, 0, other.needs.size)
+  has_all_needed(run.needs, run.needs.size, ours)
+  has_all_needed(run.needs, run.needs.size, theirs)
+  has_all_needed(other.needs, other.needs.size, ours)
+  has_all_needed(other.needs, other.needs.size, theirs)
+  prove is_within(ours, theirs) and is_within(theirs, ours)
+  prove ours == theirs
+}
+
+proof fn has_all_needed(needs: [InkSet], to: Int, set: InkSet) {
+  require 0 <= to <= needs.size
+  claim is_within(needed(needs, 0, to), set) == every i in 0..to { is_within(needs[i], set) }
+
+  if to > 0 { has_all_needed(needs, to - 1, set) }
+}
+
 // The backward stack knows how many more inks the plan loads, from what's on the press now.
 proof fn counts_later_loads(run: Run, plan: [InkSet], at: Int) {
   require run.fits(),

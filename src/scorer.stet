@@ -6,11 +6,15 @@
 //
 // Jobs are taken in pairs, so that the two stacks always have as far to go, and only half as many
 // are stored. Pair p is the jobs 2p and 2p + 1.
+import ./fewest_changes { needed }
 import ./inks { InkSet }
+import ./masks { after_job, is_stack, keepable }
 import ./moves { Move, max_places }
 import ./ring
-import ./score
-import ./stack { InkCount, Stack }
+import ./score { Run, level }
+import ./stack { InkCount, Stack, can_take }
+
+part proofs/scorer
 
 pub type Scorer<n, method> {
   stations: InkCount,
@@ -19,11 +23,19 @@ pub type Scorer<n, method> {
   after: List<[InkSet; n]>,   // The backward stack at the same places.
   kept: List<Kept>,           // So is this.
   pub readonly changes: Int,
+  pub readonly run: ProofOnly<Run>,
 }
 
 // How many inks needn't be loaded. All that the order keeps is `across` at any one place, with
 // `forward` for the pairs before it and `backward` for the rest.
 data Kept { forward: u8 = 0, backward: u8 = 0, across: u8 = 0 }
+
+// All that's stored is right for the order as it now is.
+pub spec fn Scorer.is_current(self) -> Bool { @changes == @run.score() and @is_right_outside(0, 0) }
+
+pub spec fn after_move(run: Run, move: Move) -> Run {
+  Run { ..run, needs: move.applied(run.needs) }
+}
 
 pub simd fn new<n, method>(
   stations: InkCount,
@@ -36,6 +48,8 @@ pub simd fn new<n, method>(
     n <= 16 and every need in needs { need.count_ones() <= ring.max_job_size }
   }
 
+  claim result.is_current() and result.run == Run { stations, depth: n, start, needs }
+
   pairs = needs.size.ceil_div(2)
   var scorer: Scorer<n, method> = Scorer {
     stations,
@@ -44,11 +58,21 @@ pub simd fn new<n, method>(
     after: List.filled(pairs + 1, [InkSet(0); n]),
     kept: List.filled(pairs + 1, Kept {}),
     changes: 0,
+    run: proof_only(Run { stations, depth: n, start, needs }),
   }
 
+  prove scorer.before[0][..] == level(start, n) and scorer.after[pairs][..] == level(0, n)
+  proof score.level_is_stack(start, n)
+  proof score.level_is_stack(0, n)
   scorer.rescore(0, pairs)
   var used = start
-  for need in needs { used |= need }
+  for at, need in needs {
+    invariant used == start | needed(needs, 0, at)
+
+    used |= need
+  }
+
+  proof forward_counts_add_up(scorer)
 
   // Every load takes a wash, apart from those into empty stations, whose number no order alters.
   loads = needs.sum(need => need.count_ones()) - scorer.kept.sum(kept => Int(kept.forward))
@@ -58,54 +82,104 @@ pub simd fn new<n, method>(
 
 // Returns how many more changes there would be after the move. It's negative for a better order.
 pub inline fn Scorer.extra_changes(self, move: Move) -> Int {
+  proved require @is_current(), move.end <= @run.needs.size
+  claim result == after_move(@run, move).score() - @changes
+
   (first, end) = move.pairs()
+  spec moved = after_move(@run, move)
+  proof ends_are_unmoved(self, move, first, end)
   needs = @needs[2 * first..2 * first + max_places]
   places = move.places()[..2 * (end - first)]
   var forward = stack.of<n, method>(@before[first]), backward = stack.of<n, method>(@after[end])
   var extra = Int(@kept[first].across)
   for step, kept in @kept[first..end] {
+    spec low = 2 * first + step
+    spec high = 2 * end - step
+
+    invariant forward.in_order() == moved.forward(low) and is_stack(forward.in_order())
+    invariant backward.in_order() == moved.backward(high) and is_stack(backward.in_order())
+    invariant extra + moved.kept_before(low) + moved.kept_after(high)
+      == @run.kept(2 * first) - @run.kept_after(2 * (first + step)) + @run.kept_after(2 * end)
+
+    proof stored_backward(self, first + step)
+    proof score.step_back(moved, 2 * end - step - 1)
+    proof reads_moved_job(self, move, step)
+    proof reads_moved_job(self, move, places.size - 1 - step)
     extra += kept.backward
       - forward.run_job(@stations, needs[places[step]])
       - backward.run_job(@stations, needs[places[places.size - 1 - step]])
   }
 
+  proof score.stacks_can_meet_anywhere(@run, 2 * first)
+  proof score.stacks_can_meet_anywhere(moved, first + end)
   extra - forward.kept_across(backward)
 }
 
 // `extra_changes` is the move's score.
 pub inline fn Scorer.make(edit self, move: Move, extra_changes: Int) {
+  proved require @is_current(), move.end <= @run.needs.size
+  proved require extra_changes == after_move(@run, move).score() - @changes
+  claim @is_current() and @run == after_move(old @run, move)
+
+  (first, end) = move.pairs()
+  spec was = self
   move.apply(edit @needs)
   @changes += extra_changes
-  (first, end) = move.pairs()
+  @run = proof_only(after_move(@run, move))
+  proof only_the_move_is_stale(was, self, move, first, end)
   @rescore(first, end)
 }
 
 // Runs both stacks over the pairs first..end, and on until each is again what it was.
 inline fn Scorer.rescore(edit self, first: Size, end: Size) {
+  proved require first <= end < @kept.size, @is_right_outside(first, end)
+  proved require is_stack(@before[first]), is_stack(@after[end])
+  claim @is_right_outside(0, 0) and @run == old @run and @changes == old @changes
+
   pairs = @kept.size - 1
   var forward = stack.of<n, method>(@before[first]), high = first, high_changed = true
   var backward = stack.of<n, method>(@after[end]), low = end, low_changed = true
 
   // Each job has to wait for the one before, so two stacks take little longer than one.
   while high < pairs and low > 0 and (high < end or (high_changed & low_changed)) {
+    invariant low <= end and first <= high <= pairs and @has_shape() and @run == old @run
+    invariant @has_run_forward(forward, high, high_changed, end)
+    invariant @has_run_backward(backward, low, low_changed, first)
+    invariant @meets_outside(min(first, low), max(end, high + Int(high_changed)))
+
     high_changed = @run_forward(edit forward, high)
     low_changed = @run_backward(edit backward, low - 1)
     (low, high) = (low - 1, high + 1)
   }
 
   while high < pairs and (high < end or high_changed) {
+    invariant low <= end and first <= high <= pairs and @has_shape() and @run == old @run
+    invariant @has_run_forward(forward, high, high_changed, end)
+    invariant @has_run_backward(backward, low, low_changed, first)
+    invariant @meets_outside(min(first, low), max(end, high + Int(high_changed)))
+
     high_changed = @run_forward(edit forward, high)
     high += 1
   }
 
   while low > 0 and (low > first or low_changed) {
+    invariant low <= end and first <= high <= pairs and @has_shape() and @run == old @run
+    invariant @has_run_forward(forward, high, high_changed, end)
+    invariant @has_run_backward(backward, low, low_changed, first)
+    invariant @meets_outside(min(first, low), max(end, high + Int(high_changed)))
+
     low_changed = @run_backward(edit backward, low - 1)
     low -= 1
   }
 
   // What's kept across `high` hasn't changed, and the total is the same at every place.
   var across = Int(@kept[high].across)
+  proof nothing_follows_the_end(@before[pairs], n)
   for pair in reverse low..high {
+    invariant @has_shape() and @run == old @run and @has_stacks_outside(0, 0)
+    invariant @meets_outside(low, pair) and across == @kept[pair].across
+
+    proof total_is_the_same(self, pair)
     edit kept = @kept[pair]
     across += Int(kept.forward) - kept.backward
     kept.across = u8(across)
@@ -114,12 +188,28 @@ inline fn Scorer.rescore(edit self, first: Size, end: Size) {
 
 // Runs a pair and stores the stack after it. Returns whether that has changed.
 inline fn Scorer.run_forward(edit self, edit forward: Stack<n, method>, pair: Size) -> Bool {
+  proved require @has_shape(), pair + 1 < @kept.size
+  proved require is_stack(forward.in_order()), forward.in_order() == @before[pair][..]
+  claim is_stack(forward.in_order()) and forward.in_order() == @before[pair + 1][..]
+  claim @is_forward_at(pair) and result == (@before[pair + 1] != old @before[pair + 1])
+  claim @before == (old @before).with_item_at(pair + 1, @before[pair + 1])
+  claim @kept
+    == (old @kept).with_item_at(pair, Kept { ..old @kept[pair], forward: @kept[pair].forward })
+
   kept = forward.run_job(@stations, @needs[2 * pair])
   @kept[pair].forward = u8(kept + forward.run_job(@stations, @needs[2 * pair + 1]))
   store(edit @before[pair + 1], forward.masks())
 }
 
 inline fn Scorer.run_backward(edit self, edit backward: Stack<n, method>, pair: Size) -> Bool {
+  proved require @has_shape(), pair + 1 < @kept.size
+  proved require is_stack(backward.in_order()), backward.in_order() == @after[pair + 1][..]
+  claim is_stack(backward.in_order()) and backward.in_order() == @after[pair][..]
+  claim @is_backward_at(pair) and result == (@after[pair] != old @after[pair])
+  claim @after == (old @after).with_item_at(pair, @after[pair])
+  claim @kept
+    == (old @kept).with_item_at(pair, Kept { ..old @kept[pair], backward: @kept[pair].backward })
+
   kept = backward.run_job(@stations, @needs[2 * pair + 1])
   @kept[pair].backward = u8(kept + backward.run_job(@stations, @needs[2 * pair]))
   store(edit @after[pair], backward.masks())

@@ -23,6 +23,12 @@ fn random_inks(edit rng: random.Rng, palette: Int, most: Int) -> InkSet {
   set
 }
 
+// A Scorer has no `==`, since one of its fields is only for proofs. These are all the others.
+fn Scorer.stores_same_as(self, other: Scorer<n, method>) -> Bool {
+  (@stations, @needs, @changes) == (other.stations, other.needs, other.changes)
+    and (@before, @after, @kept) == (other.before, other.after, other.kept)
+}
+
 // Makes moves in a random order, and compares each score with the plan that's proved best.
 fn check_edits<n, method>(stations: Int, seed: u32) {
   var rng = random.new(seed)
@@ -41,7 +47,8 @@ fn check_edits<n, method>(stations: Int, seed: u32) {
     expect scorer.changes + extra_changes == expected
 
     scorer.make(move, extra_changes)
-    expect scorer == new<n, method>(stations, start, needs) and scorer.changes == expected
+    expect scorer.stores_same_as(new<n, method>(stations, start, needs))
+      and scorer.changes == expected
   }
 }
 
