@@ -1,7 +1,7 @@
 // Chooses which inks stay on the press, for jobs whose order is settled. An ink is only washed out
 // when its station is needed, and the inks that stay are those that are needed soonest.
 import ./inks { InkSet }
-import ./fewest_changes { are_soonest, needed, stopping_gives_soonest }
+import ./fewest_changes { are_all_soonest, are_soonest, needed, stopping_gives_soonest }
 import ./press_rules { can_run, changes, is_within, never_empties, setup_after }
 
 // Returns the inks that are on the press during each job.
@@ -9,6 +9,7 @@ pub fn plan(stations: Int, start: InkSet, needs: [InkSet]) -> List<InkSet> {
   require start.count_ones() <= stations
   require every need in needs { need.count_ones() <= stations }
   claim can_run(stations, needs, result) and never_empties(start, result)
+  claim are_all_soonest(stations, start, needs, result)
   claim every other: List<InkSet> {
     if can_run(stations, needs, other) {
       changes(start, result, needs.size) <= changes(start, other, needs.size)

@@ -1,5 +1,6 @@
 // Turns a proposed order into what the sheet prints. Whatever proposed it isn't trusted, so the
 // order is checked here.
+import ./fewest_changes { are_all_soonest }
 import ./inks { InkSet }
 import ./loading
 import ./press_rules { can_run, changes, never_empties }
@@ -31,6 +32,7 @@ pub spec fn takes_at_least(shop: Shop, order: [Size], count: Int) -> Bool {
 
 pub fn Schedule.of(shop: Shop, order: [Size]) -> Schedule {
   claim result.order == order and result.keeps_rules(shop)
+  claim are_all_soonest(shop.stations, shop.start(), needs_of(shop.jobs, order), result.setups)
 
   if not check_order(shop.jobs, order) { panic("the order loses a job or breaks the due days") }
   setups = loading.plan(shop.stations, shop.start(), needs_in(shop.jobs, order))

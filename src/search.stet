@@ -2,13 +2,18 @@
 // it also takes some that do, to get out of dead ends, and then fewer and fewer.
 import parallel
 import random
+import ./fewest_changes { are_all_soonest }
 import ./inks { InkSet, max_inks }
 import ./moves { Day, Move }
+import ./press_rules
 import ./ring
-import ./schedule
+import ./schedule { Schedule, is_valid_order, needs_of }
+import ./score { Run }
 import ./scorer
-import ./shop { Shop }
+import ./shop { Job, Shop }
 import ./stack { by_loop, by_ring }
+
+part proofs/search
 
 // A move that adds one change is taken once in this many times, in each stage of the search.
 const odds_by_stage = [
@@ -27,14 +32,28 @@ pub type Vectors = narrow | wide
 pub data Found { order: List<Size>, changes: Int, orders_scored: Int }
 
 // Tries up to `budget` other orders, and returns the best. If none beats `order`, that's returned.
-// Its jobs have to be in order of due day. `vectors` only affects the speed.
+// `vectors` only affects the speed.
 pub fn improve(shop: Shop, order: [Size], budget: Budget, seed: Int, vectors: Vectors) -> Found {
+  proved require is_valid_order(shop.jobs, order)
+  claim is_valid_order(shop.jobs, result.order)
+
+  // The fast score is the count of the plan that's proved best.
+  claim result.changes == Schedule.of(shop, result.order).changes by {
+    spare_stations_stay_empty(
+      shop.stations,
+      shop.start(),
+      needs_of(shop.jobs, result.order),
+      Schedule.of(shop, result.order).setups,
+    )
+  }
+
   problem = Problem {
     stations: min(shop.stations, max_inks),  // Any more would stay empty.
     start: shop.start(),
     needs: schedule.needs_in(shop.jobs, order),
     days: moves.open_days(order.map(job => shop.jobs[job].due)),
     order,
+    jobs: proof_only(shop.jobs),
   }
 
   results = parallel.filled_by(searches, index => {
@@ -49,6 +68,8 @@ pub fn improve(shop: Shop, order: [Size], budget: Budget, seed: Int, vectors: Ve
 
 // Picks the smallest stack of masks that will do for the press, and the fastest way to run it.
 fn search(problem: Problem, budget: Budget, vectors: Vectors, edit rng: random.Rng) -> Found {
+  claim problem.is_answer(result.order, result.changes)
+
   fits_ring = vectors is :wide and problem.needs.all(need => need.count_ones() <= ring.max_job_size)
   match problem.stations {
     1..=8 if fits_ring => anneal<8, by_ring>(problem, budget, edit rng)
@@ -66,20 +87,44 @@ type Problem {
   needs: List<InkSet>,
   days: List<Day>,
   order: List<Size>,
+  jobs: ProofOnly<List<Job>>,
+}
+  claim is_valid_order(@jobs, @order) and @needs == needs_of(@jobs, @order)
+  claim every day in @days { is_one_day(@jobs, @order, day) }
+
+// The order is valid, and keeping the inks that are needed soonest takes that many changes.
+spec fn Problem.is_answer(self, order: [Size], count: Int) -> Bool {
+  is_valid_order(@jobs, order) and every plan: List<InkSet> {
+    if are_all_soonest(@stations, @start, needs_of(@jobs, order), plan) {
+      count == press_rules.changes(@start, plan, order.size)
+    }
+  }
 }
 
 simd fn anneal<n, method>(problem: Problem, budget: Budget, edit rng: random.Rng) -> Found {
+  claim problem.is_answer(result.order, result.changes)
+
   var current = scorer.new<n, method>(problem.stations, problem.start, problem.needs)
   var trail = Trail { current: problem.order, best: problem.order, moves: [] }
   var fewest = current.changes, scored = 0
   for stage, odds in odds_by_stage {
+    invariant current.is_current() and current.run == problem.run(n, trail.current)
+    invariant problem.allows(trail.current) and problem.allows(trail.best)
+    invariant fewest == problem.run(n, trail.best).score()
+
     stage_end = scored + (budget - scored) / (odds_by_stage.size - stage)
     while scored < stage_end and fewest > 0 and not problem.days.is_empty() {
+      invariant current.is_current() and current.run == problem.run(n, trail.current)
+      invariant problem.allows(trail.current) and problem.allows(trail.best)
+      invariant fewest == problem.run(n, trail.best).score()
+
       scored += 1
-      move = Move.pick(edit rng, problem.days[rng.below(problem.days.size)])
+      day = problem.days[rng.below(problem.days.size)]
+      move = Move.pick(edit rng, day)
       extra_changes = current.extra_changes(move)
       if not accepts(edit rng, odds, extra_changes) { continue }
 
+      proof move_keeps_to_the_days(problem, trail.current, day, move)
       current.make(move, extra_changes)
       trail.follow(move)
       if current.changes < fewest {
@@ -89,6 +134,7 @@ simd fn anneal<n, method>(problem: Problem, budget: Budget, edit rng: random.Rng
     }
   }
 
+  proof score_is_an_answer(problem, n, trail.best)
   Found { order: trail.best, changes: fewest, orders_scored: scored }
 }
 
@@ -104,20 +150,31 @@ inline fn accepts(edit rng: random.Rng, odds: Int, extra_changes: Int) -> Bool {
 // A long order gets better so often that copying it each time would take most of the search. So the
 // best order catches up by the moves that were made since, unless a copy would be quicker.
 type Trail { current: List<Size>, best: List<Size>, moves: List<Move> }
+  claim @best.size == @current.size and every move in @moves { move.end <= @current.size }
+  claim is_full(@moves, @current) or replayed(@best, @moves) == @current
 
 // Making a move takes longer than copying 16 jobs.
-fn Trail.is_full(self) -> Bool { @moves.size > @current.size / 16 }
+fn is_full(made: [Move], order: [Size]) -> Bool { made.size > order.size / 16 }
 
 inline fn Trail.follow(edit self, move: Move) {
+  proved require move.end <= @current.size
+  claim @current == move.applied(old @current) and @best == old @best
+
   move.apply(edit @current)
-  if not @is_full() { @moves.push(move) }
+  if not is_full(@moves, @current) { @moves.push(move) }
 }
 
 fn Trail.mark_best(edit self) {
-  if @is_full() {
+  claim @best == @current and @current == old @current
+
+  if is_full(@moves, @current) {
     @best.copy_from(@current)
   } else {
-    for move in @moves { move.apply(edit @best) }
+    for at, move in @moves {
+      invariant @best == replayed(old @best, @moves[..at])
+
+      move.apply(edit @best)
+    }
   }
 
   @moves.clear()

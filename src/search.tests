@@ -1,6 +1,5 @@
 import ./model { SmallShop }
 import ./plain_search
-import ./schedule { Schedule }
 
 fn improve_listed(shop: Shop, budget: Budget, seed: Int) -> Found {
   improve(shop, schedule.listed_order(shop.jobs), budget, seed, :wide)

@@ -1,0 +1,64 @@
+// Why the order that the search returns is valid, and is the one that was scored.
+part of search
+
+spec fn Problem.run(self, depth: Int, order: [Size]) -> Run {
+  Run { stations: @stations, depth, start: @start, needs: needs_of(@jobs, order) }
+}
+
+spec fn have_same_day(jobs: [Job], one: Size, other: Size) -> Bool {
+  one < jobs.size and other < jobs.size and jobs[one].due == jobs[other].due
+}
+
+spec fn is_one_day(jobs: [Job], order: [Size], day: Day) -> Bool {
+  day.end <= order.size
+    and every at in day.from..day.end { have_same_day(jobs, order[at], order[day.from]) }
+}
+
+// The order has the same jobs as the first one, and the same due day at each position.
+spec fn Problem.allows(self, order: [Size]) -> Bool {
+  order.size == @order.size
+    and is_permutation(order, @order)
+    and every at, job in order { have_same_day(@jobs, job, @order[at]) }
+}
+
+spec fn replayed(order: [Size], made: [Move]) -> [Size] {
+  claim result.size == order.size
+
+  last = made.last() else return order
+  last.applied(replayed(order, made[..made.size - 1]))
+}
+
+proof fn move_keeps_to_the_days(problem: Problem, order: [Size], day: Day, move: Move) {
+  require problem.allows(order),
+    is_one_day(problem.jobs, problem.order, day),
+    day.from <= move.from,
+    move.end <= day.end
+  claim problem.allows(move.applied(order))
+  claim needs_of(problem.jobs, move.applied(order)) == move.applied(needs_of(problem.jobs, order))
+
+  moves.keeps_every_job(move, order)
+}
+
+proof fn score_is_an_answer(problem: Problem, depth: Int, order: [Size]) {
+  spec run = problem.run(depth, order)
+
+  require problem.allows(order), problem.run(depth, problem.order).fits()
+
+  claim problem.is_answer(order, run.score())
+
+  permutation_distinct(order, problem.order, job => job)
+  prove is_valid_order(problem.jobs, order)
+  prove run.fits()
+  prove every plan: List<InkSet> {
+    if are_all_soonest(run.stations, run.start, run.needs, plan) {
+      run.score() == press_rules.changes(run.start, plan, order.size)
+    }
+  } by {
+    score.score_is_plans_count(run, plan)
+  }
+}
+
+proof fn spare_stations_stay_empty(stations: Int, start: InkSet, needs: [InkSet], plan: [InkSet]) {
+  require are_all_soonest(stations, start, needs, plan)
+  claim are_all_soonest(min(stations, max_inks), start, needs, plan)
+}
