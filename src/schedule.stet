@@ -1,5 +1,5 @@
-// Turns a proposed order into what the sheet prints. Whatever proposed it isn't trusted, so the
-// order is checked here.
+// Turns a proposed order into what the sheet prints. Callers prove that the order is valid. It's
+// checked here too, so that the sheet is still safe while the search is being changed.
 import ./fewest_changes { are_all_soonest }
 import ./inks { InkSet }
 import ./loading
@@ -31,8 +31,11 @@ pub spec fn takes_at_least(shop: Shop, order: [Size], count: Int) -> Bool {
 }
 
 pub fn Schedule.of(shop: Shop, order: [Size]) -> Schedule {
+  proved require is_valid_order(shop.jobs, order)
   claim result.order == order and result.keeps_rules(shop)
   claim are_all_soonest(shop.stations, shop.start(), needs_of(shop.jobs, order), result.setups)
+  claim never panics
+  claim terminates
 
   if not check_order(shop.jobs, order) { panic("the order loses a job or breaks the due days") }
   setups = loading.plan(shop.stations, shop.start(), needs_in(shop.jobs, order))
@@ -41,7 +44,7 @@ pub fn Schedule.of(shop: Shop, order: [Size]) -> Schedule {
 
 // Only changes to the proposed order if that really takes fewer changes, whatever it was scored at.
 pub fn Schedule.or_better(self, shop: Shop, proposed: [Size]) -> Schedule {
-  proved require @keeps_rules(shop)
+  proved require @keeps_rules(shop), is_valid_order(shop.jobs, proposed)
   claim result.keeps_rules(shop)
   claim takes_at_least(shop, @order, result.changes)
     and takes_at_least(shop, proposed, result.changes)
