@@ -29,14 +29,29 @@ pub fn fewest_changes(stations: Int, start: u64, needs: [u64]) -> Int {
 
 pub type FewDays = Int where 1 <= it <= 3
 pub data SmallJob { day: FewDays, inks: FewInks } where inks != 0
-pub data SmallShop { stations: FewStations, loaded: FewInks, jobs: List<SmallJob> }
+pub type SmallInk = Int where 0 <= it < ink_count
+pub data SmallShop { stations: FewStations, loaded: List<SmallInk?>, jobs: List<SmallJob> }
 
-pub fn SmallShop.start(self) -> u64 { cut_to_fit(@loaded, @stations) }
+// What the first stations start with. One whose ink has come up before is left empty.
+pub fn SmallShop.first_inks(self) -> List<Int?> {
+  var first = List<Int?>()
+  for ink in @loaded.first_items(@stations) {
+    first.push(if first.has(ink) { none } else { ink })
+  }
+
+  first
+}
+
+pub fn SmallShop.start(self) -> u64 {
+  u64(@first_inks().sum(station => if station is some(ink) { 1 << ink } else { 0 }))
+}
+
 pub fn SmallShop.needs(self, job: Int) -> u64 { cut_to_fit(@jobs[job].inks, @stations) }
 
 // The job at position 0 is called "job0", and the ink for bit 0 is "ink0".
 pub fn SmallShop.file(self) -> Text {
-  var file = "stations: {@stations}\nloaded: {ink_list(@start())}\n"
+  loaded = @first_inks().map(station => if station is some(ink) { "ink{ink}" } else { "-" })
+  var file = "stations: {@stations}\nloaded: {loaded.join(", ")}\n"
   for at, job in @jobs {
     file.add("2027-01-0{job.day} | job{at} | {ink_list(@needs(at))}\n")
   }

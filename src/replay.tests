@@ -3,12 +3,7 @@
 import ./model { SmallShop }
 
 pub fn follow(shop: SmallShop, sheet: Str) {
-  // The file lists the starting inks lowest first.
-  var stations = List<Int?>(), order = List<Int>(), washes = 0, prints = 0, day = ""
-  for ink in 0..model.ink_count {
-    if (shop.start() >> ink) & 1 == 1 { stations.push(ink) }
-  }
-
+  var stations = shop.first_inks(), order = List<Int>(), washes = 0, prints = 0, day = ""
   stations.grow_to(shop.stations, none)
   for line in sheet.lines() {
     match line.words().list() {

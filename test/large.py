@@ -36,6 +36,9 @@ def follow(sheet, stations, jobs):
         elif line.startswith("Print with"):
             due, needs = waiting.pop(job)
             assert due >= today and needs <= set(press.values()), job
+            places = re.findall(r"(\w+) \((\d+)\)", line)
+            assert sorted(ink for ink, _ in places) == sorted(needs), line
+            assert all(press.get(int(station)) == ink for ink, station in places), line
             today = due
     assert not waiting
     return washes
