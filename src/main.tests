@@ -92,6 +92,31 @@ test "each kind of failure has its message and exit code" with scenarios {
   })
 }
 
+test "each mistake in a file is explained" with scenarios {
+  many_inks = List.filled_by(65, n => "ink{n}").join(",")
+  cases: List<(Text, Text)> = [
+    ("tees", `1: expected "stations: COUNT", "loaded: INKS" or "DUE DAY | JOB | INKS"`),
+    ("stations: 0", "1: the number of stations has to be a whole number, from 1 up"),
+    ("loaded:\nloaded:", "2: an earlier line has already set this"),
+    ("loaded: a, b\nstations: 1", "1: the press has only 1 station"),
+    ("2027-01-11 | | red", "1: the job has no name"),
+    ("2027-01-11 | a |", "1: an ink's name is missing"),
+    ("loaded: red, Red", `1: "Red" is listed twice`),
+    ("loaded: {many_inks}", `1: "ink64" is one too many: a file can name 64 different inks`),
+  ]
+
+  with_tool(() => {
+    for (file, message) in cases {
+      expect run_command("", input: file)
+        == CommandResult { exit_code: 1, stderr: "inkplan: line {message}\n" }
+    }
+
+    scenarios.write_file("latin1", [0xe9])
+    expect run_command("latin1")
+      == CommandResult { exit_code: 1, stderr: "inkplan: line 1: the text isn't UTF-8\n" }
+  })
+}
+
 test "a reader that goes away ends the tool with 141" with scenarios {
   with_tool(() => {
     process = start_command("week")
