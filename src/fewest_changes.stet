@@ -162,7 +162,7 @@ proof fn gains_at_most_it_adds(before: InkSet, after: InkSet, set: InkSet) {
   claim (after & set).count_ones() <= (before & set).count_ones() + added(before, after)
 }
 
-pub proof fn gains_all_it_adds(before: InkSet, after: InkSet, set: InkSet) {
+proof fn gains_all_it_adds(before: InkSet, after: InkSet, set: InkSet) {
   require is_within(after & ~before, set), is_within(before & set, after)
   claim (after & set).count_ones() == (before & set).count_ones() + added(before, after)
 }

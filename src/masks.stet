@@ -122,7 +122,6 @@ pub proof fn stays_a_stack(masks: [InkSet], stations: Int, need: InkSet) {
   prove every later in 0..next.size {
     every k in 0..=later { is_within(next[later], next[k]) }
   } by {
-    prove source(masks, need, k) <= source(masks, need, later)
     inner = masks[source(masks, need, later)]
     outer = masks[source(masks, need, k)]
     prove is_within(inner, outer)
@@ -136,12 +135,7 @@ pub proof fn stays_a_stack(masks: [InkSet], stations: Int, need: InkSet) {
     prove limit(next, u64.max_value(), free) == stations
   } else {
     prove need == 0
-    prove every t in 0..masks.size { next[t] == masks[t] } by {
-      prove limit(masks, need, t) == t
-      prove source(masks, need, t) == t
-    }
-
-    prove next == masks
+    prove every t in 0..masks.size { next[t] == masks[t] }
   }
 }
 
@@ -157,7 +151,6 @@ pub proof fn either_stack_can_run(ours: [InkSet], theirs: [InkSet], stations: In
   keeps_no_fewer(ours, theirs, stations, need)
   keeps_no_fewer(theirs, ours, stations, need)
   across_is_symmetric(after_job(ours, stations, need), theirs)
-  across_is_symmetric(ours, after_job(theirs, stations, need))
 }
 
 proof fn across_is_symmetric(ours: [InkSet], theirs: [InkSet]) {
@@ -190,7 +183,6 @@ proof fn keeps_no_fewer(ours: [InkSet], theirs: [InkSet], stations: Int, need: I
     }
   } by {
     spare = limit(theirs, need, l) - keepable(theirs, need)
-    prove spare >= 0
     if t >= free {
       k = source(ours, need, 0)
       prove pair_limit(ours, their_next, k, free) == free + limit(ours, need, k)
@@ -199,10 +191,11 @@ proof fn keeps_no_fewer(ours: [InkSet], theirs: [InkSet], stations: Int, need: I
       k = source(ours, need, t)
       others = (ours[k] & theirs[l] & ~need).count_ones()
       shared_with_job(theirs[l], need, ours[k], ours[k])
+
+      // Whichever stack runs the job, the limit counts the same shared inks outside it.
       prove pair_limit(our_next, theirs, t, l) == t + limit(theirs, need, l) + others
       if spare < free {
         m = source(theirs, need, spare)
-        prove m >= l
         shared_with_job(ours[k], need, theirs[m], theirs[l])
         prove pair_limit(ours, their_next, k, spare) <= spare + limit(ours, need, k) + others
       } else {
@@ -223,9 +216,7 @@ proof fn shared_with_job(set: InkSet, need: InkSet, part: InkSet, whole: InkSet)
 // A limit goes up by at most 1 from one mask to the next, so no value is skipped.
 pub proof fn source_is_exact(masks: [InkSet], set: InkSet, t: Int) {
   require is_stack(masks), 0 <= t < masks.size - set.count_ones()
-  claim source(masks, set, t) == last_within(masks, set, keepable(masks, set) + t, masks.size) by {
-    unfold source(masks, set, t)
-  }
+  claim source(masks, set, t) == last_within(masks, set, keepable(masks, set) + t, masks.size)
 
   claim limit(masks, set, source(masks, set, t)) == keepable(masks, set) + t
 
@@ -233,7 +224,6 @@ pub proof fn source_is_exact(masks: [InkSet], set: InkSet, t: Int) {
   if k + 1 < masks.size {
     prove is_within(masks[k + 1], masks[k])
     prove (masks[k + 1] & set).count_ones() <= (masks[k] & set).count_ones()
-    prove limit(masks, set, k + 1) <= limit(masks, set, k) + 1
   }
 }
 
@@ -243,6 +233,5 @@ pub proof fn across_is_at_most_size(ours: [InkSet], theirs: [InkSet]) {
   claim any k in 0..ours.size { pair_limit(ours, theirs, k, 0) <= ours.size }
 
   k = source(ours, u64.max_value(), 0)
-  prove (ours[k] & theirs[0]).count_ones() <= ours[k].count_ones()
   prove pair_limit(ours, theirs, k, 0) <= limit(ours, u64.max_value(), k)
 }

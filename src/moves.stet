@@ -46,11 +46,7 @@ spec fn is_shuffle(places: [Place], start: Int, size: Int) -> Bool {
 
 fn all_layouts() -> Layouts {
   var rows = [[Place(0); max_places]; layout_count]
-  for row in 0..layout_count {
-    invariant every done in 0..row { is_shuffle(rows[done], done % 2, span_of(done)) }
-
-    rows[row] = layout(span_of(row), row / 2 % kinds, row % 2)
-  }
+  for row in 0..layout_count { rows[row] = layout(span_of(row), row / 2 % kinds, row % 2) }
 
   Layouts { rows }
 }
@@ -82,7 +78,6 @@ pub fn open_days<T: Equal + Copy>(due_days: [T]) -> List<Day> {
   for end in 1..=due_days.size {
     invariant from < end
       and every at in from..min(end, due_days.size) { due_days[at] == due_days[from] }
-    invariant every day in days { day.is_one_day(due_days) }
 
     if end < due_days.size and due_days[end] == due_days[from] { continue }
     if end - from >= 2 { days.grow_by(end - from, Day { from, end }) }

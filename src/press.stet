@@ -35,16 +35,11 @@ pub fn Press.new(shop: Shop) -> Press {
 
   var stations: [Int?; max_inks] = [none; max_inks], empty = List<Int>()
   for at, station in shop.loaded {
-    invariant every ink: Ink {
-      if stations[ink] is some(number) { 1 <= number <= at and shop.loaded[number - 1] == ink }
-    }
-
     invariant every i in 0..at {
       if shop.loaded[i] is some(ink) { stations[ink] == i + 1 }
     }
 
     invariant every number in empty { 1 <= number <= at and shop.loaded[number - 1] is none }
-    invariant empty.all_distinct(number => number)
     invariant empty.size + shop.loaded[..at].count(earlier => earlier is not none) == at
 
     if station is some(ink) { stations[ink] = at + 1 } else { empty.push(at + 1) }
@@ -52,7 +47,6 @@ pub fn Press.new(shop: Shop) -> Press {
 
   // However large the press is, there aren't enough inks to fill more stations than this.
   for at in shop.loaded.size..min(shop.stations, max_inks) {
-    invariant every number in empty { 1 <= number <= at and ink_on(shop, [], number) is none }
     invariant empty.all_distinct(number => number)
     invariant empty.size + shop.start().count_ones() == at
 
@@ -162,7 +156,6 @@ proof fn after_independent(shop: Shop, done: [Step], steps: [Step], station: Int
 
   if steps.size > 0 {
     after_independent(shop, done, steps[..steps.size - 1], station)
-    prove (done + steps)[..done.size + steps.size - 1] == done + steps[..steps.size - 1]
   }
 }
 
@@ -181,10 +174,7 @@ proof fn any_order_will_do(shop: Shop, done: [Step], steps: [Step], reordered: [
 
   all = done + reordered
   prove every i, step in all { step.washed == ink_on(shop, all[..i], step.station) } by {
-    if i < done.size {
-      prove all[..i] == done[..i]
-    } else {
-      prove all[..i] == done + reordered[..i - done.size]
+    if i >= done.size {
       after_independent(shop, done, reordered[..i - done.size], step.station)
     }
   }

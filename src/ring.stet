@@ -51,9 +51,6 @@ pub inline fn Ring.run_job(edit self, stations: Int, need: InkSet) -> Turn {
   (fits, beyond) = compare<n>(@choices(need), free, proof_only(before), proof_only(need))
   moved = @last_that_fit(fits)
   for lane in 0..n {
-    invariant @turn == old @turn
-      and every i in 0..lane { @lanes[i] == new_lane(i, fits[i], beyond[i], moved[i], need) }
-
     is_spare = (lane < 8 and fits[lane] == 0) | (beyond[lane] != 0)
     @lanes[lane] = (if is_spare { 0 } else { moved[lane] }) | need
   }
@@ -70,9 +67,7 @@ pub inline fn Ring.run_job(edit self, stations: Int, need: InkSet) -> Turn {
   unfilled = zero_lanes(fits)
   proof counting_low_bits(unfilled, kept)
   @turn = unfilled.count_ones()
-  prove every t in 0..n { @in_order()[t] == mask_after(before, stations, need, t) } by {
-    cases t + kept < n
-  }
+  prove every t in 0..n { @in_order()[t] == mask_after(before, stations, need, t) }
 
   @turn
 }
@@ -101,9 +96,7 @@ inline fn Ring.choices(self, need: InkSet) -> [u8; 8 * n] {
   }
 
   counts = bytes_of(packed)
-  prove every lane in 0..n { counts[count_of(lane)] == (@lanes[lane] & need).count_ones() } by {
-    cases lane < 8
-  }
+  prove every lane in 0..n { counts[count_of(lane)] == (@lanes[lane] & need).count_ones() }
 
   var choices = [u8(0); 8 * n]
   for at in 0..8 * n {
@@ -143,7 +136,6 @@ inline fn compare<n>(
       and (beyond_bytes[at] != 0) == (limit(stack, need, at % 8) <= at / 8 - free)
   } by {
     limit_tables(free, at)
-    prove mask_at(at % 64) == at % 8
   }
 
   var fits = [u64(0); n], beyond = [u64(0); n]
@@ -232,8 +224,6 @@ pub inline fn zero_lanes<n>(row: [u64; n]) -> u8 {
 
   var found: u8 = 0
   for k in 0..8 {
-    invariant every j in 0..8 { has_bit(found, j) == (j < k and row[j] == 0) }
-
     found |= if row[k] == 0 { u8(1) << k } else { 0 }
   }
 

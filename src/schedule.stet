@@ -99,11 +99,6 @@ fn check_order(jobs: [Job], order: [Size]) -> Bool {
   var has_run = List.filled(jobs.size, false)
   for at, job in order {
     invariant every i in 0..at { order[i] < jobs.size and has_run[order[i]] }
-    invariant every other in 0..jobs.size {
-      if has_run[other] {
-        any i in 0..at { order[i] == other }
-      }
-    }
 
     if job >= jobs.size or has_run[job] { return false }
     if at > 0 and jobs[job].due < jobs[order[at - 1]].due { return false }

@@ -86,7 +86,6 @@ pub proof fn score_is_plans_count(run: Run, plan: [InkSet]) {
   require run.fits(), are_all_soonest(run.stations, run.start, run.needs, plan)
   claim run.score() == changes(run.start, plan, run.needs.size)
 
-  unfold run.score()
   counts_later_loads(run, plan, 0)
   across_level(run.start, run.backward(0))
   fills_the_press(run, plan, run.needs.size)
@@ -96,7 +95,6 @@ pub proof fn stacks_can_meet_anywhere(run: Run, at: Int) {
   require run.fits(), at >= 0
   claim run.score() == run.most_changes() - run.kept(at)
 
-  unfold run.score()
   if at == 0 { return }
   stacks_can_meet_anywhere(run, at - 1)
   forward_is_stack(run, at - 1)
@@ -221,8 +219,6 @@ proof fn masks_are_runs_of_jobs(run: Run, at: Int) {
     any to in at..=run.needs.size { mask == needed(run.needs, at, to) }
   }
 
-  prove needed(run.needs, at, at) == 0
-
   if at == run.needs.size { return }
   masks_are_runs_of_jobs(run, at + 1)
   prove needed(run.needs, at, at + 1) == run.needs[at]
@@ -299,7 +295,6 @@ proof fn counts_in_mask(stations: Int, before: InkSet, need: InkSet, setup: InkS
   claim (need & mask).count_ones() <= (mask & setup).count_ones()
   claim need.count_ones() > 0 or ((need | before) & mask).count_ones() <= before.count_ones()
 
-  unfold serves_best(stations, before, need, setup, mask)
   count_splits(need, setup)
   count_splits(need & mask, mask & setup)
   count_splits((mask & setup) & ~(need & mask), setup & ~need)
@@ -320,10 +315,6 @@ proof fn count_splits(part: InkSet, whole: InkSet) {
 proof fn loads_what_it_lacks(before: InkSet, need: InkSet, setup: InkSet) {
   require is_within(need, setup), is_within(setup, before | need)
   claim added(before, setup) == need.count_ones() - (before & need).count_ones()
-
-  prove setup & need == need
-
-  fewest_changes.gains_all_it_adds(before, setup, need)
 }
 
 proof fn across_level(set: InkSet, theirs: [InkSet]) {
@@ -331,10 +322,6 @@ proof fn across_level(set: InkSet, theirs: [InkSet]) {
   claim across(level(set, theirs.size), theirs) == keepable(theirs, set)
 
   ours = level(set, theirs.size)
-  prove every k in 0..theirs.size {
-    every l in 0..theirs.size { pair_limit(ours, theirs, k, l) == k + limit(theirs, set, l) }
-  }
-
   prove every l in 0..theirs.size { pair_limit(ours, theirs, 0, l) == limit(theirs, set, l) }
 }
 

@@ -153,7 +153,6 @@ inline fn Scorer.rescore(edit self, first: Size, end: Size) {
   }
 
   while high < pairs and (high < end or high_changed) {
-    invariant low <= end and first <= high <= pairs and @has_shape() and @run == old @run
     invariant @has_run_forward(forward, high, high_changed, end)
     invariant @has_run_backward(backward, low, low_changed, first)
     invariant @meets_outside(min(first, low), max(end, high + Int(high_changed)))
@@ -176,7 +175,6 @@ inline fn Scorer.rescore(edit self, first: Size, end: Size) {
   var across = Int(@kept[high].across)
   proof nothing_follows_the_end(@before[pairs], n)
   for pair in reverse low..high {
-    invariant @has_shape() and @run == old @run and @has_stacks_outside(0, 0)
     invariant @meets_outside(low, pair) and across == @kept[pair].across
 
     proof total_is_the_same(self, pair)

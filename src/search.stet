@@ -115,7 +115,6 @@ simd fn anneal<n, method>(problem: Problem, budget: Budget, edit rng: random.Rng
     stage_end = scored + (budget - scored) / (odds_by_stage.size - stage)
     while scored < stage_end and fewest > 0 and not problem.days.is_empty() {
       invariant current.is_current() and current.run == problem.run(n, trail.current)
-      invariant problem.allows(trail.current) and problem.allows(trail.best)
       invariant fewest == problem.run(n, trail.best).score()
 
       scored += 1

@@ -148,7 +148,6 @@ fn Draft.read_inks(edit self, list: Str) -> List<Ink?> {
 
   var found = List<Ink?>(), seen: InkSet = 0
   for item in list.split(',') {
-    invariant has_no_repeats(found)
     invariant every station in found {
       if station is some(ink) { has_bit(seen, ink) }
     }

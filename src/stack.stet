@@ -80,7 +80,6 @@ inline fn keep_one_by_one<n>(
   var kept = need & stack[n - 1], waiting = need & stack[0] & ~stack[n - 1]
   proof keeping_is_free(stack, need, need & ~waiting)
   while waiting != 0 {
-    invariant is_within(waiting, need) and kept & waiting == 0
     invariant has_kept(old stack, need & ~waiting, stack, kept.count_ones())
 
     lowest = waiting & ~(waiting - 1)
@@ -98,10 +97,6 @@ inline fn keep_one_by_one<n>(
     var next = copy stack
     for k in 0..n - 1 { next[k] = stack[k + 1] }
     for k in 0..n {
-      invariant every t in 0..n {
-        stack[t] == if t < k { shifted(was, lowest, t) } else { was[t] }
-      }
-
       stack[k] = if ink & ~next[k] != 0 { next[k] } else { stack[k] }
     }
 
@@ -175,8 +170,6 @@ inline fn least_of_all_masks<n>(ours: [InkSet; n], theirs: [InkSet; n]) -> InkCo
   proof masks.across_is_at_most_size(ours, theirs)
   var least = [u8(max_inks); 64]
   for our_part in 0..n / 8 {
-    invariant has_limits(ours, theirs, least, our_part, 0)
-
     for their_part in 0..n / 8 - our_part {
       invariant has_limits(ours, theirs, least, our_part, their_part)
 
@@ -224,10 +217,6 @@ inline fn shared_counts<n>(
 
   var shared = [u64(0); 8]
   for k in 0..8 {
-    invariant every lane in 0..8 {
-      has_counts(shared[lane], ours, 8 * our_part, k, theirs[8 * their_part + lane])
-    }
-
     for l in 0..8 {
       invariant every lane in 0..8 {
         has_counts(
@@ -308,7 +297,6 @@ inline fn new_masks<n>(stack: [InkSet; n]) -> u64 {
   for k in 1..n {
     invariant every j in 0..64 { has_bit(found, j) == (j < k and is_new(stack, j)) }
 
-    proof set_bit_if(found, k, stack[k] != stack[k - 1])
     found |= u64(Int(stack[k] != stack[k - 1])) << k
   }
 

@@ -7,12 +7,9 @@ pub proof fn keeps_every_job<T: Exact>(move: Move, order: [T]) {
 
   positions = range_list(0, order.size)
   origins = positions.map(at => move.origin(at))
-  prove layouts.rows[move.layout].all_distinct(place => place)
-  prove origins.all_distinct(at => at)
   prove every at in origins { 0 <= at < order.size and positions[at] == at }
   pigeonhole(origins, at => at, positions)
   prove is_permutation(origins, positions)
-  permutation_map(origins, positions, at => order.get(at) else order[0])
   prove identical(origins.map(at => order.get(at) else order[0]), move.applied(order))
   prove identical(positions.map(at => order.get(at) else order[0]), order)
 }

@@ -56,22 +56,14 @@ proof fn lane_is_right(
 
   // A job has at most 8 inks, so one of the first 8 masks has the lowest limit.
   kept = keepable(stack, need)
-  prove every k in 0..stack.size { k <= limit(stack, need, k) <= k + max_job_size } by {
-    prove (stack[k] & need).count_ones() <= need.count_ones()
-  }
+  prove every k in 0..stack.size { k <= limit(stack, need, k) <= k + max_job_size }
 
   tight = if source(stack, need, 0) < 8 { source(stack, need, 0) } else { 0 }
   prove limit(stack, need, tight) == kept
   prove (byte_of(beyond, tight) != 0) == (top_byte(beyond) >= 0)
-  prove lane >= 8 or (byte_of(fits, tight) != 0) == (top_byte(fits) >= 0)
-  if lane >= kept {
-    first = max(lane - 7, 0)
-    right = source(stack, need, lane - kept)
-    prove chosen(lane, fits) >= 0 and limit(stack, need, chosen(lane, fits)) <= lane
-    prove right <= lane
-    prove right < first or byte_of(fits, right - first) != 0
-    prove chosen(lane, fits) == right
-  }
+
+  // A mask after the lane's choices can't fit, and the one before them always does.
+  prove lane < kept or chosen(lane, fits) == source(stack, need, lane - kept)
 }
 
 proof fn counting_low_bits(bits: u8, count: Int) {
@@ -94,8 +86,6 @@ proof fn going_back(turn: Turn, lane: Int, fits: u64) {
   require 0 <= lane < 16
   claim chosen(lane, fits) < 0
     or (last_choice[turn][lane] -% u64(fits.leading_zeros())) >> 3 == chosen(lane, fits) + turn
-
-  prove last_choice[turn][lane] == 8 * (max(lane, 7) + turn) + 7
 }
 
 proof fn count_tables(turn: Turn, at: Int) {

@@ -121,16 +121,6 @@ proof fn stored_forward<n, method>(scorer: Scorer<n, method>, pair: Int) {
   if pair == 0 { return }
   stored_forward(scorer, pair - 1)
   prove scorer.is_forward_at(pair - 1)
-  unfold runs_pair(
-    run,
-    2 * pair - 2,
-    2 * pair - 1,
-    scorer.before[pair - 1],
-    scorer.before[pair],
-    scorer.kept[pair - 1].forward,
-  )
-  unfold run.forward(2 * pair) 2
-  unfold run.kept_before(2 * pair) 2
 }
 
 proof fn stored_backward<n, method>(scorer: Scorer<n, method>, pair: Int) {
@@ -155,7 +145,6 @@ proof fn stored_backward<n, method>(scorer: Scorer<n, method>, pair: Int) {
     scorer.kept[pair].backward,
   )
   score.step_back(run, 2 * pair + 1)
-  score.step_back(run, 2 * pair)
 }
 
 proof fn total_is_the_same<n, method>(scorer: Scorer<n, method>, pair: Int) {
@@ -184,8 +173,6 @@ proof fn forward_counts_add_up<n, method>(scorer: Scorer<n, method>) {
 proof fn nothing_follows_the_end(ours: [InkSet], depth: Int) {
   require ours.size > 0, depth > 0
   claim masks.across(ours, level(0, depth)) == 0
-
-  prove masks.pair_limit(ours, level(0, depth), 0, 0) == 0
 }
 
 // The stacks that are stored at a move's two ends are also those of the order after it.
@@ -222,8 +209,6 @@ proof fn reads_moved_job<n, method>(scorer: Scorer<n, method>, move: Move, place
   spec need = scorer.needs[move.from / 2 * 2 + move.places()[place]]
   claim need == after_move(scorer.run, move).need(move.from / 2 * 2 + place)
   claim can_take(n, method, scorer.stations, need)
-
-  prove need == scorer.run.need(move.origin(move.from / 2 * 2 + place))
 }
 
 proof fn only_the_move_is_stale<n, method>(
@@ -253,6 +238,5 @@ proof fn only_the_move_is_stale<n, method>(
   } by {
     prove now.run.need(2 * pair) == was.run.need(2 * pair)
       and now.run.need(2 * pair + 1) == was.run.need(2 * pair + 1)
-    prove was.is_forward_at(pair) and was.is_backward_at(pair)
   }
 }

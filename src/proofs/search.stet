@@ -47,8 +47,6 @@ proof fn score_is_an_answer(problem: Problem, depth: Int, order: [Size]) {
   claim problem.is_answer(order, run.score())
 
   permutation_distinct(order, problem.order, job => job)
-  prove is_valid_order(problem.jobs, order)
-  prove run.fits()
   prove every plan: List<InkSet> {
     if are_all_soonest(run.stations, run.start, run.needs, plan) {
       run.score() == press_rules.changes(run.start, plan, order.size)

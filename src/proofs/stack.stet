@@ -24,12 +24,6 @@ proof fn keeping_is_free(first: [InkSet], need: InkSet, done: InkSet) {
   last = first[first.size - 1]
   prove every k in 0..first.size { limit(first, done, k) == k + (need & last).count_ones() } by {
     prove is_within(last, first[k]) and is_within(first[k], first[0])
-    prove first[k] & done == need & last
-  }
-
-  prove keepable(first, done) == limit(first, done, 0)
-  prove every t in 0..first.size { source(first, done, t) == t } by {
-    prove limit(first, done, t) == keepable(first, done) + t
   }
 }
 
@@ -76,24 +70,17 @@ proof fn keeping_one_more(
 
   tight = source(first, done, 0)
   prove limit(first, more, tight) == count + Int(ink & was[0] != 0)
-  prove every k in 0..first.size { limit(first, more, k) >= limit(first, more, tight) } by {
-    prove limit(first, done, k) >= count + Int(k > tight)
-  }
+  prove every k in 0..first.size { limit(first, more, k) >= limit(first, more, tight) }
 
   prove keepable(first, more) == count + Int(ink & was[0] != 0)
   prove every t in 0..first.size { now[t] == first[source(first, more, t)] } by {
-    here = source(first, done, t)
     next = source(first, done, t + 1)
-    found = source(first, more, t)
-    prove tight <= here <= next
     last_mask_stays(first, done, t)
-    prove was[min(t + 1, was.size - 1)] == first[next]
     is_outside(ink, was[0], first[next])
-    expected = if ink & was[0] != 0 and ink & first[next] == 0 { next } else { here }
-    prove limit(first, more, expected) <= keepable(first, more) + t
-    prove limit(first, more, found) == limit(first, done, found) + Int(ink & first[found] != 0)
-    prove found <= next
-    prove found == expected
+
+    // If the ink is kept, each mask that lacks it moves up a place.
+    prove source(first, more, t)
+      == if ink & was[0] != 0 and ink & first[next] == 0 { next } else { source(first, done, t) }
   }
 }
 
@@ -104,8 +91,6 @@ proof fn last_mask_stays(first: [InkSet], set: InkSet, t: Int) {
   last = first.size - 1
   tight = source(first, set, 0)
   prove is_within(first[last], first[tight])
-  prove (first[last] & set).count_ones() <= (first[tight] & set).count_ones()
-  prove limit(first, set, last) <= keepable(first, set) + last
 }
 
 proof fn counts_one_more(mask: InkSet, done: InkSet, ink: InkSet) {
@@ -171,9 +156,6 @@ proof fn other_blocks_are_no_lower(ours: [InkSet], theirs: [InkSet], least: [u8;
 
   masks.across_is_at_most_size(ours, theirs)
   prove lowest <= ours.size
-  prove every k in 0..ours.size {
-    every l in 0..theirs.size { lowest <= pair_limit(ours, theirs, k, l) }
-  }
 }
 
 // The word's top bytes count what `other` shares with each of the `done` masks from `first` on.
