@@ -19,6 +19,7 @@ pub type Page {
 pub spec data Progress {
   shop: Shop,
   steps: List<Step> = [],
+  day: time.Date? = none,
   job: Job? = none,
   printed: List<Job> = [],
 }
@@ -48,13 +49,15 @@ pub fn Page.new(shop: Shop, start: [(Int, Ink)]) -> Page {
 }
 
 pub fn Page.add_day(edit self, due: time.Date) {
-  claim identical(@so_far, old @so_far)
+  claim identical(@so_far, Progress { ..old @so_far, day: due })
 
   @text.add("\nDue {zone.format("%A", due.start_of_day())} {due}\n")
+  @so_far = proof_only(Progress { ..@so_far, day: due })
 }
 
 pub fn Page.add_job(edit self, number: Int, job: Job) {
   proved require @so_far.job is none and number == @so_far.printed.size + 1
+  proved require @so_far.day == job.due
   claim identical(@so_far, Progress { ..old @so_far, job })
 
   @text.add("{"{number}. ".pad_start(@indent.size)}{printf.replace_control_chars(job.name)}\n")

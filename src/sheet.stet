@@ -18,6 +18,7 @@ pub fn write<E>(shop: Shop, schedule: Schedule, add: fn([u8]) fails E) {
     invariant press.loaded == setup_after(shop.start(), schedule.setups, at)
     invariant page.so_far.steps == press.steps and page.so_far.job is none
     invariant washes(press.steps) == changes(shop.start(), schedule.setups, at)
+    invariant at == 0 or page.so_far.day == shop.jobs[schedule.order[at - 1]].due
 
     job = shop.jobs[index]
     if at == 0 or shop.jobs[schedule.order[at - 1]].due != job.due { page.add_day(job.due) }
