@@ -72,20 +72,35 @@ The sheet is the same on every processor.
 | 141 | Whatever was reading the sheet stopped early, as `head` does. |
 
 ## What's proved
-These hold for the inks that are chosen to be on the press for each job, in any order of any jobs:
-- Every job finds all its inks loaded, and the press never holds more than it can.
-- No other way to load the press for that order has fewer ink changes, and the count is right.
+These hold for any press and jobs that are read from a file.
 
-**Checked on every run,** before anything is printed, by a check that's proved to miss nothing:
-every job runs once, and none runs after one with a later due day.
+**For a printer who follows the sheet:**
+- Each step names a station that the press has, and says to wash out just what's on it. So the press
+  never holds more than it can.
+- Every job finds all its inks, on the stations that the sheet gives for them.
+- The sheet's count is the number of washes in its steps, starting from the inks in `loaded`.
+- No other way to load the press for that order has fewer ink changes.
+- Nor has any way to load it for the listed order, taken day by day. The program compares the two
+  counts, so this doesn't depend on the search.
+- Every job is there once, under its due day, and none runs after one with a later due day.
+
+**For the search:**
+- Its fast score for an order, and for each move that it tries, is the count of the proved plan.
+  That holds on every size of press, with or without 64-byte vectors.
+- The order that it returns loses no job and keeps to the due days. That's also checked on every
+  run, by a check that's proved to refuse every bad order and accept every good one.
+
+The proofs begin with the stations, inks and jobs that were read, and end with those that are handed
+to each line of the sheet. They're about runs that finish: the program as a whole isn't proved never
+to panic.
 
 **Only tested:**
-- Reading the jobs and the starting inks from the file, giving each ink a station, and writing the
-  sheet. The tests follow printed sheets line by line.
-- The search's fast score, against the proved plan and against trying every setup.
-- That the search finds the same order with any size of vector, and the same as a plain search that
-  scores every order with the proved plan.
-- That the search never makes the order worse. It finds a good order, which may not be the best.
+- That the file's text is read as the right stations, inks and days, and each mistake is explained.
+- The wording of each line, with the inks' names, and the figures in the first and last lines. The
+  tests follow printed sheets line by line.
+- That the whole sheet is written, and the exit code if it isn't.
+- That the search finds the same order with any size of vector, and the same as a plain search.
+- How good that order is. It may not be the best.
 
 ## The code
 | In src/ | What it has |
@@ -95,5 +110,8 @@ every job runs once, and none runs after one with a later due day.
 | scorer.stet | The score of a move, worked out from both of its ends |
 | stack.stet, ring.stet | The masks of inks that can be kept, and their version for 64-byte vectors |
 | schedule.stet, loading.stet | The check of the order, and which inks stay on the press |
-| press_rules.stet, fewest_changes.stet | The rules that are claimed, and the proof of fewest changes |
-| press.stet, sheet.stet | The stations, and the printed sheet |
+| press.stet, sheet.stet, page.stet | The stations, the printed sheet, and its wording |
+| press_rules.stet, printer.stet | The rules that are claimed, for sets of inks and for stations |
+| fewest_changes.stet | The proof of fewest changes |
+| masks.stet, score.stet | What a stack works out, and the proof that it's the plan's count |
+| proofs/ | The lemmas of the modules with the same names |
