@@ -122,6 +122,8 @@ pub proof fn stays_a_stack(masks: [InkSet], stations: Int, need: InkSet) {
   prove every later in 0..next.size {
     every k in 0..=later { is_within(next[later], next[k]) }
   } by {
+    // A later mask comes from one that's no earlier.
+    prove source(masks, need, k) <= source(masks, need, later)
     inner = masks[source(masks, need, later)]
     outer = masks[source(masks, need, k)]
     prove is_within(inner, outer)
@@ -135,7 +137,15 @@ pub proof fn stays_a_stack(masks: [InkSet], stations: Int, need: InkSet) {
     prove limit(next, u64.max_value(), free) == stations
   } else {
     prove need == 0
-    prove every t in 0..masks.size { next[t] == masks[t] }
+
+    // A job with no inks leaves every mask where it was.
+    prove every t in 0..masks.size { next[t] == masks[t] } by {
+      prove limit(masks, need, t) == t
+      prove source(masks, need, t) == t
+    }
+
+    // Without this step, the proof takes minutes.
+    prove next == masks
   }
 }
 
