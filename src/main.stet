@@ -41,10 +41,11 @@ fn main() -> u8 {
   vectors: search.Vectors = if Chip.vector_width() is :bytes64 { :wide } else { :narrow }
   listed = Schedule.of(shop, schedule.listed_order(shop.jobs))
   found = search.improve(shop, listed.order, options.orders, options.seed, vectors)
+  listed_changes = listed.changes
   best = listed.or_better(shop, found.order)
   io.with_stdout(add => {
     sheet.write(shop, best, add)
-    add(sheet.comparison(listed.changes, found.orders_scored))
+    add(sheet.comparison(listed_changes, found.orders_scored))
   }) catch e {
     return report_error(3, "the sheet is incomplete: {e.text()}")
   }

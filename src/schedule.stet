@@ -43,7 +43,7 @@ pub fn Schedule.of(shop: Shop, order: [Size]) -> Schedule {
 }
 
 // Only changes to the proposed order if that really takes fewer changes, whatever it was scored at.
-pub fn Schedule.or_better(self, shop: Shop, proposed: [Size]) -> Schedule {
+pub fn Schedule.or_better(take self, shop: Shop, proposed: [Size]) -> Schedule {
   proved require @keeps_rules(shop), is_valid_order(shop.jobs, proposed)
   claim result.keeps_rules(shop)
   claim takes_at_least(shop, @order, result.changes)
