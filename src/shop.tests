@@ -27,6 +27,11 @@ test "reads a file from Windows, with the settings last" {
   expect shop.stations == 1 and shop.start() == 0 and shop.ink_names == ["red"]
 }
 
+test "a comment that ends with a lone CR doesn't hide the jobs below it" {
+  shop = Shop.parse("stations: 1\n# Monday\r2027-01-11 | Tees | red\r2027-01-11 | Caps | navy\r")
+  expect shop.jobs.map(job => job.name) == ["Tees", "Caps"]
+}
+
 test "a mistake in the settings is refused" {
   expect problem_in("") == (none, :no_station_count)
   expect problem_in("stations: {each("0", "-1", "six", "", "99999999999999999999")}")
