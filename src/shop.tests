@@ -32,6 +32,38 @@ test "a comment that ends with a lone CR doesn't hide the jobs below it" {
   expect shop.jobs.map(job => job.name) == ["Tees", "Caps"]
 }
 
+type LineKind = job | comment | blank
+
+// Everything after which Unicode says that a new line has to start.
+table Ending          | text: Str {
+  lf                  | "\n"
+  cr_lf               | "\r\n"
+  cr                  | "\r"
+  vertical_tab        | "\u{b}"
+  form_feed           | "\u{c}"
+  next_line           | "\u{85}"
+  line_separator      | "\u{2028}"
+  paragraph_separator | "\u{2029}"
+}
+
+test "each line is read and counted, however it ends" (lines: List<(LineKind, Ending)>) {
+  var file = "stations: 1\n", names = List<Text>()
+  for at, (kind, ending) in lines {
+    line: Text = match kind {
+      :job => "2027-01-11 | job {at} | red"
+      :comment => "# 2027-01-11 | canceled | blue"
+      :blank => " "  // With nothing between them, a CR and an LF would be one ending.
+    }
+
+    file.add("{line}{ending.text}")
+    if kind is :job { names.push("job {at}") }
+  }
+
+  expect Shop.parse(file).jobs.map(job => job.name) == names
+  expect problem_in("{file}tees") == (lines.size + 2, :unknown_line)
+  expect problem_in(concat([file, [0xff]])) == (lines.size + 2, :not_utf8)
+}
+
 test "a mistake in the settings is refused" {
   expect problem_in("") == (none, :no_station_count)
   expect problem_in("stations: {each("0", "-1", "six", "", "99999999999999999999")}")
