@@ -26,6 +26,7 @@
 - Ink names are the same in upper or lower case, and the sheet uses the first spelling in the file.
 - Starting inks count toward the 64, even if no job needs them.
 - Lines can come in any order. Blank ones, and those that begin with `#`, are skipped.
+- A line ends with LF, CR LF, CR or any other of Unicode's line breaks, and a file may mix them.
 - A job needs a name and at least one ink. Two jobs may have the same name.
 - A name can't contain `|`, and an ink's can't contain a comma or be just `-`.
 - A job with more inks than the press has stations is a mistake in the file, so no sheet is printed.

@@ -50,12 +50,29 @@ const empty_station = "-"
 
 pub fn Shop.parse(file: [u8]) -> Shop {
   var draft = Draft {}, number = 0
-  for line in (file.strip_prefix(byte_order_mark) else file).split('\n') {
+  for line in with_line_feeds(file.strip_prefix(byte_order_mark) else file).split('\n') {
     number += 1
     draft.read_line(number, line) catch problem { fail ParseError { line: number, problem } }
   }
 
   draft.finish()
+}
+
+// CR LF comes before CR, so that it counts as one ending.
+const other_line_endings: List<Text> = [
+  "\r\n",
+  "\r",
+  "\u{b}",
+  "\u{c}",
+  "\u{85}",
+  "\u{2028}",
+  "\u{2029}",
+]
+
+// Turns every line ending into LF. If one were missed, a comment would hide the jobs below it.
+fn with_line_feeds(take text: List<u8>) -> List<u8> {
+  for ending in other_line_endings { text = text.replace(ending, "\n") }
+  text
 }
 
 // The inks that are on the press before the first job.
