@@ -68,6 +68,14 @@ test "a file with no jobs gets an empty sheet" with scenarios {
   })
 }
 
+test "an ink isn't washed out to load the same one, with a stray space in its name" with scenarios {
+  name = each("navy  blue", "navy\u{a0}blue", "navy blue\u{200b}")
+  with_tool(() => {
+    run = run_command("", input: "stations: 1\nloaded: navy blue\n2027-01-11 | Tees | {name}")
+    expect run.stdout.contains("1. Tees\n     Print with navy blue (1)\n\n0 ink changes\n")
+  })
+}
+
 test "a name can't send commands to the terminal" with scenarios {
   with_tool(() => {
     printed = run_command("", input: "stations: 1\n2027-01-11 | a\u{1b}b | c\u{1b}d").stdout
