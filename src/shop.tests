@@ -1,3 +1,5 @@
+import random
+
 fn problem_in(file: [u8]) -> (Int?, Problem)? {
   _ = Shop.parse(file) catch e { return (e.line, e.problem) }
   none
@@ -20,6 +22,62 @@ test "reads the press and the jobs" {
 test "an ink is the same in any case, and keeps its first spelling" {
   shop = Shop.parse("stations: 1\n2027-01-11 | a | Café\n2027-01-11 | b |\tCAFE\u{301} ")
   expect shop.ink_names == ["Café"] and shop.jobs.map(job => job.inks) == [1, 1]
+}
+
+const spaces: List<Text> = [" ", "  ", "\t", "\u{a0}", "\u{2009}", "\u{202f}", "\u{3000}"]
+
+const invisibles: List<Text> = [
+  "\u{0}",
+  "\u{1a}",
+  "\u{ad}",
+  "\u{200b}",
+  "\u{200e}",
+  "\u{202c}",
+  "\u{2060}",
+  "\u{fe0f}",
+  "\u{feff}",
+]
+
+// Writes the name in another way that a person would read as the same.
+fn respell(edit rng: random.Rng, name: Str) -> Text {
+  var text = ""
+  for char in " {name} ".chars {
+    if rng.below(4) == 0 { text.add(invisibles[rng.below(invisibles.size)]) }
+    if char == ' ' {
+      text.add(spaces[rng.below(spaces.size)])
+    } else {
+      text.push_char(if rng.below(2) == 0 { unicode.upper_char(char) } else { char })
+    }
+  }
+
+  text
+}
+
+const close_names: List<Text> = [
+  "navy", "navy blue", "navy-blue", "cafe", "café", "red 1 2", "red 12", "red 1²", "red #12",
+]
+
+test "two names are one ink just if they read the same" (seed: Int) {
+  var rng = random.new(seed), file = "stations: 64\n"
+  file.add("loaded:{close_names.map(name => respell(edit rng, name)).join(",")}\n")
+  for name in close_names { file.add("2027-01-11 | job |{respell(edit rng, name)}\n") }
+
+  shop = Shop.parse(file)
+  expect shop.ink_names.size == close_names.size
+  for ink, job in shop.jobs {
+    expect shop.loaded[ink] == ink and job.inks == inks.only(ink)
+  }
+}
+
+test "what reads as a dash, a blank or a repeat is taken for one" (seed: Int) {
+  var rng = random.new(seed)
+  blank = respell(edit rng, "")
+  expect Shop.parse("stations: 1\nloaded:{respell(edit rng, "-")}").loaded == [none]
+  expect Shop.parse("stations: 1\nloaded:{blank}").loaded.is_empty()
+  expect problem_in("2027-01-11 | a | red,{blank}") == (1, :no_ink_name)
+  expect problem_in("2027-01-11 |{blank}| red") == (1, :no_job_name)
+  expect problem_in("loaded: sky blue,{respell(edit rng, "sky blue")}")
+    is some((_, :repeated_ink(_)))
 }
 
 test "reads a file from Windows, with the settings last" {
