@@ -23,7 +23,8 @@
 - If the search finds nothing better than the listed order, that order is kept.
 - There's no search if nothing needs washing or no day has two jobs, and each of the four searches
   stops if it gets down to no changes.
-- Ink names are the same in upper or lower case, and the sheet uses the first spelling in the file.
+- Names are the same ink if they differ only in case, in how wide their spaces are, or in invisible
+  or control characters. The sheet uses the first spelling in the file.
 - Starting inks count toward the 64, even if no job needs them.
 - Lines can come in any order. Blank ones, and those that begin with `#`, are skipped.
 - A line ends with LF, CR LF, CR or any other of Unicode's line breaks, and a file may mix them.

@@ -142,7 +142,7 @@ fn Draft.read_line(edit self, number: Int, bytes: [u8]) {
     "loaded" => {
       if @loaded_line is not none { fail Problem.repeated_setting }
       @loaded_line = number
-      if not unicode.trim(value).is_empty() { @loaded = @read_inks(value) }
+      if not visible_words(value).is_empty() { @loaded = @read_inks(value) }
     }
     else => fail Problem.unknown_line
   }
@@ -152,7 +152,7 @@ fn Draft.read_job(edit self, line: Str) -> Job {
   [day, name, ink_list] =
     line.split('|').map(field => unicode.trim(field)) else fail Problem.unknown_line
   due = time.Date.parse(day) else fail Problem.bad_date(day)
-  if name.is_empty() { fail Problem.no_job_name }
+  if visible_words(name).is_empty() { fail Problem.no_job_name }
 
   var set: InkSet = 0
   for ink in @read_inks(ink_list) { set |= inks.only(ink else fail Problem.no_ink_name) }
@@ -170,7 +170,7 @@ fn Draft.read_inks(edit self, list: Str) -> List<Ink?> {
     }
 
     name = unicode.trim(item)
-    if name == empty_station {
+    if visible_words(name) == empty_station {
       found.push(none)
       continue
     }
@@ -186,14 +186,25 @@ fn Draft.read_inks(edit self, list: Str) -> List<Ink?> {
 
 // A name that hasn't come up before gets the next free bit.
 fn Draft.ink_named(edit self, name: Str) -> Ink {
-  if name.is_empty() { fail Problem.no_ink_name }
-  key = unicode.name_key(name)
+  key = unicode.name_key(visible_words(name))
+  if key.is_empty() { fail Problem.no_ink_name }
   if @ink_by_key.get(key) is some(known) { return known }
 
   ink = Ink.of(@ink_names.size) else fail Problem.too_many_inks(name)
   @ink_names.push(name)
   @ink_by_key[key] = ink
   ink
+}
+
+// What a person sees of the text: its words, one space apart, with no invisible characters.
+fn visible_words(text: Str) -> Text {
+  var visible = ""
+  for char in text.chars {
+    is_invisible = char.is_unsafe_to_print() or unicode.is_default_ignorable(char)
+    if char.is_space() or not is_invisible { visible.push_char(char) }
+  }
+
+  unicode.words(visible).join(" ")
 }
 
 fn Draft.finish(take self) -> Shop {
