@@ -11,6 +11,9 @@ pub fn write<E>(shop: Shop, schedule: Schedule, add: fn([u8]) fails E) {
   proved require schedule.keeps_rules(shop)
   proved require takes_at_least(shop, listed_order(shop.jobs), schedule.changes)
 
+  // The total can only be added after every job, so the sheet can't stop short.
+  claim if succeeds { Page.add_total(schedule: schedule) called }
+
   var press = Press.new(shop)
   var page = Page.new(shop, press.locate(shop.start()))
   for at, index in schedule.order {
