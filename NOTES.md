@@ -7,6 +7,13 @@
 - **Does a job ever need one ink on two stations,** such as white for an underbase and a highlight?
   The spec treats a job's inks as a set, so a line that names an ink twice is refused. The owner can
   give the second one a name of its own.
+- **Can one day have hundreds of jobs?** The search only moves a job a short way at a time, so on
+  such a day it leaves jobs with the same inks apart. With ten designs on four stations, 300 jobs
+  took 26 changes and 1,000 took 102, where listing each design's jobs together took 18. Starting
+  from such an order would help, but would change the sheets that today's files give.
+- **Should the file list the shop's inks?** Any new spelling is now a new ink, with no warning, and
+  can cost a wash. That goes for a typo, `loaded: none`, another kind of dash or hyphen, a note as in
+  `red # rush`, and Turkish `KIRMIZI` for `kırmızı`. With a list, those could be refused.
 
 ## Rules that must always hold
 1. Every job finds all its inks on the press.

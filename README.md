@@ -60,8 +60,11 @@ counted.
 On four cores, the default search takes about a third of a second for 300 jobs on 8 stations. A
 quarter's 1,200 jobs with `--orders 40000000` take 1 to 3 seconds on 6 to 16 stations, in 3 to 4 MB.
 Those times are with AVX-512. Without it, or if a job has more than 8 inks, the search takes two or
-three times as long, and on a press with dozens of stations it can take 20 times as long or more.
-The sheet is the same on every processor.
+three times as long, and on a press with dozens of stations it can take 20 times as long or more:
+3,000 small jobs on 63 stations take 20 seconds. The sheet is the same on every processor.
+
+If one day has more than about 200 jobs, list those with the same inks together. The search may not
+bring them together by itself, and can end with several times the changes that are needed.
 
 | Exit code | What it means |
 |-|-|
@@ -95,7 +98,8 @@ to each line of the sheet. They're about runs that finish: the program as a whol
 to panic.
 
 **Only tested:**
-- That the file's text is read as the right stations, inks and days, and each mistake is explained.
+- That every job in the file is read, with the right stations, inks and days, including which
+  spellings are the same ink. And that each mistake is explained.
 - The wording of each line, with the inks' names, and the figures in the first and last lines. The
   tests follow printed sheets line by line.
 - That the whole sheet is written, and the exit code if it isn't.
