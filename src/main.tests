@@ -52,6 +52,119 @@ test "jobs that share an ink are put together, unless the search is turned off" 
   })
 }
 
+test "a job's repeats run straight after it, however short the search" with scenarios {
+  file = """
+    stations: 2
+    loaded: white, red
+    2027-01-11 | Tees | white, red
+    2027-01-11 | Caps | white, navy
+    2027-01-12 | Flags | navy, white
+    2027-01-13 | Socks | red, white
+    2027-01-11 | Bags | RED, White
+    2027-01-11 | Vests | navy, white
+    2027-01-11 | Aprons | white, red
+    """
+  expected = """
+    Run sheet: 7 jobs on 2 stations
+    Start with white (1), red (2)
+
+    Due Monday 2027-01-11
+      1. Tees
+         Print with white (1), red (2)
+      2. Bags
+         Print with white (1), red (2)
+      3. Aprons
+         Print with white (1), red (2)
+      4. Caps
+         Station 2: wash out red, load navy
+         Print with white (1), navy (2)
+      5. Vests
+         Print with white (1), navy (2)
+
+    Due Tuesday 2027-01-12
+      6. Flags
+         Print with white (1), navy (2)
+
+    Due Wednesday 2027-01-13
+      7. Socks
+         Station 2: wash out navy, load red
+         Print with white (1), red (2)
+
+    2 ink changes
+    The order as listed takes 6. The search scored 1 order.
+
+    """
+  with_tool(() => {
+    expect run_command("--orders 1", input: file) == CommandResult { stdout: expected }
+  })
+}
+
+test "repeats stay apart if the search is turned off" with scenarios {
+  file = """
+    stations: 1
+    loaded: red
+    2027-01-11 | Tees | red
+    2027-01-11 | Caps | navy
+    2027-01-11 | Bags | red
+    """
+  expected = """
+    Run sheet: 3 jobs on 1 station
+    Start with red (1)
+
+    Due Monday 2027-01-11
+      1. Tees
+         Print with red (1)
+      2. Caps
+         Station 1: wash out red, load navy
+         Print with navy (1)
+      3. Bags
+         Station 1: wash out navy, load red
+         Print with red (1)
+
+    2 ink changes
+    The order as listed takes 2. The search scored 0 orders.
+
+    """
+  with_tool(() => {
+    expect run_command("--orders 0", input: file) == CommandResult { stdout: expected }
+  })
+}
+
+test "repeats stay apart if it saves nothing to move them" with scenarios {
+  file = """
+    stations: 2
+    loaded: red, white
+    2027-01-11 | Tees | red
+    2027-01-11 | Caps | white
+    2027-01-11 | Bags | red
+    2027-01-12 | Flags | red, navy
+    """
+  expected = """
+    Run sheet: 4 jobs on 2 stations
+    Start with red (1), white (2)
+
+    Due Monday 2027-01-11
+      1. Tees
+         Print with red (1)
+      2. Caps
+         Print with white (2)
+      3. Bags
+         Print with red (1)
+
+    Due Tuesday 2027-01-12
+      4. Flags
+         Station 2: wash out white, load navy
+         Print with red (1), navy (2)
+
+    1 ink change
+    The order as listed takes 1. The search scored 1,000 orders.
+
+    """
+  with_tool(() => {
+    expect run_command("--orders 1000", input: file) == CommandResult { stdout: expected }
+  })
+}
+
 test "a printer who follows the sheet keeps every rule" (shop: SmallShop, seed: u8) with scenarios {
   with_tool(() => {
     run = run_command("--orders 60 --seed {seed}", input: shop.file())

@@ -44,21 +44,38 @@ def follow(sheet, stations, jobs):
     return washes
 
 
-def check(stations, jobs, orders, share_left):
+def run(settings, jobs, *options):
     lines = [f"{due} | {name} | {', '.join(sorted(needs))}" for name, (due, needs) in jobs.items()]
-    began = time.monotonic()
-    sheet = subprocess.run(
-        [os.environ["PROGRAM"], "--orders", str(orders)],
-        input="\n".join([f"stations: {stations}"] + lines),
-        stdout=subprocess.PIPE, text=True, check=True,
+    return subprocess.run(
+        [os.environ["PROGRAM"], *options],
+        input="\n".join([settings] + lines), stdout=subprocess.PIPE, text=True, check=True,
     ).stdout
-    seconds = time.monotonic() - began
+
+
+# Returns the sheet's changes, the listed order's changes and the number of orders scored.
+def figures(sheet):
     summary = " ".join(sheet.splitlines()[-2:]).replace(",", "")
-    changes, listed, scored = map(int, re.findall(r"\d+", summary))
+    return tuple(map(int, re.findall(r"\d+", summary)))
+
+
+def check(stations, jobs, orders, share_left):
+    began = time.monotonic()
+    sheet = run(f"stations: {stations}", jobs, "--orders", str(orders))
+    seconds = time.monotonic() - began
+    changes, listed, scored = figures(sheet)
     print(f"{len(jobs)} jobs: {listed} changes down to {changes}, {scored} orders in {seconds:.2f}s")
     assert follow(sheet, stations, jobs) == changes
     assert scored == orders and changes <= share_left * listed
     assert seconds < 10
+
+
+def check_four_designs():
+    designs = [{"navy", "gold"}, {"white", "red"}, {"white", "black"}, {"red", "navy"}]
+    jobs = {f"J{n + 1}": (datetime.date(2027, 1, 11), designs[n % 4]) for n in range(400)}
+    sheet = run("stations: 2\nloaded: white, black", jobs)
+    assert figures(sheet) == (3, 601, 8_000_000), figures(sheet)
+    order = [f"J{n}" for first in (3, 2, 4, 1) for n in range(first, 401, 4)]
+    assert re.findall(r"J\d+", sheet) == order
 
 
 # A busy shop's quarter, on a partly loaded press. A few inks are in many jobs, and most are rare.
@@ -92,6 +109,7 @@ def check_quarter(stations, expected):
 check(8, make_jobs(300, 10, 40, 1, 6), orders=900_000, share_left=0.65)
 check(63, make_jobs(200, 2, 64, 20, 50), orders=300_000, share_left=0.6)
 check(8, make_jobs(100_000, 1, 64, 1, 6), orders=900_000, share_left=0.9)
+check_four_designs()
 check_quarter(6, "0997ccce7511c8e8")
 check_quarter(8, "0c263f01bc0669f0")
 check_quarter(12, "8af22fde5c92b0fa")
