@@ -173,6 +173,36 @@ test "a printer who follows the sheet keeps every rule" (shop: SmallShop, seed: 
   })
 }
 
+// The sheet's count of changes, and the number of orders that were scored.
+fn figures(sheet: Str) -> (Text, Text) {
+  [changes, comparison] = sheet.lines().last_items(2) else panic("the sheet is cut short")
+  (changes, comparison.cut_text("scored ").1 else panic("the last line is wrong"))
+}
+
+test "repeats change neither the count nor the orders scored, wherever they're listed" (
+  drawn: SmallShop,
+  copies: List<(u8, u8)>,
+  budget: u8,
+  seed: u8,
+) with scenarios {
+  if drawn.jobs.is_empty() { return }
+  var jobs = copy drawn.jobs
+  for (job, place) in copies {
+    jobs.insert(Int(place) % (jobs.size + 1), drawn.jobs[Int(job) % drawn.jobs.size])
+  }
+
+  shop = SmallShop { ..drawn, jobs }
+  one_more = SmallShop { ..shop, jobs: jobs + [jobs[Int(seed) % jobs.size]] }
+  options = "--orders {Int(budget) + 1} --seed {seed}"
+  with_tool(() => {
+    sheet = run_command(options, input: shop.file()).stdout
+    expect figures(sheet)
+      == figures(run_command(options, input: shop.without_repeats().file()).stdout)
+    expect figures(sheet) == figures(run_command(options, input: one_more.file()).stdout)
+    replay.follow(shop, sheet)
+  })
+}
+
 test "a file with no jobs gets an empty sheet" with scenarios {
   with_tool(() => {
     expect run_command("", input: "stations: 1").stdout

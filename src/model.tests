@@ -48,6 +48,20 @@ pub fn SmallShop.start(self) -> u64 {
 
 pub fn SmallShop.needs(self, job: Int) -> u64 { cut_to_fit(@jobs[job].inks, @stations) }
 
+// The first job in the file that has this one's day and inks. If that's another, this is a repeat.
+pub fn SmallShop.original(self, job: Int) -> Int {
+  for other in 0..job {
+    if @jobs[other].day == @jobs[job].day and @needs(other) == @needs(job) { return other }
+  }
+
+  job
+}
+
+pub fn SmallShop.without_repeats(self) -> SmallShop {
+  originals = List.filled_by(@jobs.size, job => job).filter(job => @original(job) == job)
+  SmallShop { ..self, jobs: originals.map(job => @jobs[job]) }
+}
+
 // The job at position 0 is called "job0", and the ink for bit 0 is "ink0".
 pub fn SmallShop.file(self) -> Text {
   loaded = @first_inks().map(station => if station is some(ink) { "ink{ink}" } else { "-" })

@@ -33,6 +33,7 @@ pub fn follow(shop: SmallShop, sheet: Str) {
       ["The", "order", "as", "listed", "takes", count, ..] => {
         listed = List.filled_by(shop.jobs.size, job => job).sorted_by(job => shop.jobs[job].day)
         expect number_in(count) == shop.fewest_changes(listed) and washes <= number_in(count)
+        expect order == listed or (washes < number_in(count) and has_repeats_together(shop, order))
       }
       ["Run", "sheet:", ..] | [] => {}
       else => panic("the sheet has an unknown line: {line}")
@@ -41,6 +42,13 @@ pub fn follow(shop: SmallShop, sheet: Str) {
 
   expect order.size == shop.jobs.size and prints == order.size
   expect washes == shop.fewest_changes(order)
+}
+
+// Each job's repeats run straight after it, in the order listed.
+fn has_repeats_together(shop: SmallShop, order: [Int]) -> Bool {
+  jobs = List.filled_by(shop.jobs.size, job => job)
+  originals = order.filter(job => shop.original(job) == job)
+  order == originals.flat_map(first => jobs.filter(job => shop.original(job) == first))
 }
 
 // Reads a line such as "Print with ink3 (1), ink0 (2)", and checks that each ink is where it says.
