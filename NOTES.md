@@ -7,10 +7,6 @@
 - **Does a job ever need one ink on two stations,** such as white for an underbase and a highlight?
   The spec treats a job's inks as a set, so a line that names an ink twice is refused. The owner can
   give the second one a name of its own.
-- **Can one day have hundreds of jobs?** The search only moves a job a short way at a time, so on
-  such a day it leaves jobs with the same inks apart. With ten designs on four stations, 300 jobs
-  took 26 changes and 1,000 took 102, where listing each design's jobs together took 18. Starting
-  from such an order would help, but would change the sheets that today's files give.
 - **Should the file list the shop's inks?** Any new spelling is now a new ink, with no warning, and
   can cost a wash. That goes for a typo, `loaded: none`, another kind of dash or hyphen, a note as in
   `red # rush`, and Turkish `KIRMIZI` for `kırmızı`. With a list, those could be refused.
@@ -22,14 +18,17 @@
 4. No job runs after one with a later due day.
 5. Every job that I listed is on the sheet, once.
 6. The sheet never has more changes than my own order would, taken day by day.
+7. Unless I turn the search off, adding a repeat at the end of the file never adds an ink change.
 
 ## Other rules
 - Due days only set the order. Nothing limits how many jobs a day holds, or looks at today's date.
 - The press isn't cleaned between days or after the last job.
 - Any ink can go on any station, and an ink stays on its station until it's washed out.
-- If the search finds nothing better than the listed order, that order is kept.
-- There's no search if nothing needs washing or no day has two jobs, and each of the four searches
-  stops if it gets down to no changes.
+- With `--orders` of 1 or more, a file gets the count of changes and of orders scored that it would
+  get with its repeats left out. A job's repeats run in the order listed.
+- "The order as listed takes" counts my own order, with every job, repeats included.
+- There's no search if nothing needs washing or no day has two different sets of inks, and each of
+  the four searches stops if it gets down to no changes.
 - Names are the same ink if they differ only in case, in how wide their spaces are, or in invisible
   or control characters. The sheet uses the first spelling in the file.
 - Starting inks count toward the 64, even if no job needs them.

@@ -52,6 +52,10 @@ inks. A file can name up to 64 different inks. With no file, `inkplan` reads sta
 The numbers in parentheses are stations. An ink change is a wash, so filling an empty station isn't
 counted.
 
+A *repeat* is a job with the same due day and the same inks as a job higher in the file. The search
+leaves repeats out, and each job's repeats then run straight after it, so they add no changes. Your
+own order is kept, even with repeats apart, if nothing better is found or with `--orders 0`.
+
 | Option | What it does |
 |-|-|
 | `--orders N` | Scores up to N orders, and 8,000,000 by default. With 0, each day's jobs stay as they're listed. |
@@ -63,8 +67,11 @@ Those times are with AVX-512. Without it, or if a job has more than 8 inks, the 
 three times as long, and on a press with dozens of stations it can take 20 times as long or more:
 3,000 small jobs on 63 stations take 20 seconds. The sheet is the same on every processor.
 
-If one day has more than about 200 jobs, list those with the same inks together. The search may not
-bring them together by itself, and can end with several times the changes that are needed.
+The search falls short if one day has more than about 150 *different* designs, or sets of inks. It
+only moves a design a short way at a time, so it may leave similar ones apart. On such a day, list
+the designs that share most of their inks together. With designs drawn from ten palettes of 8 inks,
+on 8 stations, 300 took about 85 changes when shuffled and 50 when listed by palette. 1,000 took
+about 330 and 55. More `--orders` only helps a little.
 
 | Exit code | What it means |
 |-|-|
@@ -110,6 +117,7 @@ to panic.
 | In src/ | What it has |
 |-|-|
 | shop.stet, inks.stet | The file, and a set of inks as one word |
+| planner.stet, designs.stet | The choice of schedule, with repeats left out of the search |
 | search.stet, moves.stet | Simulated annealing within each due day |
 | scorer.stet | The score of a move, worked out from both of its ends |
 | stack.stet, ring.stet | The masks of inks that can be kept, and their version for 64-byte vectors |

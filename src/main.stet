@@ -4,7 +4,7 @@
 import cli
 import io
 import system
-import ./schedule { Schedule }
+import ./planner
 import ./search
 import ./sheet
 import ./shop { Shop }
@@ -39,13 +39,10 @@ fn main() -> u8 {
   }
 
   vectors: search.Vectors = if Chip.vector_width() is :bytes64 { :wide } else { :narrow }
-  listed = Schedule.of(shop, schedule.listed_order(shop.jobs))
-  found = search.improve(shop, listed.order, options.orders, options.seed, vectors)
-  listed_changes = listed.changes
-  best = listed.or_better(shop, found.order)
+  choice = planner.choose(shop, options.orders, options.seed, vectors)
   io.with_stdout(add => {
-    sheet.write(shop, best, add)
-    add(sheet.comparison(listed_changes, found.orders_scored))
+    sheet.write(shop, choice.schedule, add)
+    add(sheet.comparison(choice.listed_changes, choice.orders_scored))
   }) catch e {
     return report_error(3, "the sheet is incomplete: {e.text()}")
   }

@@ -75,6 +75,13 @@ fn with_line_feeds(take text: List<u8>) -> List<u8> {
   text
 }
 
+// The same press and inks, with other jobs.
+pub fn Shop.with_jobs(self, take jobs: List<Job>) -> Shop {
+  proved require every job in jobs { job.inks.count_ones() <= @stations }
+
+  Shop { ..self, jobs }
+}
+
 // The inks that are on the press before the first job.
 pub fn Shop.start(self) -> InkSet {
   claim every ink: Ink { has_bit(result, ink) == @loaded.has(ink) }

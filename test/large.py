@@ -93,24 +93,39 @@ def make_quarter(stations):
     return "\n".join(lines)
 
 
-# The digest is of the sheet that was printed before the search was tuned.
-def check_quarter(stations, expected):
-    file = make_quarter(stations).encode()
-    began = time.monotonic()
+def without_repeats(file):
+    settings, jobs = file.splitlines()[:2], {}
+    for line in file.splitlines()[2:]:
+        due, _, needs = line.split(" | ")
+        jobs.setdefault((due, needs), line)
+    return "\n".join(settings + list(jobs.values()))
+
+
+# Returns the sheet's figures.
+def check_digest(file, expected):
     sheet = subprocess.run(
         [os.environ["PROGRAM"], "--orders", "2000000"],
-        input=file, stdout=subprocess.PIPE, check=True,
+        input=file.encode(), stdout=subprocess.PIPE, check=True,
     ).stdout
-    print(f"a quarter on {stations} stations: {time.monotonic() - began:.2f}s")
     digest = hashlib.sha256(sheet).hexdigest()[:16]
     assert digest == expected, digest
+    return figures(sheet.decode())
+
+
+# The digests pin the sheets, so that tuning can't change them.
+def check_quarter(stations, digest, digest_without_repeats):
+    file = make_quarter(stations)
+    began = time.monotonic()
+    changes, _, scored = check_digest(file, digest)
+    print(f"a quarter on {stations} stations: {time.monotonic() - began:.2f}s")
+    assert check_digest(without_repeats(file), digest_without_repeats)[::2] == (changes, scored)
 
 
 check(8, make_jobs(300, 10, 40, 1, 6), orders=900_000, share_left=0.65)
 check(63, make_jobs(200, 2, 64, 20, 50), orders=300_000, share_left=0.6)
 check(8, make_jobs(100_000, 1, 64, 1, 6), orders=900_000, share_left=0.9)
 check_four_designs()
-check_quarter(6, "0997ccce7511c8e8")
-check_quarter(8, "0c263f01bc0669f0")
-check_quarter(12, "8af22fde5c92b0fa")
-check_quarter(16, "872dc20f1de08c57")
+check_quarter(6, "196ccdad0547d9ac", "fbb24d4db4bce38c")
+check_quarter(8, "29ea5d680cac3827", "6c3c2f72aaa58756")
+check_quarter(12, "07b5d348813cc6ba", "d668e24cbfece8ca")
+check_quarter(16, "37f66f74f5729571", "484d2187d1865820")
