@@ -94,6 +94,10 @@ These hold for any press and jobs that are read from a file.
   counts, so this doesn't depend on the search.
 - Every job is there once, under its due day, and none runs after one with a later due day.
 
+**For repeats,** with `--orders` of 1 or more and the same options:
+- A file gets just the count of changes, and of orders scored, that it gets with its repeats left out.
+- Adding a repeat at the end of the file never adds a change.
+
 **For the search:**
 - Its fast score for an order, and for each move that it tries, is the count of the proved plan.
   That holds on every size of press, with or without 64-byte vectors.
@@ -109,6 +113,7 @@ to panic.
   spellings are the same ink. And that each mistake is explained.
 - The wording of each line, with the inks' names, and the figures in the first and last lines. The
   tests follow printed sheets line by line.
+- That a job's repeats run straight after it in the order listed, unless the listed order is kept.
 - That the whole sheet is written, and the exit code if it isn't.
 - That the search finds the same order with any size of vector, and the same as a plain search.
 - How good that order is. It may not be the best.
@@ -125,5 +130,6 @@ to panic.
 | press.stet, sheet.stet, page.stet | The stations, the printed sheet, and its wording |
 | press_rules.stet, printer.stet | The rules that are claimed, for sets of inks and for stations |
 | fewest_changes.stet | The proof of fewest changes |
+| shadowing.stet | The proof that skipping or repeating jobs adds no changes |
 | masks.stet, score.stet | What a stack works out, and the proof that it's the plan's count |
 | proofs/ | The lemmas of the modules with the same names |

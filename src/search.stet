@@ -36,6 +36,14 @@ pub data Found { order: List<Size>, changes: Int, orders_scored: Int }
 pub fn improve(shop: Shop, order: [Size], budget: Budget, seed: Int, vectors: Vectors) -> Found {
   proved require is_valid_order(shop.jobs, order)
   claim is_valid_order(shop.jobs, result.order)
+  claim result.changes <= Schedule.of(shop, order).changes by {
+    spare_stations_stay_empty(
+      shop.stations,
+      shop.start(),
+      needs_of(shop.jobs, order),
+      Schedule.of(shop, order).setups,
+    )
+  }
 
   // The fast score is the count of the plan that's proved best.
   claim result.changes == Schedule.of(shop, result.order).changes by {
@@ -68,7 +76,7 @@ pub fn improve(shop: Shop, order: [Size], budget: Budget, seed: Int, vectors: Ve
 
 // Picks the smallest stack of masks that will do for the press, and the fastest way to run it.
 fn search(problem: Problem, budget: Budget, vectors: Vectors, edit rng: random.Rng) -> Found {
-  claim problem.is_answer(result.order, result.changes)
+  claim problem.is_answer(result.order, result.changes) and problem.is_no_worse(result.changes)
 
   fits_ring = vectors is :wide and problem.needs.all(need => need.count_ones() <= ring.max_job_size)
   match problem.stations {
@@ -101,8 +109,17 @@ spec fn Problem.is_answer(self, order: [Size], count: Int) -> Bool {
   }
 }
 
+// The order that the search starts from takes at least that many changes.
+spec fn Problem.is_no_worse(self, count: Int) -> Bool {
+  every plan: List<InkSet> {
+    if are_all_soonest(@stations, @start, @needs, plan) {
+      count <= press_rules.changes(@start, plan, @order.size)
+    }
+  }
+}
+
 simd fn anneal<n, method>(problem: Problem, budget: Budget, edit rng: random.Rng) -> Found {
-  claim problem.is_answer(result.order, result.changes)
+  claim problem.is_answer(result.order, result.changes) and problem.is_no_worse(result.changes)
 
   var current = scorer.new<n, method>(problem.stations, problem.start, problem.needs)
   var trail = Trail { current: problem.order, best: problem.order, moves: [] }
@@ -110,12 +127,14 @@ simd fn anneal<n, method>(problem: Problem, budget: Budget, edit rng: random.Rng
   for stage, odds in odds_by_stage {
     invariant current.is_current() and current.run == problem.run(n, trail.current)
     invariant problem.allows(trail.current) and problem.allows(trail.best)
-    invariant fewest == problem.run(n, trail.best).score()
+    invariant fewest == problem.run(n, trail.best).score() <= problem.run(n, problem.order).score()
 
     stage_end = scored + (budget - scored) / (odds_by_stage.size - stage)
     while scored < stage_end and fewest > 0 and not problem.days.is_empty() {
       invariant current.is_current() and current.run == problem.run(n, trail.current)
-      invariant fewest == problem.run(n, trail.best).score()
+      invariant fewest
+        == problem.run(n, trail.best).score()
+        <= problem.run(n, problem.order).score()
 
       scored += 1
       day = problem.days[rng.below(problem.days.size)]
@@ -133,6 +152,7 @@ simd fn anneal<n, method>(problem: Problem, budget: Budget, edit rng: random.Rng
     }
   }
 
+  proof score_is_an_answer(problem, n, problem.order)
   proof score_is_an_answer(problem, n, trail.best)
   Found { order: trail.best, changes: fewest, orders_scored: scored }
 }

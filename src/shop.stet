@@ -75,6 +75,11 @@ fn with_line_feeds(take text: List<u8>) -> List<u8> {
   text
 }
 
+// The two shops differ only in their jobs.
+pub spec fn Shop.has_press_of(self, other: Shop) -> Bool {
+  @stations == other.stations and @loaded == other.loaded and @ink_names == other.ink_names
+}
+
 // The same press and inks, with other jobs.
 pub fn Shop.with_jobs(self, take jobs: List<Job>) -> Shop {
   proved require every job in jobs { job.inks.count_ones() <= @stations }
