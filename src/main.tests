@@ -219,6 +219,51 @@ test "an ink isn't washed out to load the same one, with a stray space in its na
   })
 }
 
+test "a slip in a name is refused if the file lists its inks" with scenarios {
+  with_note = """
+    stations: 2
+    loaded: red, white
+    2027-01-11 | Tees | white, red # rush
+    2027-01-11 | Caps | nvay
+    inks: white, red, navy
+    """
+  with_none = "inks: white, red\nstations: 1\nloaded: none\n2027-01-11 | Tees | red\n"
+  with_tool(() => {
+    for (file, name) in [(with_note, "red # rush"), (with_none, "none")] {
+      expect run_command("", input: file) == CommandResult {
+        exit_code: 1,
+        stderr: "inkplan: line 3: \"{name}\" isn't in the list of inks\n",
+      }
+    }
+  })
+}
+
+test "the list can have more than 64 inks, and doesn't set their spellings" with scenarios {
+  file = """
+    inks: {List.filled_by(70, n => "PMS {100 + n}").join(", ")}, NAVY  BLUE, White
+    stations: 3
+    loaded: -, white
+    2027-01-11 | Tees | navy blue, white, PMS 169
+    """
+  expected = """
+    Run sheet: 1 job on 3 stations
+    Start with white (2)
+
+    Due Monday 2027-01-11
+      1. Tees
+         Station 1: load navy blue
+         Station 3: load PMS 169
+         Print with navy blue (1), white (2), PMS 169 (3)
+
+    0 ink changes
+    The order as listed takes 0. The search scored 0 orders.
+
+    """
+  with_tool(() => {
+    expect run_command("", input: file) == CommandResult { stdout: expected }
+  })
+}
+
 test "a name can't send commands to the terminal" with scenarios {
   with_tool(() => {
     printed = run_command("", input: "stations: 1\n2027-01-11 | a\u{1b}b | c\u{1b}d").stdout
