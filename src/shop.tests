@@ -80,6 +80,47 @@ test "what reads as a dash, a blank or a repeat is taken for one" (seed: Int) {
     is some((_, :repeated_ink(_)))
 }
 
+// The line and the message.
+fn refusal_of(file: [u8]) -> (Int?, Text)? {
+  problem_in(file).map(((line, problem)) => (line, problem.message()))
+}
+
+fn some_close_names(edit rng: random.Rng, count: Int) -> List<Text> {
+  var names = copy close_names
+  rng.shuffle(edit names)
+  names.first_items(count)
+}
+
+test "a list refuses the first name that it lacks, or else changes nothing" (seed: Int) {
+  var rng = random.new(seed)
+  listed = some_close_names(edit rng, close_names.size - rng.below(3))
+  list = "inks:{listed.map(name => respell(edit rng, name)).join(",")}"
+  list_at = rng.below(5)
+  loaded_at = rng.below(4)
+
+  var lines = List<Text>(), first_slip: (Int?, Text)? = none
+  for at in 0..4 {
+    var spellings = List<Text>()
+    for name in some_close_names(edit rng, 1 + rng.below(3)) {
+      spelling = respell(edit rng, name)
+      spellings.push(spelling)
+      if first_slip is none and not listed.has(name) {
+        line = at + 1 + Int(list_at <= at)
+        first_slip = (line, "\"{unicode.trim(spelling)}\" isn't in the list of inks")
+      }
+    }
+
+    start = if at == loaded_at { "loaded: -," } else { "2027-01-11 | job |" }
+    lines.push("{start}{spellings.join(",")}")
+  }
+
+  lines.push("stations: 4")
+  without_list = Shop.parse(lines.join("\n"))
+  lines.insert(list_at, list)
+  expect refusal_of(lines.join("\n")) == first_slip
+  if first_slip is none { expect Shop.parse(lines.join("\n")) == without_list }
+}
+
 test "reads a file from Windows, with the settings last" {
   shop = Shop.parse("\u{feff}2027-01-11|a|red\r\nLoaded:\r\nStations: 1\r\n")
   expect shop.stations == 1 and shop.start() == 0 and shop.ink_names == ["red"]
@@ -133,6 +174,13 @@ test "a mistake in the settings is refused" {
   expect problem_in("loaded: red,, blue") == (1, :no_ink_name)
 }
 
+test "a mistake in the list of inks is refused" {
+  expect problem_in("inks: red\nstations: 1\nInks: red") == (3, :repeated_setting)
+  expect problem_in("inks:{each("", " \u{200b}", "red,", ",red", "red,,blue", "-", "red, -")}")
+    == (1, :no_ink_name)
+  expect problem_in("inks: sky blue, red, Sky  Blue") == (1, :repeated_ink("Sky  Blue"))
+}
+
 test "a mistake in a job is refused" {
   expect problem_in(each("tees", "heads: 6", "2027-01-11 | red", "2027-01-11 | a | b | red"))
     == (1, :unknown_line)
@@ -148,6 +196,13 @@ test "a file can name 64 inks, and no more" {
   file = "stations: 70\n2027-01-11 | all | {List.filled_by(64, n => "ink {n}").join(", ")}"
   expect Shop.parse(file).jobs[0].inks == u64.max_value()
   expect problem_in("{file}\nloaded: gold") == (3, :too_many_inks("gold"))
+}
+
+test "only the listed inks that are used count toward the 64" {
+  names = List.filled_by(100, n => "ink {n}")
+  file = "inks: {names.join(",")}\nstations: 70\n2027-01-11 | all | {names[36..].join(",")}"
+  expect Shop.parse(file).jobs[0].inks == u64.max_value()
+  expect problem_in("{file}\nloaded: ink 0") == (4, :too_many_inks("ink 0"))
 }
 
 test "a damaged file is refused, or has jobs that fit" (position: u16, new_byte: u8?) {
