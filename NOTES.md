@@ -1,15 +1,7 @@
 # Notes
 
 ## Open questions about the spec
-- **Is filling an empty station an ink change?** The spec says that every change means washing a
-  station, and an empty one needs no washing. So it isn't counted, though the sheet lists it. The
-  same sheet is best either way.
-- **Does a job ever need one ink on two stations,** such as white for an underbase and a highlight?
-  The spec treats a job's inks as a set, so a line that names an ink twice is refused. The owner can
-  give the second one a name of its own.
-- **Should the file list the shop's inks?** Any new spelling is now a new ink, with no warning, and
-  can cost a wash. That goes for a typo, `loaded: none`, another kind of dash or hyphen, a note as in
-  `red # rush`, and Turkish `KIRMIZI` for `kırmızı`. With a list, those could be refused.
+None.
 
 ## Rules that must always hold
 1. Every job finds all its inks on the press.
@@ -19,6 +11,7 @@
 5. Every job that I listed is on the sheet, once.
 6. The sheet never has more changes than my own order would, taken day by day.
 7. Unless I turn the search off, adding a repeat at the end of the file never adds an ink change.
+8. A file that's accepted with its `inks:` line gives exactly the sheet that it gives without it.
 
 ## Other rules
 - Due days only set the order. Nothing limits how many jobs a day holds, or looks at today's date.
@@ -31,7 +24,10 @@
   the four searches stops if it gets down to no changes.
 - Names are the same ink if they differ only in case, in how wide their spaces are, or in invisible
   or control characters. The sheet uses the first spelling in the file.
-- Starting inks count toward the 64, even if no job needs them.
+- The `inks:` list goes by the same rule for names. The first name in the file that it lacks is
+  reported, as it's spelled there. If the file has another kind of mistake too, either may be.
+- A second `inks:` line is refused at its line. So is a list that's empty, or has a missing name, a
+  `-` or one ink twice.
 - Lines can come in any order. Blank ones, and those that begin with `#`, are skipped.
 - A line ends with LF, CR LF, CR or any other of Unicode's line breaks, and a file may mix them.
 - A job needs a name and at least one ink. Two jobs may have the same name.

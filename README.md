@@ -20,7 +20,23 @@ sheet of what to wash and load before each job.
 
 `stations` is how many inks the press holds. `loaded` is what's on it now, from station 1 on, with
 `-` for an empty station. Leave it out if the press is empty. Each job has a due day, a name and its
-inks. A file can name up to 64 different inks. With no file, `inkplan` reads standard input.
+inks. `loaded` and the jobs can name up to 64 different inks. With no file, `inkplan` reads standard
+input.
+
+To catch slips, list the shop's inks on one line, anywhere in the file:
+
+    inks: white, black, red, navy, gold, green, brown
+
+Any other name in `loaded` or in a job is then refused, as in `line 3: "nvay" isn't in the list of
+inks`. The list only checks, so it doesn't change the sheet, and it can have more than 64 inks.
+**Without it, any new spelling is a new ink,** and can cost a wash. That goes for `nvay`, and for
+`loaded: none`.
+
+A note needs a line of its own, which begins with `#`. At the end of a job, `red # rush` is read as
+an ink's name.
+
+A job can't name one ink twice. If it needs an ink on two stations, give the second its own name,
+such as `white base`.
 
 ## The sheet
     Run sheet: 6 jobs on 4 stations
@@ -111,6 +127,7 @@ to panic.
 **Only tested:**
 - That every job in the file is read, with the right stations, inks and days, including which
   spellings are the same ink. And that each mistake is explained.
+- That an `inks:` line refuses the first name that it lacks, and otherwise doesn't change the sheet.
 - The wording of each line, with the inks' names, and the figures in the first and last lines. The
   tests follow printed sheets line by line.
 - That a job's repeats run straight after it in the order listed, unless the listed order is kept.

@@ -15,6 +15,8 @@ import ./shop { Shop }
 //   stations: 4
 //   loaded: white, -, black
 //   2027-01-11 | Bike club tees | white, red
+//
+// With a line such as "inks: white, black, red", any other ink is refused.
 data Options {
   file: cli.FileOrDash?,
   orders: search.Budget = 8_000_000,  // score up to N orders; 0 keeps each day as it's listed

@@ -1,6 +1,7 @@
 // The owner's file, which describes the press and lists the jobs.
 //
 //     stations: 4
+//     inks: white, black, red, navy
 //     loaded: white, -, black
 //     2027-01-11 | Bike club tees | white, red
 import time
@@ -39,6 +40,7 @@ pub type Problem =
   | no_job_name
   | no_ink_name
   | repeated_ink(Text)
+  | unlisted_ink(Text)
   | too_many_inks(Text)
   | job_too_large(inks: Int, stations: Int)
 
@@ -116,6 +118,7 @@ pub fn Problem.message(self) -> Text {
     :no_job_name => "the job has no name"
     :no_ink_name => "an ink's name is missing"
     :repeated_ink(name) => "\"{name}\" is listed twice"
+    :unlisted_ink(name) => "\"{name}\" isn't in the list of inks"
     :too_many_inks(name) => "\"{name}\" is one too many: a file can name {max_inks} different inks"
     :job_too_large(count, stations) => "the job needs {count} inks, and the press holds {stations}"
   }
@@ -129,7 +132,9 @@ type Draft {
   jobs: List<Job> = [],
   job_lines: List<Int> = [],
   ink_names: List<Text> = [],
+  ink_lines: List<Int> = [],  // Where each ink first comes up.
   ink_by_key: Map<Text, Ink> = Map(),
+  listed_keys: Set<Text>? = none,  // Kept apart from the inks above, since the list only checks.
 }
   claim has_no_repeats(@loaded)
 
@@ -138,7 +143,7 @@ fn Draft.read_line(edit self, number: Int, bytes: [u8]) {
   if line.is_empty() or line.starts_with("#") { return }
 
   if line.has('|') {
-    job = @read_job(line)
+    job = @read_job(number, line)
     @jobs.push(job)
     @job_lines.push(number)
     return
@@ -154,25 +159,29 @@ fn Draft.read_line(edit self, number: Int, bytes: [u8]) {
     "loaded" => {
       if @loaded_line is not none { fail Problem.repeated_setting }
       @loaded_line = number
-      if not visible_words(value).is_empty() { @loaded = @read_inks(value) }
+      if not visible_words(value).is_empty() { @loaded = @read_inks(number, value) }
+    }
+    "inks" => {
+      if @listed_keys is not none { fail Problem.repeated_setting }
+      @listed_keys = read_ink_keys(value)
     }
     else => fail Problem.unknown_line
   }
 }
 
-fn Draft.read_job(edit self, line: Str) -> Job {
+fn Draft.read_job(edit self, number: Int, line: Str) -> Job {
   [day, name, ink_list] =
     line.split('|').map(field => unicode.trim(field)) else fail Problem.unknown_line
   due = time.Date.parse(day) else fail Problem.bad_date(day)
   if visible_words(name).is_empty() { fail Problem.no_job_name }
 
   var set: InkSet = 0
-  for ink in @read_inks(ink_list) { set |= inks.only(ink else fail Problem.no_ink_name) }
+  for ink in @read_inks(number, ink_list) { set |= inks.only(ink else fail Problem.no_ink_name) }
   Job { name, due, inks: set }
 }
 
 // Reads a list of different inks, in which none stands for an empty station.
-fn Draft.read_inks(edit self, list: Str) -> List<Ink?> {
+fn Draft.read_inks(edit self, number: Int, list: Str) -> List<Ink?> {
   claim if succeeds { has_no_repeats(result) }
 
   var found = List<Ink?>(), seen: InkSet = 0
@@ -182,12 +191,13 @@ fn Draft.read_inks(edit self, list: Str) -> List<Ink?> {
     }
 
     name = unicode.trim(item)
-    if visible_words(name) == empty_station {
+    key = ink_key(name)
+    if key == empty_station {
       found.push(none)
       continue
     }
 
-    ink = @ink_named(name)
+    ink = @ink_named(number, name, key)
     if seen & inks.only(ink) != 0 { fail Problem.repeated_ink(name) }
     seen |= inks.only(ink)
     found.push(ink)
@@ -196,17 +206,33 @@ fn Draft.read_inks(edit self, list: Str) -> List<Ink?> {
   found
 }
 
+// Reads the list of the shop's inks, which can be of any length.
+fn read_ink_keys(list: Str) -> Set<Text> {
+  var keys = Set<Text>()
+  for item in list.split(',') {
+    name = unicode.trim(item)
+    key = ink_key(name)
+    if key.is_empty() or key == empty_station { fail Problem.no_ink_name }
+    if not keys.add(key) { fail Problem.repeated_ink(name) }
+  }
+
+  keys
+}
+
 // A name that hasn't come up before gets the next free bit.
-fn Draft.ink_named(edit self, name: Str) -> Ink {
-  key = unicode.name_key(visible_words(name))
+fn Draft.ink_named(edit self, number: Int, name: Str, key: Str) -> Ink {
   if key.is_empty() { fail Problem.no_ink_name }
   if @ink_by_key.get(key) is some(known) { return known }
 
   ink = Ink.of(@ink_names.size) else fail Problem.too_many_inks(name)
   @ink_names.push(name)
+  @ink_lines.push(number)
   @ink_by_key[key] = ink
   ink
 }
+
+// Two names are one ink if they have the same key.
+fn ink_key(name: Str) -> Text { unicode.name_key(visible_words(name)) }
 
 // What a person sees of the text: its words, one space apart, with no invisible characters.
 fn visible_words(text: Str) -> Text {
@@ -223,6 +249,13 @@ fn Draft.finish(take self) -> Shop {
   stations = @stations else fail ParseError { line: none, problem: :no_station_count }
   if @loaded.size > stations {
     fail ParseError { line: @loaded_line, problem: :overloaded(stations) }
+  }
+
+  // Inks are numbered as they come up, so this finds the first slip in the file.
+  for ink, name in @ink_names {
+    if @listed_keys is some(keys) and not keys.has(ink_key(name)) {
+      fail ParseError { line: @ink_lines[ink], problem: :unlisted_ink(name) }
+    }
   }
 
   for i, job in @jobs {
