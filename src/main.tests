@@ -264,6 +264,27 @@ test "the list can have more than 64 inks, and doesn't set their spellings" with
   })
 }
 
+test "two files from Windows can be joined" with scenarios {
+  press = "\u{feff}stations: 1\r\nloaded: white\r\n"
+  jobs = "\u{feff}# Monday\r\n\u{feff}2027-01-11 | Tees | red\r\n"
+  expected = """
+    Run sheet: 1 job on 1 station
+    Start with white (1)
+
+    Due Monday 2027-01-11
+      1. Tees
+         Station 1: wash out white, load red
+         Print with red (1)
+
+    1 ink change
+    The order as listed takes 1. The search scored 0 orders.
+
+    """
+  with_tool(() => {
+    expect run_command("", input: press + jobs) == CommandResult { stdout: expected }
+  })
+}
+
 test "a name can't send commands to the terminal" with scenarios {
   with_tool(() => {
     printed = run_command("", input: "stations: 1\n2027-01-11 | a\u{1b}b | c\u{1b}d").stdout
