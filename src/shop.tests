@@ -163,6 +163,31 @@ test "each line is read and counted, however it ends" (lines: List<(LineKind, En
   expect problem_in(concat([file, [0xff]])) == (lines.size + 2, :not_utf8)
 }
 
+const lines_of_each_kind: List<Text> = [
+  "stations: 2",
+  "inks: red, blue",
+  "loaded: red",
+  "# 2027-01-11 | canceled | blue",
+  " ",
+  "2027-01-11 | Tees | red",
+  "  2027-01-12 | Caps | blue",
+]
+
+// Any line may start a file that was joined on. An empty file leaves just its mark, so there can be
+// several in a row.
+test "byte-order marks change nothing, whichever lines they start" (seed: Int, ending: Ending) {
+  var rng = random.new(seed), lines = copy lines_of_each_kind
+  rng.shuffle(edit lines)
+  var joined = ""
+  for line in lines {
+    joined.add("{"\u{feff}".repeat(rng.below(3))}{line}{ending.text}")
+  }
+
+  joined.add("\u{feff}".repeat(rng.below(3)))
+  expect Shop.parse(joined) == Shop.parse(lines.join("\n"))
+  expect problem_in("{joined}Monday | Bags | red") == (lines.size + 1, :bad_date("Monday"))
+}
+
 test "a mistake in the settings is refused" {
   expect problem_in("") == (none, :no_station_count)
   expect problem_in("stations: {each("0", "-1", "six", "", "99999999999999999999")}")
