@@ -1,7 +1,10 @@
 # Notes
 
 ## Open questions about the spec
-None.
+- **Should a byte-order mark in mid-line start a new line?** If the first of two joined files doesn't
+  end with a line break, its last line runs into the second's first. That's usually refused, but if
+  it's a comment, it hides that line with no warning. The mark is now only skipped at the start of a
+  line, since inside a name it's an invisible character that doesn't count.
 
 ## Rules that must always hold
 1. Every job finds all its inks on the press.

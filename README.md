@@ -38,6 +38,9 @@ an ink's name.
 A job can't name one ink twice. If it needs an ink on two stations, give the second its own name,
 such as `white base`.
 
+You can join files, such as one for the press and one for the jobs, if each ends with a line break.
+The byte-order mark that Windows may put before a file is skipped at the start of any line.
+
 ## The sheet
     Run sheet: 6 jobs on 4 stations
     Start with white (1), black (2), red (4)

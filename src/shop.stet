@@ -52,7 +52,7 @@ const empty_station = "-"
 
 pub fn Shop.parse(file: [u8]) -> Shop {
   var draft = Draft {}, number = 0
-  for line in with_line_feeds(file.strip_prefix(byte_order_mark) else file).split('\n') {
+  for line in with_line_feeds(file).split('\n') {
     number += 1
     draft.read_line(number, line) catch problem { fail ParseError { line: number, problem } }
   }
@@ -75,6 +75,13 @@ const other_line_endings: List<Text> = [
 fn with_line_feeds(take text: List<u8>) -> List<u8> {
   for ending in other_line_endings { text = text.replace(ending, "\n") }
   text
+}
+
+// Any line may start a file that was joined on, and each empty file before it leaves a mark too.
+fn without_marks(line: Str) -> Str {
+  var rest = line
+  while rest.strip_prefix(byte_order_mark) is some(after) { rest = after }
+  rest
 }
 
 // The two shops differ only in their jobs.
@@ -139,7 +146,7 @@ type Draft {
   claim has_no_repeats(@loaded)
 
 fn Draft.read_line(edit self, number: Int, bytes: [u8]) {
-  line = unicode.trim(bytes.utf8() else fail Problem.not_utf8)
+  line = unicode.trim(without_marks(bytes.utf8() else fail Problem.not_utf8))
   if line.is_empty() or line.starts_with("#") { return }
 
   if line.has('|') {
