@@ -38,6 +38,7 @@ pub fn Designs.of(whole: Shop) -> Designs {
   spec var first_jobs = List<Size>()
   known.reserve(whole.jobs.size)
   for at, job in whole.jobs {
+    // The designs so far are the jobs above this one, less their repeats.
     invariant firsts == without_repeats(whole.jobs[..at])
     invariant are_matched(whole.jobs[..at], firsts, of_job, first_jobs)
     invariant every key, design in known {
@@ -85,7 +86,6 @@ pub fn Designs.with_repeats(self, order: [Size]) -> List<Size> {
 
   var jobs: List<Size> = List.filled_by(@of_job.size, job => job)
   jobs.sort_by_int(job => turns[@of_job[job]])
-  prove is_valid_order(@whole.jobs, jobs)
   proof repeats_add_nothing(self, order, turns, jobs)
   proof repeats_save_nothing(self, order, jobs)
   jobs

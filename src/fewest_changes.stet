@@ -54,9 +54,7 @@ pub proof fn stopping_gives_soonest(
     needed_grows(needs, from, to, stop)
   }
 
-  prove every to in stop + 1..=needs.size { is_within(kept, needed(needs, from, to)) } by {
-    needed_grows(needs, from, stop + 1, to)
-  }
+  prove every to in stop + 1..=needs.size { is_within(kept, needed(needs, from, to)) }
 }
 
 pub proof fn no_plan_does_better(

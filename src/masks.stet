@@ -140,8 +140,8 @@ pub proof fn stays_a_stack(masks: [InkSet], stations: Int, need: InkSet) {
 
     // A job with no inks leaves every mask where it was.
     prove every t in 0..masks.size { next[t] == masks[t] } by {
-      prove limit(masks, need, t) == t
-      prove source(masks, need, t) == t
+      prove limit(masks, need, t) == t   // No mask has any of its inks.
+      prove source(masks, need, t) == t  // Without these two steps, the proof takes minutes.
     }
 
     // Without this step, the proof takes minutes.

@@ -66,6 +66,7 @@ pub proof fn one_more_repeat_adds_no_change(
     after.schedule.changes <= before.schedule.changes
   }
 
+  // The jobs above the repeat are the shop's own, so both files give the search the same designs.
   prove more.jobs[..shop.jobs.size] == shop.jobs
   prove identical(Designs.of(more).shop, Designs.of(shop).shop)
 }

@@ -67,7 +67,6 @@ pub inline fn Ring.run_job(edit self, stations: Int, need: InkSet) -> Turn {
   unfilled = zero_lanes(fits)
   proof counting_low_bits(unfilled, kept)
   @turn = unfilled.count_ones()
-  prove every t in 0..n { @in_order()[t] == mask_after(before, stations, need, t) }
 
   @turn
 }

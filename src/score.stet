@@ -295,7 +295,6 @@ proof fn counts_in_mask(stations: Int, before: InkSet, need: InkSet, setup: InkS
   claim (need & mask).count_ones() <= (mask & setup).count_ones()
   claim need.count_ones() > 0 or ((need | before) & mask).count_ones() <= before.count_ones()
 
-  count_splits(need, setup)
   count_splits(need & mask, mask & setup)
   count_splits((mask & setup) & ~(need & mask), setup & ~need)
   count_splits(mask & setup, (need | before) & mask)

@@ -142,10 +142,8 @@ inline fn Scorer.rescore(edit self, first: Size, end: Size) {
 
   // Each job has to wait for the one before, so two stacks take little longer than one.
   while high < pairs and low > 0 and (high < end or (high_changed & low_changed)) {
-    invariant low <= end and first <= high <= pairs and @has_shape() and @run == old @run
     invariant @has_run_forward(forward, high, high_changed, end)
     invariant @has_run_backward(backward, low, low_changed, first)
-    invariant @meets_outside(min(first, low), max(end, high + Int(high_changed)))
 
     high_changed = @run_forward(edit forward, high)
     low_changed = @run_backward(edit backward, low - 1)
@@ -154,15 +152,12 @@ inline fn Scorer.rescore(edit self, first: Size, end: Size) {
 
   while high < pairs and (high < end or high_changed) {
     invariant @has_run_forward(forward, high, high_changed, end)
-    invariant @has_run_backward(backward, low, low_changed, first)
-    invariant @meets_outside(min(first, low), max(end, high + Int(high_changed)))
 
     high_changed = @run_forward(edit forward, high)
     high += 1
   }
 
   while low > 0 and (low > first or low_changed) {
-    invariant low <= end and first <= high <= pairs and @has_shape() and @run == old @run
     invariant @has_run_forward(forward, high, high_changed, end)
     invariant @has_run_backward(backward, low, low_changed, first)
     invariant @meets_outside(min(first, low), max(end, high + Int(high_changed)))

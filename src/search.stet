@@ -47,6 +47,7 @@ pub fn improve(shop: Shop, order: [Size], budget: Budget, seed: Int, vectors: Ve
 
   // The fast score is the count of the plan that's proved best.
   claim result.changes == Schedule.of(shop, result.order).changes by {
+    // The search leaves out any stations past the 64th, which doesn't change the plan.
     spare_stations_stay_empty(
       shop.stations,
       shop.start(),
@@ -131,7 +132,6 @@ simd fn anneal<n, method>(problem: Problem, budget: Budget, edit rng: random.Rng
 
     stage_end = scored + (budget - scored) / (odds_by_stage.size - stage)
     while scored < stage_end and fewest > 0 and not problem.days.is_empty() {
-      invariant current.is_current() and current.run == problem.run(n, trail.current)
       invariant fewest
         == problem.run(n, trail.best).score()
         <= problem.run(n, problem.order).score()
@@ -152,8 +152,8 @@ simd fn anneal<n, method>(problem: Problem, budget: Budget, edit rng: random.Rng
     }
   }
 
-  proof score_is_an_answer(problem, n, problem.order)
-  proof score_is_an_answer(problem, n, trail.best)
+  proof score_is_an_answer(problem, n, problem.order)  // The score to beat is a plan's count.
+  proof score_is_an_answer(problem, n, trail.best)     // So is the best one.
   Found { order: trail.best, changes: fewest, orders_scored: scored }
 }
 

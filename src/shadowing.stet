@@ -26,7 +26,6 @@ pub proof fn takes_no_more(
 
   theirs = Schedule.of(other, other_order).setups
   ours = places.map(place => theirs[place])
-  prove shop.start() == other.start()
   prove can_run(shop.stations, needs_of(shop.jobs, order), ours)
   stays_behind(shop.start(), ours, theirs, places, order.size, theirs.size)
 }

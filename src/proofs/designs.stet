@@ -42,6 +42,8 @@ proof fn repeats_save_nothing(designs: Designs, order: [Size], jobs: [Size]) {
 
   pigeonhole_in_range(jobs, job => job, 0, jobs.size)
   places = order.map(design => jobs.find(designs.first_jobs[design]) else 0)
+
+  // A valid order has every job, so each first job is found.
   prove every turn, place in places {
     place < jobs.size and jobs[place] == designs.first_jobs[order[turn]]
   }

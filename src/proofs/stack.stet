@@ -70,7 +70,6 @@ proof fn keeping_one_more(
 
   tight = source(first, done, 0)
   prove limit(first, more, tight) == count + Int(ink & was[0] != 0)
-  prove every k in 0..first.size { limit(first, more, k) >= limit(first, more, tight) }
 
   prove keepable(first, more) == count + Int(ink & was[0] != 0)
   prove every t in 0..first.size { now[t] == first[source(first, more, t)] } by {
