@@ -130,6 +130,7 @@ to panic.
 **Only tested:**
 - That every job in the file is read, with the right stations, inks and days, including which
   spellings are the same ink. And that each mistake is explained.
+- That a repeat's line doesn't change how the rest of the file is read.
 - That an `inks:` line refuses the first name that it lacks, and otherwise doesn't change the sheet.
 - The wording of each line, with the inks' names, and the figures in the first and last lines. The
   tests follow printed sheets line by line.
