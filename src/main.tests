@@ -316,6 +316,13 @@ test "each mistake in a file is explained" with scenarios {
     ("stations: 0", "1: the number of stations has to be a whole number, from 1 up"),
     ("loaded:\nloaded:", "2: an earlier line has already set this"),
     ("loaded: a, b\nstations: 1", "1: the press has only 1 station"),
+    ("station 5: closed\nstations: 4", "1: the press has only 4 stations"),
+    ("station one: closed", "1: a station's number has to be a whole number, from 1 up"),
+    ("station 1: white", `1: expected "closed", or "only" and one ink`),
+    (
+      "stations: 4\n2027-01-11 | a | gold, red, navy\nstation 1: only white\nstation 2: closed",
+      "2: the job needs 3 free stations, and the press has 2",
+    ),
     ("2027-01-11 | | red", "1: the job has no name"),
     ("2027-01-11 | a |", "1: an ink's name is missing"),
     ("loaded: red, Red", `1: "Red" is listed twice`),

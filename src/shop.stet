@@ -1,12 +1,15 @@
 // The owner's file, which describes the press and lists the jobs.
 //
 //     stations: 4
+//     station 1: only white
+//     station 2: closed for the flash dryer
 //     inks: white, black, red, navy
 //     loaded: white, -, black
 //     2027-01-11 | Bike club tees | white, red
 import time
 import unicode
 import ./inks { Ink, InkSet, max_inks }
+import ./reservations { Reservation, Reservations }
 
 pub type StationCount = Int where it >= 1
 
@@ -14,6 +17,7 @@ pub data Job { name: Text, due: time.Date, inks: InkSet }
 
 pub type Shop {
   pub readonly stations: StationCount,
+  pub readonly reserved: Reservations,
   pub readonly loaded: List<Ink?>,     // Each station's first ink. Those past the end are empty.
   pub readonly ink_names: List<Text>,  // Each ink's name, as the file first spells it.
   pub readonly jobs: List<Job>,
@@ -34,6 +38,8 @@ pub type Problem =
   | unknown_line
   | no_station_count
   | bad_station_count
+  | bad_station
+  | bad_reservation
   | repeated_setting
   | overloaded(stations: Int)
   | bad_date(Text)
@@ -43,6 +49,7 @@ pub type Problem =
   | unlisted_ink(Text)
   | too_many_inks(Text)
   | job_too_large(inks: Int, stations: Int)
+  | too_few_free_stations(needed: Int, free: Int)
 
 // The line is none if the problem is with the file as a whole.
 pub data ParseError { line: Int?, problem: Problem }
@@ -119,6 +126,8 @@ pub fn Problem.message(self) -> Text {
     :unknown_line => "expected \"stations: COUNT\", \"loaded: INKS\" or \"DUE DAY | JOB | INKS\""
     :no_station_count => "a line such as \"stations: 6\" has to say how many inks the press holds"
     :bad_station_count => "the number of stations has to be a whole number, from 1 up"
+    :bad_station => "a station's number has to be a whole number, from 1 up"
+    :bad_reservation => "expected \"closed\", or \"only\" and one ink"
     :repeated_setting => "an earlier line has already set this"
     :overloaded(stations) => "the press has only {stations.with_noun("station")}"
     :bad_date(text) => "\"{text}\" isn't a day such as 2027-01-31"
@@ -128,12 +137,18 @@ pub fn Problem.message(self) -> Text {
     :unlisted_ink(name) => "\"{name}\" isn't in the list of inks"
     :too_many_inks(name) => "\"{name}\" is one too many: a file can name {max_inks} different inks"
     :job_too_large(count, stations) => "the job needs {count} inks, and the press holds {stations}"
+    :too_few_free_stations(needed, free) =>
+      "the job needs {needed.with_noun("free station")}, and the press has {free}"
   }
 }
 
 // What has been read so far. Lines can come in any order, so some are only checked at the end.
 type Draft {
   stations: StationCount? = none,
+  reserved: Reservations = Reservations.new(),
+  reserved_lines: Map<Int, Int> = Map(),  // By station.
+  // Its number doesn't fit in an Int, so it's past any press's last.
+  huge_station_line: Int? = none,
   loaded: List<Ink?> = [],
   loaded_line: Int? = none,
   jobs: List<Job> = [],
@@ -149,6 +164,13 @@ fn Draft.read_line(edit self, number: Int, bytes: [u8]) {
   line = unicode.trim(without_marks(bytes.utf8() else fail Problem.not_utf8))
   if line.is_empty() or line.starts_with("#") { return }
 
+  // This comes before jobs, since a note can have a bar in it.
+  (setting, after_colon) = line.cut(':')
+  if after_colon is some(wish) and station_in(setting) is some(station) {
+    @read_station(number, station, wish)
+    return
+  }
+
   if line.has('|') {
     job = @read_job(number, line)
     @jobs.push(job)
@@ -156,7 +178,7 @@ fn Draft.read_line(edit self, number: Int, bytes: [u8]) {
     return
   }
 
-  (setting, some(value)) = line.cut(':') else fail Problem.unknown_line
+  value = after_colon else fail Problem.unknown_line
   match unicode.name_key(setting)[..] {
     "stations" => {
       if @stations is not none { fail Problem.repeated_setting }
@@ -174,6 +196,48 @@ fn Draft.read_line(edit self, number: Int, bytes: [u8]) {
     }
     else => fail Problem.unknown_line
   }
+}
+
+// Returns the "2" of "station 2".
+fn station_in(setting: Str) -> Str? {
+  if setting.has('|') { return none }
+  (keyword, station) = cut_keyword(setting)
+  if keyword == "station" and not station.is_empty() { station } else { none }
+}
+
+// Returns the first word in lower case, and the rest as it's written.
+fn cut_keyword(text: Str) -> (Text, Str) {
+  word = unicode.words(text).first() else return ("", "")
+  (unicode.name_key(word), unicode.trim(unicode.trim(text).trim_prefix(word)))
+}
+
+fn Draft.read_station(edit self, number: Int, digits: Str, wish: Str) {
+  reservation = @read_reservation(number, wish)
+  station = digits.to_int() else {
+    if not digits.bytes.all(byte => byte.is_digit()) { fail Problem.bad_station }
+    @huge_station_line = number
+    return
+  }
+
+  if station < 1 { fail Problem.bad_station }
+  if @reserved.has(station) { fail Problem.repeated_setting }
+  @reserved.add(station, reservation)
+  @reserved_lines[station] = number
+}
+
+fn Draft.read_reservation(edit self, number: Int, wish: Str) -> Reservation {
+  (keyword, rest) = cut_keyword(wish)
+  if keyword == "closed" {
+    return :closed(if visible_words(rest).is_empty() { none } else { rest })
+  }
+
+  if keyword != "only" or rest.has(',') or rest.has('|') { fail Problem.bad_reservation }
+
+  key = ink_key(rest)
+  if key == empty_station { fail Problem.no_ink_name }
+  ink = @ink_named(number, rest, key)
+  if @reserved.station_of[ink] is not none { fail Problem.repeated_ink(rest) }
+  :only(ink)
 }
 
 fn Draft.read_job(edit self, number: Int, line: Str) -> Job {
@@ -258,6 +322,13 @@ fn Draft.finish(take self) -> Shop {
     fail ParseError { line: @loaded_line, problem: :overloaded(stations) }
   }
 
+  if @huge_station_line is some(line) { fail ParseError { line, problem: :overloaded(stations) } }
+  for station, _ in @reserved.by_station {
+    if station > stations {
+      fail ParseError { line: @reserved_lines.get(station), problem: :overloaded(stations) }
+    }
+  }
+
   // Inks are numbered as they come up, so this finds the first slip in the file.
   for ink, name in @ink_names {
     if @listed_keys is some(keys) and not keys.has(ink_key(name)) {
@@ -265,12 +336,19 @@ fn Draft.finish(take self) -> Shop {
     }
   }
 
+  free = stations - @reserved.by_station.size
   for i, job in @jobs {
-    count = job.inks.count_ones()
-    if count > stations {
-      fail ParseError { line: @job_lines[i], problem: :job_too_large(count, stations) }
+    count = (job.inks & ~@reserved.inks).count_ones()
+    if count > free {
+      problem: Problem = if free == stations {
+        :job_too_large(count, stations)
+      } else {
+        :too_few_free_stations(count, free)
+      }
+
+      fail ParseError { line: @job_lines[i], problem }
     }
   }
 
-  Shop { stations, loaded: @loaded, ink_names: @ink_names, jobs: @jobs }
+  Shop { stations, reserved: @reserved, loaded: @loaded, ink_names: @ink_names, jobs: @jobs }
 }

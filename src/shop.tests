@@ -165,6 +165,7 @@ test "each line is read and counted, however it ends" (lines: List<(LineKind, En
 
 const lines_of_each_kind: List<Text> = [
   "stations: 2",
+  "station 2: only blue",
   "inks: red, blue",
   "loaded: red",
   "# 2027-01-11 | canceled | blue",
@@ -228,6 +229,59 @@ test "only the listed inks that are used count toward the 64" {
   file = "inks: {names.join(",")}\nstations: 70\n2027-01-11 | all | {names[36..].join(",")}"
   expect Shop.parse(file).jobs[0].inks == u64.max_value()
   expect problem_in("{file}\nloaded: ink 0") == (4, :too_many_inks("ink 0"))
+}
+
+test "reads reserved stations from anywhere, with their keywords in any case" {
+  space = each(spaces)
+  shop = Shop.parse("""
+    Station{space}4{space}:{space}ONLY{space}Navy  blue
+    stations: 5
+    2027-01-11 | station 5: closed | red, navy blue
+    STATION 1:Closed
+    station 2: closed{space}for the Dryer:  #2 | hot, too
+    station 3: closed \u{200b}
+    """)
+  expect shop.ink_names == ["Navy  blue", "red"] and shop.jobs.size == 1
+  expect shop.reserved.inks == 0b01 and shop.reserved.station_of[..2] == [4, none]
+  expect shop.reserved.by_station.keys() == [4, 1, 2, 3]
+  expect shop.reserved.by_station.values()
+    == [:only(0), :closed(none), :closed("for the Dryer:  #2 | hot, too"), :closed(none)]
+}
+
+test "a mistake in a station's line is refused" {
+  expect problem_in("station {each("0", "-1", "1.5", "two", "1 2")}: closed") == (1, :bad_station)
+  for wish in ["", "open", "white", "closed.", "onlywhite", "only a, b", "only a,", "only a | b"] {
+    expect problem_in("station 1: {wish}") == (1, :bad_reservation)
+  }
+
+  expect problem_in("station 1: only{each("", " -", " \u{200b}")}") == (1, :no_ink_name)
+  expect problem_in("station 1: closed\nstation 01: only red") == (2, :repeated_setting)
+  expect problem_in("station 2: only red\nstation 1: only Red") == (2, :repeated_ink("Red"))
+  past_the_last = each("5", "99999999999999999999")
+  expect problem_in("station 4: closed\nstation {past_the_last}: closed\nstations: 4")
+    == (2, :overloaded(4))
+}
+
+test "a line that only looks like a station's keeps its own message" {
+  expect problem_in(each("station: 4", "station 1 closed", "stations 1: closed"))
+    == (1, :unknown_line)
+  expect problem_in("station 1 | Tees: red | red") == (1, :bad_date("station 1"))
+}
+
+test "a job's unreserved inks have to fit on the free stations" {
+  press = "stations: 2\nstation 1: only white\n2027-01-11 | Tees | white, red\n"
+  expect refusal_of(press) is none
+  expect refusal_of("{press}2027-01-11 | Caps | red, navy")
+    == (4, "the job needs 2 free stations, and the press has 1")
+  expect refusal_of("{press}station 2: closed")
+    == (3, "the job needs 1 free station, and the press has 0")
+}
+
+test "a reserved ink has to be in the list, and counts toward the 64" {
+  expect problem_in("stations: 4\nstation 1: only whtie\n2027-01-11 | a | nvay\ninks: white, navy")
+    == (2, :unlisted_ink("whtie"))
+  lines = List.filled_by(65, n => "station {n + 1}: only ink {n}")
+  expect problem_in(lines.join("\n")) == (65, :too_many_inks("ink 64"))
 }
 
 test "a damaged file is refused, or has jobs that fit" (position: u16, new_byte: u8?) {
