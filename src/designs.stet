@@ -46,7 +46,8 @@ pub fn Designs.of(whole: Shop) -> Designs {
     }
 
     invariant every first in firsts {
-      known.has((first.due, first.inks)) and first.inks.count_ones() <= whole.stations
+      known.has((first.due, first.inks))
+        and whole.free_inks(first).count_ones() <= whole.free_stations()
     }
 
     design = known.get_or_insert((job.due, job.inks), firsts.size)

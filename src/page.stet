@@ -5,6 +5,7 @@ import time
 import zone
 import ./inks { Ink }
 import ./printer { Step, can_follow, finds, washes }
+import ./reservations { Reservations }
 import ./schedule { Schedule }
 import ./shop { Job, Shop }
 
@@ -41,11 +42,20 @@ pub fn Page.new(shop: Shop, start: [(Int, Ink)]) -> Page {
   title = "Run sheet: {shop.jobs.size.with_noun("job")} on {shop.stations.with_noun("station")}"
   loaded = if start.is_empty() { "an empty press" } else { list_inks(ink_names, start) }
   Page {
-    text: "{title}\nStart with {loaded}\n",
+    text: "{title}\n{list_reserved(ink_names, shop.reserved)}Start with {loaded}\n",
     ink_names,
     indent: " ".repeat("  {shop.jobs.size}. ".size),
     so_far: proof_only(Progress { shop }),
   }
+}
+
+pub fn Page.add_set_up(edit self, steps: [Step]) {
+  proved require @so_far.steps.is_empty() and can_follow(@so_far.shop, steps)
+  claim identical(@so_far, Progress { ..old @so_far, steps })
+
+  if not steps.is_empty() { @text.add("\nSet up\n") }
+  for step in steps { add_step(edit @text, "  ", @ink_names, step) }
+  @so_far = proof_only(Progress { ..@so_far, steps })
 }
 
 pub fn Page.add_day(edit self, due: time.Date) {
@@ -68,12 +78,7 @@ pub fn Page.add_steps(edit self, steps: [Step]) {
   proved require can_follow(@so_far.shop, @so_far.steps + steps)
   claim identical(@so_far, Progress { ..old @so_far, steps: old @so_far.steps + steps })
 
-  for step in steps {
-    @text.add("{@indent}Station {step.station}: ")
-    if step.washed is some(ink) { @text.add("wash out {@ink_names[ink]}, ") }
-    @text.add("load {@ink_names[step.loaded]}\n")
-  }
-
+  for step in steps { add_step(edit @text, @indent, @ink_names, step) }
   @so_far = proof_only(Progress { ..@so_far, steps: @so_far.steps + steps })
 }
 
@@ -96,6 +101,29 @@ pub fn Page.pass_on<E>(edit self, add: fn([u8]) fails E) {
 
   add(@text)
   @text.clear()
+}
+
+fn add_step(edit text: Text, indent: Str, names: [Text], step: Step) {
+  text.add("{indent}Station {step.station}: ")
+  if step.washed is some(ink) { text.add("wash out {names[ink]}") }
+  if step.washed is not none and step.loaded is not none { text.add(", ") }
+  if step.loaded is some(ink) { text.add("load {names[ink]}") }
+  text.push('\n')
+}
+
+fn list_reserved(names: [Text], reserved: Reservations) -> Text {
+  var lines = ""
+  for station in reserved.stations() {
+    purpose: Text = match reserved.by_station[station] {
+      :only(ink) => "only for {names[ink]}"
+      :closed(some(note)) => "closed {printf.replace_control_chars(note)}"
+      :closed(none) => "closed"
+    }
+
+    lines.add("Station {station} is {purpose}\n")
+  }
+
+  lines
 }
 
 fn list_inks(names: [Text], places: [(Int, Ink)]) -> Text {

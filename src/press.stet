@@ -4,11 +4,12 @@ import ./printer { Step, can_follow, finds, ink_on, washes }
 import ./shop { Shop }
 
 pub type Press {
-  pub readonly loaded: InkSet,
-  stations: [Int?; max_inks],  // The station of each ink that's loaded.
-  empty: List<Int>,            // The next one to use comes last.
+  pub readonly loaded: InkSet,  // The inks on the free stations.
+  stations: [Int?; max_inks],   // The station of each of those.
+  empty: List<Int>,             // The other free stations. The next one to use comes last.
+  reserved: [Int?; max_inks],   // The station of each reserved ink.
   pub readonly shop: ProofOnly<Shop>,
-  pub readonly steps: ProofOnly<List<Step>>,  // All that change_to has returned.
+  pub readonly steps: ProofOnly<List<Step>>,  // The set-up, and all that change_to has returned.
 }
   claim can_follow(@shop, @steps) and tracks(@shop, @steps, @stations, @empty)
   claim every ink: Ink { has_bit(@loaded, ink) == (@stations[ink] is not none) }
@@ -30,31 +31,35 @@ spec fn tracks(shop: Shop, steps: [Step], stations: [Int?; max_inks], empty: [In
     and empty.all_distinct(station => station)
 }
 
-pub fn Press.new(shop: Shop) -> Press {
-  claim identical(result.shop, shop) and result.steps.is_empty() and result.loaded == shop.start()
+// The press as the set-up leaves it.
+pub fn Press.new(shop: Shop, set_up: [Step]) -> Press {
+  claim identical(result.shop, shop) and result.steps == set_up and result.loaded == shop.start()
 
   var stations: [Int?; max_inks] = [none; max_inks], empty = List<Int>()
-  for at, station in shop.loaded {
-    invariant every i in 0..at {
-      if shop.loaded[i] is some(ink) { stations[ink] == i + 1 }
+  for at, first in shop.loaded {
+    if shop.reserved.free_ink(at + 1, first) is some(ink) {
+      stations[ink] = at + 1
+    } else if not shop.reserved.has(at + 1) {
+      empty.push(at + 1)
     }
-
-    invariant every number in empty { 1 <= number <= at and shop.loaded[number - 1] is none }
-    invariant empty.size + shop.loaded[..at].count(earlier => earlier is not none) == at
-
-    if station is some(ink) { stations[ink] = at + 1 } else { empty.push(at + 1) }
   }
 
   // However large the press is, there aren't enough inks to fill more stations than this.
-  for at in shop.loaded.size..min(shop.stations, max_inks) {
-    invariant empty.all_distinct(number => number)
-    invariant empty.size + shop.start().count_ones() == at
-
-    empty.push(at + 1)
+  var last = shop.loaded.size
+  while last < shop.stations and empty.size < max_inks {
+    last += 1
+    if not shop.reserved.has(last) { empty.push(last) }
   }
 
   empty.reverse()
-  Press { loaded: shop.start(), stations, empty, shop: proof_only(shop), steps: proof_only([]) }
+  Press {
+    loaded: shop.start(),
+    stations,
+    empty,
+    reserved: shop.reserved.station_of,
+    shop: proof_only(shop),
+    steps: proof_only(set_up),
+  }
 }
 
 // Returns the steps in order of station. Inks that stay don't move.
@@ -96,7 +101,8 @@ pub fn Press.change_to(edit self, setup: InkSet) -> List<Step> {
     invariant tracks(@shop, @steps + steps, @stations, @empty)
     invariant every step in steps {
       ink_on(@shop, @steps + steps, step.station) == step.loaded
-        and not has_bit(@loaded, step.loaded)
+        and step.loaded is some(added)
+        and not has_bit(@loaded, added)
     }
 
     invariant are_independent(@shop, @steps, steps)
@@ -130,11 +136,13 @@ pub fn Press.change_to(edit self, setup: InkSet) -> List<Step> {
 
 // Returns each of these inks after its station, in order of station.
 pub fn Press.locate(self, set: InkSet) -> List<(Int, Ink)> {
-  proved require set & ~@loaded == 0
+  proved require set & ~@shop.reserved.inks & ~@loaded == 0
   claim finds(@shop, @steps, set, result)
   claim never panics
 
-  inks.members(set).map(ink => (@stations[ink] else panic("the ink is loaded"), ink)).sorted()
+  inks.members(set)
+    .map(ink => (@stations[ink] else @reserved[ink] else panic("the ink is loaded"), ink))
+    .sorted()
 }
 
 // The steps are at different stations, and any of them could come first after `done`.

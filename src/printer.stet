@@ -3,8 +3,9 @@
 import ./inks { Ink, InkSet }
 import ./shop { Shop }
 
-// Stations are numbered from 1. `washed` is none if the station was empty.
-pub data Step { station: Int, washed: Ink?, loaded: Ink }
+// Stations are numbered from 1. `washed` is none if the station was empty, and `loaded` if it's
+// left empty.
+pub data Step { station: Int, washed: Ink?, loaded: Ink? }
 
 // What a station holds after the steps.
 pub spec fn ink_on(shop: Shop, steps: [Step], station: Int) -> Ink? {

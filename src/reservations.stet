@@ -41,3 +41,23 @@ pub fn Reservations.add(edit self, station: Int, take reservation: Reservation) 
 
   @by_station[station] = reservation
 }
+
+// The reserved stations, lowest first.
+pub fn Reservations.stations(self) -> List<Int> { @by_station.keys().sorted() }
+
+// What the set-up leaves on a station that starts with `first`.
+pub fn Reservations.after_set_up(self, station: Int, first: Ink?) -> Ink? {
+  if @by_station.get(station) is some(reservation) { return reservation.ink() }
+  @free_ink(station, first)
+}
+
+// The ink that a station holds, unless either of them is reserved.
+pub fn Reservations.free_ink(self, station: Int, held: Ink?) -> Ink? {
+  ink = try held
+  if @has(station) or @station_of[ink] is not none { none } else { ink }
+}
+
+// The station holds an ink that can't be there while a job prints.
+pub fn Reservations.is_misplaced(self, station: Int, held: Ink?) -> Bool {
+  held is not none and held != @after_set_up(station, held)
+}

@@ -8,24 +8,24 @@ import ./shop { Job, Shop }
 
 pub data Schedule {
   order: List<Size>,     // Positions in the shop's list of jobs.
-  setups: List<InkSet>,  // The inks on the press during each of those jobs.
-  changes: Int,
+  setups: List<InkSet>,  // The inks on the free stations during each of those jobs.
+  changes: Int,          // With the set-up's.
 }
 
 // Rules 1 to 5 of NOTES.md hold, and the count is right.
 pub spec fn Schedule.keeps_rules(self, shop: Shop) -> Bool {
   is_valid_order(shop.jobs, @order)
-    and can_run(shop.stations, needs_of(shop.jobs, @order), @setups)
+    and can_run(shop.free_stations(), needs_of(shop, @order), @setups)
     and never_empties(shop.start(), @setups)
-    and @changes == changes(shop.start(), @setups, @order.size)
+    and @changes == shop.set_up_washes() + changes(shop.start(), @setups, @order.size)
     and takes_at_least(shop, @order, @changes)
 }
 
-// However the press is loaded, this order takes at least `count` changes.
+// However the free stations are loaded after the set-up, this order takes at least `count` changes.
 pub spec fn takes_at_least(shop: Shop, order: [Size], count: Int) -> Bool {
   every other: List<InkSet> {
-    if can_run(shop.stations, needs_of(shop.jobs, order), other) {
-      count <= changes(shop.start(), other, order.size)
+    if can_run(shop.free_stations(), needs_of(shop, order), other) {
+      count <= shop.set_up_washes() + changes(shop.start(), other, order.size)
     }
   }
 }
@@ -33,13 +33,14 @@ pub spec fn takes_at_least(shop: Shop, order: [Size], count: Int) -> Bool {
 pub fn Schedule.of(shop: Shop, order: [Size]) -> Schedule {
   proved require is_valid_order(shop.jobs, order)
   claim result.order == order and result.keeps_rules(shop)
-  claim are_all_soonest(shop.stations, shop.start(), needs_of(shop.jobs, order), result.setups)
+  claim are_all_soonest(shop.free_stations(), shop.start(), needs_of(shop, order), result.setups)
   claim never panics
   claim terminates
 
   if not check_order(shop.jobs, order) { panic("the order loses a job or breaks the due days") }
-  setups = loading.plan(shop.stations, shop.start(), needs_in(shop.jobs, order))
-  Schedule { order, changes: loading.count_changes(shop.start(), setups), setups }
+  setups = loading.plan(shop.free_stations(), shop.start(), needs_in(shop, order))
+  count = shop.set_up_washes() + loading.count_changes(shop.start(), setups)
+  Schedule { order, changes: count, setups }
 }
 
 // Only changes to the proposed order if that really takes fewer changes, whatever it was scored at.
@@ -68,16 +69,16 @@ pub fn listed_order(jobs: [Job]) -> List<Size> {
   order
 }
 
-pub fn needs_in(jobs: [Job], order: [Size]) -> List<InkSet> {
-  require every job in order { job < jobs.size }
-  claim result == needs_of(jobs, order)
+pub fn needs_in(shop: Shop, order: [Size]) -> List<InkSet> {
+  require every job in order { job < shop.jobs.size }
+  claim result == needs_of(shop, order)
 
-  order.map(job => jobs[job].inks)
+  order.map(job => shop.free_inks(shop.jobs[job]))
 }
 
-// The inks of each job in the order.
-pub spec fn needs_of(jobs: [Job], order: [Size]) -> [InkSet] {
-  order.map(job => if job < jobs.size { jobs[job].inks } else { 0 })
+// The unreserved inks of each job in the order.
+pub spec fn needs_of(shop: Shop, order: [Size]) -> [InkSet] {
+  order.map(job => if job < shop.jobs.size { shop.free_inks(shop.jobs[job]) } else { 0 })
 }
 
 // Every job runs once, and none runs after one with a later due day.

@@ -38,9 +38,9 @@ pub fn improve(shop: Shop, order: [Size], budget: Budget, seed: Int, vectors: Ve
   claim is_valid_order(shop.jobs, result.order)
   claim result.changes <= Schedule.of(shop, order).changes by {
     spare_stations_stay_empty(
-      shop.stations,
+      shop.free_stations(),
       shop.start(),
-      needs_of(shop.jobs, order),
+      needs_of(shop, order),
       Schedule.of(shop, order).setups,
     )
   }
@@ -49,20 +49,20 @@ pub fn improve(shop: Shop, order: [Size], budget: Budget, seed: Int, vectors: Ve
   claim result.changes == Schedule.of(shop, result.order).changes by {
     // The search leaves out any stations past the 64th, which doesn't change the plan.
     spare_stations_stay_empty(
-      shop.stations,
+      shop.free_stations(),
       shop.start(),
-      needs_of(shop.jobs, result.order),
+      needs_of(shop, result.order),
       Schedule.of(shop, result.order).setups,
     )
   }
 
   problem = Problem {
-    stations: min(shop.stations, max_inks),  // Any more would stay empty.
+    stations: min(shop.free_stations(), max_inks),  // Any more would stay empty.
     start: shop.start(),
-    needs: schedule.needs_in(shop.jobs, order),
+    needs: schedule.needs_in(shop, order),
     days: moves.open_days(order.map(job => shop.jobs[job].due)),
     order,
-    jobs: proof_only(shop.jobs),
+    shop: proof_only(shop),
   }
 
   results = parallel.filled_by(searches, index => {
@@ -72,7 +72,11 @@ pub fn improve(shop: Shop, order: [Size], budget: Budget, seed: Int, vectors: Ve
   })
 
   best = results.min_by(found => found.changes) else panic("there are several searches")
-  Found { ..best, orders_scored: results.sum(found => found.orders_scored) }
+  Found {
+    order: best.order,
+    changes: shop.set_up_washes() + best.changes,
+    orders_scored: results.sum(found => found.orders_scored),
+  }
 }
 
 // Picks the smallest stack of masks that will do for the press, and the fastest way to run it.
@@ -81,30 +85,31 @@ fn search(problem: Problem, budget: Budget, vectors: Vectors, edit rng: random.R
 
   fits_ring = vectors is :wide and problem.needs.all(need => need.count_ones() <= ring.max_job_size)
   match problem.stations {
-    1..=8 if fits_ring => anneal<8, by_ring>(problem, budget, edit rng)
+    0..=8 if fits_ring => anneal<8, by_ring>(problem, budget, edit rng)
     9..=16 if fits_ring => anneal<16, by_ring>(problem, budget, edit rng)
-    1..=8 => anneal<8, by_loop>(problem, budget, edit rng)
+    0..=8 => anneal<8, by_loop>(problem, budget, edit rng)
     9..=16 => anneal<16, by_loop>(problem, budget, edit rng)
     17..=32 => anneal<32, by_loop>(problem, budget, edit rng)
     else => anneal<64, by_loop>(problem, budget, edit rng)
   }
 }
 
+// The search only sees the free stations, so its own scores leave out the set-up's washes.
 type Problem {
   stations: Int,
   start: InkSet,
   needs: List<InkSet>,
   days: List<Day>,
   order: List<Size>,
-  jobs: ProofOnly<List<Job>>,
+  shop: ProofOnly<Shop>,
 }
-  claim is_valid_order(@jobs, @order) and @needs == needs_of(@jobs, @order)
-  claim every day in @days { is_one_day(@jobs, @order, day) }
+  claim is_valid_order(@shop.jobs, @order) and @needs == needs_of(@shop, @order)
+  claim every day in @days { is_one_day(@shop.jobs, @order, day) }
 
 // The order is valid, and keeping the inks that are needed soonest takes that many changes.
 spec fn Problem.is_answer(self, order: [Size], count: Int) -> Bool {
-  is_valid_order(@jobs, order) and every plan: List<InkSet> {
-    if are_all_soonest(@stations, @start, needs_of(@jobs, order), plan) {
+  is_valid_order(@shop.jobs, order) and every plan: List<InkSet> {
+    if are_all_soonest(@stations, @start, needs_of(@shop, order), plan) {
       count == press_rules.changes(@start, plan, order.size)
     }
   }

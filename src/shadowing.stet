@@ -21,12 +21,12 @@ pub proof fn takes_no_more(
 ) {
   require shop.has_press_of(other)
   require is_valid_order(shop.jobs, order), is_valid_order(other.jobs, other_order)
-  require shadows(needs_of(shop.jobs, order), needs_of(other.jobs, other_order), places)
+  require shadows(needs_of(shop, order), needs_of(other, other_order), places)
   claim Schedule.of(shop, order).changes <= Schedule.of(other, other_order).changes
 
   theirs = Schedule.of(other, other_order).setups
   ours = places.map(place => theirs[place])
-  prove can_run(shop.stations, needs_of(shop.jobs, order), ours)
+  prove can_run(shop.free_stations(), needs_of(shop, order), ours)
   stays_behind(shop.start(), ours, theirs, places, order.size, theirs.size)
 }
 

@@ -4,6 +4,7 @@ import ./press { Press }
 import ./press_rules { changes, setup_after }
 import ./printer { washes }
 import ./schedule { Schedule, listed_order, takes_at_least }
+import ./set_up
 import ./shop { Shop }
 
 // Passes the sheet to `add` a job at a time, so that it's never all in memory.
@@ -14,21 +15,25 @@ pub fn write<E>(shop: Shop, schedule: Schedule, add: fn([u8]) fails E) {
   // The total can only be added after every job, so the sheet can't stop short.
   claim if succeeds { Page.add_total(schedule: schedule) called }
 
-  var press = Press.new(shop)
-  var page = Page.new(shop, press.locate(shop.start()))
-  for at, index in schedule.order {
-    invariant identical(press.shop, shop) and identical(page.so_far.shop, shop)
-    invariant press.loaded == setup_after(shop.start(), schedule.setups, at)
-    invariant page.so_far.steps == press.steps and page.so_far.job is none
-    invariant washes(press.steps) == changes(shop.start(), schedule.setups, at)
-    invariant at == 0 or page.so_far.day == shop.jobs[schedule.order[at - 1]].due
+  var page = Page.new(shop, shop.first_places())
+  if not shop.jobs.is_empty() {
+    first_steps = set_up.steps(shop)
+    page.add_set_up(first_steps)
+    var press = Press.new(shop, first_steps)
+    for at, index in schedule.order {
+      invariant identical(press.shop, shop) and identical(page.so_far.shop, shop)
+      invariant press.loaded == setup_after(shop.start(), schedule.setups, at)
+      invariant page.so_far.steps == press.steps and page.so_far.job is none
+      invariant washes(press.steps) == changes(shop.start(), schedule.setups, at)
+      invariant at == 0 or page.so_far.day == shop.jobs[schedule.order[at - 1]].due
 
-    job = shop.jobs[index]
-    if at == 0 or shop.jobs[schedule.order[at - 1]].due != job.due { page.add_day(job.due) }
-    page.add_job(at + 1, job)
-    page.add_steps(press.change_to(schedule.setups[at]))
-    page.add_print(press.locate(job.inks))
-    page.pass_on(add)
+      job = shop.jobs[index]
+      if at == 0 or shop.jobs[schedule.order[at - 1]].due != job.due { page.add_day(job.due) }
+      page.add_job(at + 1, job)
+      page.add_steps(press.change_to(schedule.setups[at]))
+      page.add_print(press.locate(job.inks))
+      page.pass_on(add)
+    }
   }
 
   page.add_total(schedule)

@@ -23,7 +23,10 @@ pub type Shop {
   pub readonly jobs: List<Job>,
 }
   claim @loaded.size <= @stations and has_no_repeats(@loaded)
-  claim every job in @jobs { job.inks.count_ones() <= @stations }
+  claim every station, _ in @reserved.by_station { station <= @stations }
+  claim every job in @jobs {
+    (job.inks & ~@reserved.inks).count_ones() <= @stations - @reserved.by_station.size
+  }
 
 pub spec fn has_no_repeats(stations: [Ink?]) -> Bool {
   every later in 0..stations.size {
@@ -93,31 +96,53 @@ fn without_marks(line: Str) -> Str {
 
 // The two shops differ only in their jobs.
 pub spec fn Shop.has_press_of(self, other: Shop) -> Bool {
-  @stations == other.stations and @loaded == other.loaded and @ink_names == other.ink_names
+  @stations == other.stations
+    and identical(@reserved, other.reserved)
+    and @loaded == other.loaded
+    and @ink_names == other.ink_names
 }
 
 // The same press and inks, with other jobs.
 pub fn Shop.with_jobs(self, take jobs: List<Job>) -> Shop {
-  proved require every job in jobs { job.inks.count_ones() <= @stations }
+  proved require every job in jobs { @free_inks(job).count_ones() <= @free_stations() }
 
   Shop { ..self, jobs }
 }
 
-// The inks that are on the press before the first job.
+pub fn Shop.free_stations(self) -> Int { @stations - @reserved.by_station.size }
+
+// The inks that the job needs on free stations.
+pub fn Shop.free_inks(self, job: Job) -> InkSet { job.inks & ~@reserved.inks }
+
+// Each ink that's on the press before the set-up, after its station.
+pub fn Shop.first_places(self) -> List<(Int, Ink)> {
+  var places = List<(Int, Ink)>()
+  for at, first in @loaded {
+    if first is some(ink) { places.push((at + 1, ink)) }
+  }
+
+  places
+}
+
+// The inks that are on the free stations after the set-up.
 pub fn Shop.start(self) -> InkSet {
-  claim every ink: Ink { has_bit(result, ink) == @loaded.has(ink) }
-  claim result.count_ones() == @loaded.count(station => station is not none)
-  claim result.count_ones() <= @stations
+  claim result.count_ones() <= @free_stations()
 
   var set: InkSet = 0
-  for at, station in @loaded {
-    invariant every ink: Ink { has_bit(set, ink) == @loaded[..at].has(ink) }
-    invariant set.count_ones() == @loaded[..at].count(earlier => earlier is not none)
-
-    if station is some(ink) { set |= inks.only(ink) }
+  for at, first in @loaded {
+    if @reserved.free_ink(at + 1, first) is some(ink) { set |= inks.only(ink) }
   }
 
   set
+}
+
+// With no jobs, there's no set-up.
+pub fn Shop.set_up_washes(self) -> Int {
+  if @jobs.is_empty() { return 0 }
+
+  var count = 0
+  for at, first in @loaded { count += Int(@reserved.is_misplaced(at + 1, first)) }
+  count
 }
 
 pub fn Problem.message(self) -> Text {

@@ -2,7 +2,7 @@
 part of search
 
 spec fn Problem.run(self, depth: Int, order: [Size]) -> Run {
-  Run { stations: @stations, depth, start: @start, needs: needs_of(@jobs, order) }
+  Run { stations: @stations, depth, start: @start, needs: needs_of(@shop, order) }
 }
 
 spec fn have_same_day(jobs: [Job], one: Size, other: Size) -> Bool {
@@ -18,7 +18,7 @@ spec fn is_one_day(jobs: [Job], order: [Size], day: Day) -> Bool {
 spec fn Problem.allows(self, order: [Size]) -> Bool {
   order.size == @order.size
     and is_permutation(order, @order)
-    and every at, job in order { have_same_day(@jobs, job, @order[at]) }
+    and every at, job in order { have_same_day(@shop.jobs, job, @order[at]) }
 }
 
 spec fn replayed(order: [Size], made: [Move]) -> [Size] {
@@ -30,11 +30,11 @@ spec fn replayed(order: [Size], made: [Move]) -> [Size] {
 
 proof fn move_keeps_to_the_days(problem: Problem, order: [Size], day: Day, move: Move) {
   require problem.allows(order),
-    is_one_day(problem.jobs, problem.order, day),
+    is_one_day(problem.shop.jobs, problem.order, day),
     day.from <= move.from,
     move.end <= day.end
   claim problem.allows(move.applied(order))
-  claim needs_of(problem.jobs, move.applied(order)) == move.applied(needs_of(problem.jobs, order))
+  claim needs_of(problem.shop, move.applied(order)) == move.applied(needs_of(problem.shop, order))
 
   moves.keeps_every_job(move, order)
 }
