@@ -17,3 +17,8 @@ test "repeats follow their first job, in any order of the designs" {
   expect designs.with_repeats([1, 2, 0]) == [1, 5, 2, 4, 0, 3]
   expect designs.with_repeats([2, 1, 0]) == [2, 4, 1, 5, 0, 3]
 }
+
+test "a reserved ink still tells two designs apart" {
+  shop = Shop.parse("{file}\nstation 1: only white")
+  expect Designs.of(shop).shop.jobs.map(job => job.name) == ["a", "b", "c"]
+}

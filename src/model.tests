@@ -30,7 +30,35 @@ pub fn fewest_changes(stations: Int, start: u64, needs: [u64]) -> Int {
 pub type FewDays = Int where 1 <= it <= 3
 pub data SmallJob { day: FewDays, inks: FewInks } where inks != 0
 pub type SmallInk = Int where 0 <= it < ink_count
-pub data SmallShop { stations: FewStations, loaded: List<SmallInk?>, jobs: List<SmallJob> }
+
+// Each station with its only ink, or none if it's closed. There are few, so many shops have none.
+pub type Wishes = List<(FewStations, SmallInk?)> where it.size <= 3
+
+pub data SmallShop {
+  stations: FewStations,
+  wishes: Wishes,
+  loaded: List<SmallInk?>,
+  jobs: List<SmallJob>,
+}
+
+// The wishes that aren't mistakes. Closing every station would make any job one.
+pub fn SmallShop.reserved(self) -> Map<Int, Int?> {
+  var reserved = Map<Int, Int?>()
+  for (station, ink) in @wishes {
+    room = if ink is none { @stations - 1 } else { 1 }
+    has_room = reserved.count((_, other) => other == ink) < room
+    if station <= @stations and not reserved.has(station) and has_room { reserved[station] = ink }
+  }
+
+  reserved
+}
+
+pub fn SmallShop.reserved_inks(self) -> u64 { set_of(@reserved().values()) }
+
+// Whether the ink may be on the station while a job prints.
+pub fn SmallShop.allows(self, station: Int, ink: Int) -> Bool {
+  @reserved().all((other, its_ink) => (other == station) == (its_ink == ink))
+}
 
 // What the first stations start with. One whose ink has come up before is left empty.
 pub fn SmallShop.first_inks(self) -> List<Int?> {
@@ -42,11 +70,18 @@ pub fn SmallShop.first_inks(self) -> List<Int?> {
   first
 }
 
-pub fn SmallShop.start(self) -> u64 {
-  u64(@first_inks().sum(station => if station is some(ink) { 1 << ink } else { 0 }))
+pub fn SmallShop.start(self) -> u64 { set_of(@first_inks()) }
+
+fn set_of(stations: [Int?]) -> u64 {
+  u64(stations.sum(station => if station is some(ink) { 1 << ink } else { 0 }))
 }
 
-pub fn SmallShop.needs(self, job: Int) -> u64 { cut_to_fit(@jobs[job].inks, @stations) }
+// A job is cut to fit the press. If that leaves no ink, it takes the reserved ones.
+pub fn SmallShop.needs(self, job: Int) -> u64 {
+  (drawn, fixed) = (u64(@jobs[job].inks), @reserved_inks())
+  fitting = (drawn & fixed) | cut_to_fit(drawn & ~fixed, @stations - @reserved().size)
+  if fitting == 0 { fixed } else { fitting }
+}
 
 // The first job in the file that has this one's day and inks. If that's another, this is a repeat.
 pub fn SmallShop.original(self, job: Int) -> Int {
@@ -66,6 +101,11 @@ pub fn SmallShop.without_repeats(self) -> SmallShop {
 pub fn SmallShop.file(self) -> Text {
   loaded = @first_inks().map(station => if station is some(ink) { "ink{ink}" } else { "-" })
   var file = "stations: {@stations}\nloaded: {loaded.join(", ")}\n"
+  for station, ink in @reserved() {
+    wish: Text = if ink is some(number) { "only ink{number}" } else { "closed" }
+    file.add("station {station}: {wish}\n")
+  }
+
   for at, job in @jobs {
     file.add("2027-01-0{job.day} | job{at} | {ink_list(@needs(at))}\n")
   }
@@ -77,8 +117,18 @@ fn ink_list(set: u64) -> Text {
   List.filled_by(ink_count, n => n).filter(n => (set >> n) & 1 == 1).map(n => "ink{n}").join(", ")
 }
 
+// An ink in the wrong place has to go. After that, every job has the reserved inks on the press
+// too.
 pub fn SmallShop.fewest_changes(self, order: [Int]) -> Int {
-  fewest_changes(@stations, @start(), order.map(job => @needs(job)))
+  if order.is_empty() { return 0 }
+  var staying: u64 = 0
+  for at, first in @first_inks() {
+    if first is some(ink) and @allows(at + 1, ink) { staying |= u64(1) << ink }
+  }
+
+  open = @stations - @reserved().count((_, ink) => ink is none)
+  (@start() & ~staying).count_ones()
+    + fewest_changes(open, staying, order.map(job => @needs(job) | @reserved_inks()))
 }
 
 // Tries every order that begins with `first` and keeps to the due days.

@@ -25,7 +25,7 @@ fn anneal(shop: Shop, listed: [Size], budget: Int, take rng: random.Rng) -> Foun
   var best = Found { order, changes, orders_scored: 0 }
   for stage, odds in odds_by_stage {
     for _ in 0..(budget - scored) / (odds_by_stage.size - stage) {
-      if best.changes == 0 or open_days.is_empty() { break }
+      if best.changes == shop.set_up_washes() or open_days.is_empty() { break }
       scored += 1
       day = open_days[rng.below(open_days.size)]
       from = due_days.count(other => other < day)
@@ -57,6 +57,7 @@ fn rearrange(edit rng: random.Rng, edit day: [Size]) {
 }
 
 fn count_changes(shop: Shop, order: [Size]) -> Int {
-  needs = order.map(job => shop.jobs[job].inks)
-  loading.count_changes(shop.start(), loading.plan(shop.stations, shop.start(), needs))
+  needs = order.map(job => shop.free_inks(shop.jobs[job]))
+  setups = loading.plan(shop.free_stations(), shop.start(), needs)
+  shop.set_up_washes() + loading.count_changes(shop.start(), setups)
 }

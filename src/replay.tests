@@ -5,6 +5,7 @@ import ./model { SmallShop }
 pub fn follow(shop: SmallShop, sheet: Str) {
   var stations = shop.first_inks(), order = List<Int>(), washes = 0, prints = 0, day = ""
   stations.grow_to(shop.stations, none)
+  expect_reservations_and_set_up(shop, stations, sheet)
   for line in sheet.lines() {
     match line.words().list() {
       ["Due", _, date] => day = date
@@ -23,10 +24,19 @@ pub fn follow(shop: SmallShop, sheet: Str) {
         stations[number_in(station) - 1] = number_in(ink)
         washes += 1
       }
+      ["Station", station, "wash", "out", washed] if order.is_empty() => {
+        expect stations[number_in(station) - 1].take() == number_in(washed)
+        washes += 1
+      }
       ["Start", "with", "an", "empty", "press"] => expect shop.start() == 0
       ["Start", "with", ..] => expect inks_at(stations, line) == shop.start()
       ["Print", "with", ..] => {
         expect inks_at(stations, line) == shop.needs(order[prints])
+        expect shop.reserved().all((station, ink) => stations[station - 1] == ink)
+        for at, held in stations {
+          if held is some(ink) { expect shop.allows(at + 1, ink) }
+        }
+
         prints += 1
       }
       [count, "ink", "change" | "changes"] => expect number_in(count) == washes
@@ -36,12 +46,43 @@ pub fn follow(shop: SmallShop, sheet: Str) {
         expect order == listed or (washes < number_in(count) and has_repeats_together(shop, order))
       }
       ["Run", "sheet:", ..] | [] => {}
+      ["Station", _, "is", ..] | ["Set", "up"] if day.is_empty() => {}
       else => panic("the sheet has an unknown line: {line}")
     }
   }
 
   expect order.size == shop.jobs.size and prints == order.size
   expect washes == shop.fewest_changes(order)
+}
+
+// Checks the lines above the first day, apart from the title and "Start with".
+fn expect_reservations_and_set_up(shop: SmallShop, first_inks: [Int?], sheet: Str) {
+  reserved = shop.reserved()
+  var expected = List<Text>(), steps = List<Text>()
+  for at, first in first_inks {
+    station = at + 1
+    var work = List<Text>()
+    if first is some(ink) and not shop.allows(station, ink) { work.push("wash out ink{ink}") }
+    match reserved.get(station) {
+      some(some(ink)) => {
+        expected.push("Station {station} is only for ink{ink}")
+        if first != ink { work.push("load ink{ink}") }
+      }
+      some(none) => expected.push("Station {station} is closed")
+      none => {}
+    }
+
+    if not work.is_empty() { steps.push("  Station {station}: {work.join(", ")}") }
+  }
+
+  if not steps.is_empty() and not shop.jobs.is_empty() { expected += ["", "Set up"] + steps }
+
+  lines = sheet.lines()
+  end = lines.find_where(line => line.starts_with("Due") or line.contains("ink change"))
+    else panic("the sheet is cut short")
+  start_at = 1 + reserved.size
+  expect lines[start_at].starts_with("Start with")
+  expect (lines[1..start_at] + lines[start_at + 1..end - 1]).join("\n") == expected.join("\n")
 }
 
 // Each job's repeats run straight after it, in the order listed.

@@ -50,6 +50,13 @@ test "it doesn't search when there's no choice, or nothing to wash" {
   expect found.order == [0, 1] and found.orders_scored == 0
 }
 
+test "nor when only the set-up needs washing" {
+  press = "stations: 3\nloaded: gold\nstation 1: closed"
+  found =
+    improve_listed(Shop.parse("{press}\n2027-01-11|a|red\n2027-01-11|b|blue"), Int.max_value(), 1)
+  expect found == Found { order: [0, 1], changes: 1, orders_scored: 0 }
+}
+
 test "a seed always gives the same order, and another seed searches differently" {
   shop = shuffled_chain(4, 20)
   expect improve_listed(shop, 200, 1) == improve_listed(shop, 200, 1)
