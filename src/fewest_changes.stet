@@ -182,6 +182,24 @@ proof fn only_washes_when_full(
   prove before.count_ones() <= (before | needs[last]).count_ones()
 }
 
+// An ink that isn't there at the start, and that no job needs, is never loaded.
+pub proof fn adds_no_other_ink(
+  stations: Int,
+  start: InkSet,
+  needs: [InkSet],
+  ours: [InkSet],
+  others: InkSet,
+  now: Int,
+) {
+  require are_all_soonest(stations, start, needs, ours), 0 <= now <= needs.size
+  require start & others == 0, every need in needs { need & others == 0 }
+  claim every i in 0..now { ours[i] & others == 0 }
+
+  if now > 0 {
+    adds_no_other_ink(stations, start, needs, ours, others, now - 1)
+  }
+}
+
 pub proof fn needed_from_front(needs: [InkSet], from: Int, to: Int) {
   require 0 <= from < to <= needs.size
   claim needed(needs, from, to) == needs[from] | needed(needs, from + 1, to)

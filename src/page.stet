@@ -4,7 +4,7 @@ import printf
 import time
 import zone
 import ./inks { Ink }
-import ./printer { Step, can_follow, finds, washes }
+import ./printer { Step, can_follow, finds, ink_on, keeps_reservations, washes }
 import ./reservations { Reservations }
 import ./schedule { Schedule }
 import ./shop { Job, Shop }
@@ -35,7 +35,15 @@ pub spec fn Progress.has_printed(self, order: [Size]) -> Bool {
 }
 
 pub fn Page.new(shop: Shop, start: [(Int, Ink)]) -> Page {
-  proved require finds(shop, [], shop.start(), start)
+  // `start` lists just the inks in `loaded`, each after the station that it's on.
+  proved require every place in start {
+    1 <= place.0 <= shop.stations and ink_on(shop, [], place.0) == place.1
+  }
+
+  proved require every at, first in shop.loaded {
+    if first is some(ink) { start.has((at + 1, ink)) }
+  }
+
   claim identical(result.so_far, Progress { shop })
 
   ink_names = shop.ink_names.map(name => printf.replace_control_chars(name))
@@ -84,6 +92,7 @@ pub fn Page.add_steps(edit self, steps: [Step]) {
 
 pub fn Page.add_print(edit self, places: [(Int, Ink)]) {
   proved require @so_far.job is some(job) and finds(@so_far.shop, @so_far.steps, job.inks, places)
+  proved require keeps_reservations(@so_far.shop, @so_far.steps)
   claim identical(@so_far, (old @so_far).after_printing())
 
   @text.add("{@indent}Print with {list_inks(@ink_names, places)}\n")

@@ -1,6 +1,7 @@
 // Tracks which station holds which ink, to turn each setup into steps for the printer.
 import ./inks { Ink, InkSet, max_inks }
-import ./printer { Step, can_follow, finds, ink_on, washes }
+import ./printer { Step, can_follow, finds, ink_on, keeps_reservations, washes }
+import ./set_up { is_set_up }
 import ./shop { Shop }
 
 pub type Press {
@@ -13,31 +14,65 @@ pub type Press {
 }
   claim can_follow(@shop, @steps) and tracks(@shop, @steps, @stations, @empty)
   claim every ink: Ink { has_bit(@loaded, ink) == (@stations[ink] is not none) }
-  claim @loaded.count_ones() + @empty.size >= min(@shop.stations, max_inks)
+  claim @loaded.count_ones() + @empty.size >= min(@shop.free_stations(), max_inks)
+  claim @reserved == @shop.reserved.station_of and @loaded & @shop.reserved.inks == 0
 
 // The inks and the empty stations are where a printer would find them after the steps.
 spec fn tracks(shop: Shop, steps: [Step], stations: [Int?; max_inks], empty: [Int]) -> Bool {
   (every ink: Ink {
     if stations[ink] is some(station) {
-      1 <= station <= shop.stations and ink_on(shop, steps, station) == ink
+      1 <= station <= shop.stations
+        and ink_on(shop, steps, station) == ink
+        and not shop.reserved.by_station.has(station)
     }
   })
     and (every station: Int {
-      if ink_on(shop, steps, station) is some(ink) { stations[ink] == station }
+      if shop.reserved.by_station.get(station) is some(reservation) {
+        ink_on(shop, steps, station) == reservation.ink()
+      } else if ink_on(shop, steps, station) is some(ink) {
+        stations[ink] == station
+      }
     })
     and (every station in empty {
-      1 <= station <= shop.stations and ink_on(shop, steps, station) is none
+      1 <= station <= shop.stations and is_spare(shop, steps, station)
     })
     and empty.all_distinct(station => station)
 }
 
+spec fn is_spare(shop: Shop, steps: [Step], station: Int) -> Bool {
+  ink_on(shop, steps, station) is none and not shop.reserved.by_station.has(station)
+}
+
 // The press as the set-up leaves it.
-pub fn Press.new(shop: Shop, set_up: [Step]) -> Press {
-  claim identical(result.shop, shop) and result.steps == set_up and result.loaded == shop.start()
+pub fn Press.new(shop: Shop, first_steps: [Step]) -> Press {
+  proved require is_set_up(shop, first_steps)
+  claim identical(result.shop, shop)
+    and result.steps == first_steps
+    and result.loaded == shop.start()
 
   var stations: [Int?; max_inks] = [none; max_inks], empty = List<Int>()
   for at, first in shop.loaded {
+    spec seen = shop.reserved.free_inks(shop.loaded[..at])
+
+    invariant every i in 0..at {
+      if shop.reserved.free_ink(i + 1, shop.loaded[i]) is some(ink) { stations[ink] == i + 1 }
+    }
+
+    invariant every ink: Ink {
+      if stations[ink] is some(number) {
+        1 <= number <= at and shop.reserved.free_ink(number, shop.loaded[number - 1]) == ink
+      }
+    }
+
+    invariant every ink: Ink { has_bit(seen, ink) == (stations[ink] is not none) }
+    invariant every number in empty { 1 <= number <= at and is_spare(shop, first_steps, number) }
+    invariant empty.all_distinct(number => number)
+    invariant empty.size + seen.count_ones() == shop.reserved.free_up_to(at)
+
     if shop.reserved.free_ink(at + 1, first) is some(ink) {
+      prove stations[ink] is none
+      prove (seen | inks.only(ink)).count_ones() == seen.count_ones() + 1
+      prove shop.reserved.free_inks(shop.loaded[..at + 1]) == seen | inks.only(ink)
       stations[ink] = at + 1
     } else if not shop.reserved.has(at + 1) {
       empty.push(at + 1)
@@ -47,10 +82,16 @@ pub fn Press.new(shop: Shop, set_up: [Step]) -> Press {
   // However large the press is, there aren't enough inks to fill more stations than this.
   var last = shop.loaded.size
   while last < shop.stations and empty.size < max_inks {
+    invariant 0 <= last <= shop.stations and shop.loaded.size <= last
+    invariant every number in empty { 1 <= number <= last and is_spare(shop, first_steps, number) }
+    invariant empty.all_distinct(number => number)
+    invariant empty.size + shop.start().count_ones() == shop.reserved.free_up_to(last)
+
     last += 1
     if not shop.reserved.has(last) { empty.push(last) }
   }
 
+  proof shop.reserved.the_rest_are_free(last, shop.stations)
   empty.reverse()
   Press {
     loaded: shop.start(),
@@ -58,13 +99,14 @@ pub fn Press.new(shop: Shop, set_up: [Step]) -> Press {
     empty,
     reserved: shop.reserved.station_of,
     shop: proof_only(shop),
-    steps: proof_only(set_up),
+    steps: proof_only(first_steps),
   }
 }
 
 // Returns the steps in order of station. Inks that stay don't move.
 pub fn Press.change_to(edit self, setup: InkSet) -> List<Step> {
-  proved require @loaded.count_ones() <= setup.count_ones() <= @shop.stations
+  proved require @loaded.count_ones() <= setup.count_ones() <= @shop.free_stations()
+  proved require setup & @shop.reserved.inks == 0
   claim @loaded == setup and @steps == old @steps + result and identical(@shop, old @shop)
   claim washes(result) == (old @loaded & ~setup).count_ones()
   claim never panics
@@ -140,9 +182,25 @@ pub fn Press.locate(self, set: InkSet) -> List<(Int, Ink)> {
   claim finds(@shop, @steps, set, result)
   claim never panics
 
+  proof finds_reserved_inks(@shop, @steps, @stations, @empty)
   inks.members(set)
     .map(ink => (@stations[ink] else @reserved[ink] else panic("the ink is loaded"), ink))
     .sorted()
+}
+
+pub proof fn Press.is_as_reserved(self) { claim keeps_reservations(@shop, @steps) }
+
+proof fn finds_reserved_inks(shop: Shop, steps: [Step], stations: [Int?; max_inks], empty: [Int]) {
+  require tracks(shop, steps, stations, empty)
+  claim every ink: Ink {
+    if shop.reserved.station_of[ink] is some(station) {
+      1 <= station <= shop.stations and ink_on(shop, steps, station) == ink
+    }
+  } by {
+    if shop.reserved.station_of[ink] is some(number) {
+      prove shop.reserved.by_station.get(number) == :only(ink)
+    }
+  }
 }
 
 // The steps are at different stations, and any of them could come first after `done`.

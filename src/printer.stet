@@ -29,6 +29,16 @@ pub spec fn can_follow(shop: Shop, steps: [Step]) -> Bool {
   }
 }
 
+// Rule 9 of NOTES.md holds after the steps.
+pub spec fn keeps_reservations(shop: Shop, steps: [Step]) -> Bool {
+  every station, reservation in shop.reserved.by_station {
+    match reservation {
+      :closed(_) => ink_on(shop, steps, station) is none
+      :only(ink) => every other: Int { (ink_on(shop, steps, other) == ink) == (other == station) }
+    }
+  }
+}
+
 pub spec fn washes(steps: [Step]) -> Int { steps.count(step => step.washed is not none) }
 
 // `places` lists just the inks of the set, each after the station that it's on.

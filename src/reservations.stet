@@ -43,7 +43,12 @@ pub fn Reservations.add(edit self, station: Int, take reservation: Reservation) 
 }
 
 // The reserved stations, lowest first.
-pub fn Reservations.stations(self) -> List<Int> { @by_station.keys().sorted() }
+pub fn Reservations.stations(self) -> List<Int> {
+  claim every station: Int { result.has(station) == @by_station.has(station) }
+  claim result.all_distinct(station => station)
+
+  @by_station.keys().sorted()
+}
 
 // What the set-up leaves on a station that starts with `first`.
 pub fn Reservations.after_set_up(self, station: Int, first: Ink?) -> Ink? {
@@ -60,4 +65,56 @@ pub fn Reservations.free_ink(self, station: Int, held: Ink?) -> Ink? {
 // The station holds an ink that can't be there while a job prints.
 pub fn Reservations.is_misplaced(self, station: Int, held: Ink?) -> Bool {
   held is not none and held != @after_set_up(station, held)
+}
+
+// The unreserved inks on the free stations. `held` has each station's ink, from station 1 on.
+pub spec fn Reservations.free_inks(self, held: [Ink?]) -> InkSet {
+  claim result.count_ones() <= @free_up_to(held.size) and result & @inks == 0
+  claim every ink: Ink {
+    has_bit(result, ink) == any at, other in held { @free_ink(at + 1, other) == ink }
+  }
+
+  if held.size == 0 { return 0 }
+  lower = @free_inks(held[..held.size - 1])
+  if @free_ink(held.size, held[held.size - 1]) is some(ink) {
+    lower | inks.only(ink)
+  } else {
+    lower
+  }
+}
+
+pub spec fn Reservations.count_misplaced(self, held: [Ink?]) -> Int {
+  if held.size == 0 { return 0 }
+  @count_misplaced(held[..held.size - 1]) + Int(@is_misplaced(held.size, held[held.size - 1]))
+}
+
+// How many of the stations from 1 to `last` are free.
+pub spec fn Reservations.free_up_to(self, last: Int) -> Int {
+  if last <= 0 { 0 } else { @free_up_to(last - 1) + Int(not @by_station.has(last)) }
+}
+
+pub proof fn Reservations.the_rest_are_free(self, last: Int, stations: Int) {
+  require 0 <= last <= stations, every station, _ in @by_station { station <= stations }
+  claim @free_up_to(last) <= @free_up_to(stations) == stations - @by_station.size
+
+  @count_free(last, stations)
+}
+
+proof fn Reservations.count_free(self, near: Int, far: Int) {
+  require 0 <= near <= far
+  claim @free_up_to(near) <= @free_up_to(far)
+  claim @free_up_to(far) == far - @by_station.keys().count(station => station <= far)
+
+  if far > 0 {
+    @count_free(min(near, far - 1), far - 1)
+    counts_one_further(@by_station.keys(), far)
+  }
+}
+
+proof fn counts_one_further(stations: [Int], last: Int) {
+  require stations.all_distinct(station => station)
+  claim stations.count(station => station <= last)
+    == stations.count(station => station <= last - 1) + Int(stations.has(last))
+
+  if stations.size > 0 { counts_one_further(stations[..stations.size - 1], last) }
 }

@@ -16,6 +16,7 @@ pub data Schedule {
 pub spec fn Schedule.keeps_rules(self, shop: Shop) -> Bool {
   is_valid_order(shop.jobs, @order)
     and can_run(shop.free_stations(), needs_of(shop, @order), @setups)
+    and (every setup in @setups { setup & shop.reserved.inks == 0 })
     and never_empties(shop.start(), @setups)
     and @changes == shop.set_up_washes() + changes(shop.start(), @setups, @order.size)
     and takes_at_least(shop, @order, @changes)
@@ -39,6 +40,14 @@ pub fn Schedule.of(shop: Shop, order: [Size]) -> Schedule {
 
   if not check_order(shop.jobs, order) { panic("the order loses a job or breaks the due days") }
   setups = loading.plan(shop.free_stations(), shop.start(), needs_in(shop, order))
+  proof fewest_changes.adds_no_other_ink(
+    shop.free_stations(),
+    shop.start(),
+    needs_of(shop, order),
+    setups,
+    shop.reserved.inks,
+    order.size,
+  )
   count = shop.set_up_washes() + loading.count_changes(shop.start(), setups)
   Schedule { order, changes: count, setups }
 }

@@ -24,13 +24,15 @@ pub fn write<E>(shop: Shop, schedule: Schedule, add: fn([u8]) fails E) {
       invariant identical(press.shop, shop) and identical(page.so_far.shop, shop)
       invariant press.loaded == setup_after(shop.start(), schedule.setups, at)
       invariant page.so_far.steps == press.steps and page.so_far.job is none
-      invariant washes(press.steps) == changes(shop.start(), schedule.setups, at)
+      invariant washes(press.steps)
+        == shop.set_up_washes() + changes(shop.start(), schedule.setups, at)
       invariant at == 0 or page.so_far.day == shop.jobs[schedule.order[at - 1]].due
 
       job = shop.jobs[index]
       if at == 0 or shop.jobs[schedule.order[at - 1]].due != job.due { page.add_day(job.due) }
       page.add_job(at + 1, job)
       page.add_steps(press.change_to(schedule.setups[at]))
+      proof press.is_as_reserved()
       page.add_print(press.locate(job.inks))
       page.pass_on(add)
     }

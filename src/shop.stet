@@ -116,6 +116,11 @@ pub fn Shop.free_inks(self, job: Job) -> InkSet { job.inks & ~@reserved.inks }
 
 // Each ink that's on the press before the set-up, after its station.
 pub fn Shop.first_places(self) -> List<(Int, Ink)> {
+  claim every place in result { @loaded.get(place.0 - 1) == some(some(place.1)) }
+  claim every at, first in @loaded {
+    if first is some(ink) { result.has((at + 1, ink)) }
+  }
+
   var places = List<(Int, Ink)>()
   for at, first in @loaded {
     if first is some(ink) { places.push((at + 1, ink)) }
@@ -126,10 +131,15 @@ pub fn Shop.first_places(self) -> List<(Int, Ink)> {
 
 // The inks that are on the free stations after the set-up.
 pub fn Shop.start(self) -> InkSet {
-  claim result.count_ones() <= @free_stations()
+  claim result == @reserved.free_inks(@loaded)
+  claim result.count_ones() <= @free_stations() by {
+    @reserved.the_rest_are_free(@loaded.size, @stations)
+  }
 
   var set: InkSet = 0
   for at, first in @loaded {
+    invariant set == @reserved.free_inks(@loaded[..at])
+
     if @reserved.free_ink(at + 1, first) is some(ink) { set |= inks.only(ink) }
   }
 
@@ -138,10 +148,17 @@ pub fn Shop.start(self) -> InkSet {
 
 // With no jobs, there's no set-up.
 pub fn Shop.set_up_washes(self) -> Int {
+  claim result == if @jobs.is_empty() { 0 } else { @reserved.count_misplaced(@loaded) }
+
   if @jobs.is_empty() { return 0 }
 
   var count = 0
-  for at, first in @loaded { count += Int(@reserved.is_misplaced(at + 1, first)) }
+  for at, first in @loaded {
+    invariant count == @reserved.count_misplaced(@loaded[..at])
+
+    count += Int(@reserved.is_misplaced(at + 1, first))
+  }
+
   count
 }
 
@@ -251,6 +268,8 @@ fn Draft.read_station(edit self, number: Int, digits: Str, wish: Str) {
 }
 
 fn Draft.read_reservation(edit self, number: Int, wish: Str) -> Reservation {
+  claim if succeeds and result is :only(ink) { @reserved.station_of[ink] is none }
+
   (keyword, rest) = cut_keyword(wish)
   if keyword == "closed" {
     return :closed(if visible_words(rest).is_empty() { none } else { rest })
