@@ -4,9 +4,9 @@ import printf
 import time
 import zone
 import ./inks { Ink }
-import ./printer { Step, can_follow, finds, ink_on, keeps_reservations, washes }
+import ./printer { Step, can_follow, finds, ink_on, keeps_reservations, no_way_has_fewer, washes }
 import ./reservations { Reservations }
-import ./schedule { Schedule }
+import ./schedule { Schedule, listed_order }
 import ./shop { Job, Shop }
 
 pub type Page {
@@ -101,6 +101,8 @@ pub fn Page.add_print(edit self, places: [(Int, Ink)]) {
 
 pub fn Page.add_total(edit self, schedule: Schedule) {
   proved require @so_far.has_printed(schedule.order) and schedule.changes == washes(@so_far.steps)
+  proved require no_way_has_fewer(@so_far.shop, schedule.order, schedule.changes)
+  proved require no_way_has_fewer(@so_far.shop, listed_order(@so_far.shop.jobs), schedule.changes)
 
   @text.add("\n{schedule.changes.with_noun("ink change")}\n")
 }

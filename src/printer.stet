@@ -54,3 +54,33 @@ pub spec fn finds(shop: Shop, steps: [Step], set: InkSet, places: [(Int, Ink)]) 
       }
     }
 }
+
+// Rule 3 of NOTES.md: any steps at all that print the jobs in this order have `count` washes or
+// more.
+pub spec fn no_way_has_fewer(shop: Shop, order: [Size], count: Int) -> Bool {
+  every steps: List<Step> {
+    every pauses: List<Int> {
+      if can_print(shop, order, steps, pauses) { count <= washes(steps) }
+    }
+  }
+}
+
+// `pauses` has the number of steps that come before each job. Between jobs, any ink may be
+// anywhere.
+pub spec fn can_print(shop: Shop, order: [Size], steps: [Step], pauses: [Int]) -> Bool {
+  can_follow(shop, steps) and pauses.size == order.size and every at, pause in pauses {
+    0 <= pause <= steps.size
+      and (at == 0 or pauses[at - 1] <= pause)
+      and keeps_reservations(shop, steps[..pause])
+      and order[at] < shop.jobs.size
+      and has_inks(shop, steps[..pause], shop.jobs[order[at]].inks)
+  }
+}
+
+pub spec fn has_inks(shop: Shop, steps: [Step], set: InkSet) -> Bool {
+  every ink: Ink {
+    if has_bit(set, ink) {
+      any station in 1..=shop.stations { ink_on(shop, steps, station) == ink }
+    }
+  }
+}

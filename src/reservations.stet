@@ -67,25 +67,31 @@ pub fn Reservations.is_misplaced(self, station: Int, held: Ink?) -> Bool {
   held is not none and held != @after_set_up(station, held)
 }
 
+pub spec fn Reservations.are_both_free(self, station: Int, ink: Ink) -> Bool {
+  not @by_station.has(station) and not has_bit(@inks, ink)
+}
+
+// The station may hold this while a job prints.
+pub spec fn Reservations.allows(self, station: Int, held: Ink?) -> Bool {
+  ink = held else return true
+  @station_of[ink] == station or @are_both_free(station, ink)
+}
+
 // The unreserved inks on the free stations. `held` has each station's ink, from station 1 on.
 pub spec fn Reservations.free_inks(self, held: [Ink?]) -> InkSet {
   claim result.count_ones() <= @free_up_to(held.size) and result & @inks == 0
   claim every ink: Ink {
-    has_bit(result, ink) == any at, other in held { @free_ink(at + 1, other) == ink }
+    has_bit(result, ink) == any at, other in held { other == ink and @are_both_free(at + 1, ink) }
   }
 
-  if held.size == 0 { return 0 }
+  last = held.last() else return 0
   lower = @free_inks(held[..held.size - 1])
-  if @free_ink(held.size, held[held.size - 1]) is some(ink) {
-    lower | inks.only(ink)
-  } else {
-    lower
-  }
+  if last is some(ink) and @are_both_free(held.size, ink) { lower | inks.only(ink) } else { lower }
 }
 
 pub spec fn Reservations.count_misplaced(self, held: [Ink?]) -> Int {
-  if held.size == 0 { return 0 }
-  @count_misplaced(held[..held.size - 1]) + Int(@is_misplaced(held.size, held[held.size - 1]))
+  last = held.last() else return 0
+  @count_misplaced(held[..held.size - 1]) + Int(not @allows(held.size, last))
 }
 
 // How many of the stations from 1 to `last` are free.

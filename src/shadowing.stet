@@ -59,6 +59,6 @@ proof fn stays_behind(
 }
 
 // Going by way of another setup never saves a wash.
-proof fn no_shortcut(from: InkSet, via: InkSet, to: InkSet) {
+pub proof fn no_shortcut(from: InkSet, via: InkSet, to: InkSet) {
   claim (from & ~to).count_ones() <= (from & ~via).count_ones() + (via & ~to).count_ones()
 }

@@ -1,4 +1,5 @@
 // The run sheet, which says what to wash and load before each job.
+import ./other_ways
 import ./page { Page }
 import ./press { Press }
 import ./press_rules { changes, setup_after }
@@ -38,6 +39,8 @@ pub fn write<E>(shop: Shop, schedule: Schedule, add: fn([u8]) fails E) {
     }
   }
 
+  proof other_ways.none_does_better(shop, schedule.order, schedule.changes)
+  proof other_ways.none_does_better(shop, listed_order(shop.jobs), schedule.changes)
   page.add_total(schedule)
   page.pass_on(add)
 }
