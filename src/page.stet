@@ -4,7 +4,9 @@ import printf
 import time
 import zone
 import ./inks { Ink }
-import ./printer { Step, can_follow, finds, ink_on, keeps_reservations, no_way_has_fewer, washes }
+import ./printer {
+  Step, can_follow, can_print, finds, ink_on, keeps_reservations, no_way_has_fewer, washes,
+}
 import ./reservations { Reservations }
 import ./schedule { Schedule, listed_order }
 import ./shop { Job, Shop }
@@ -23,11 +25,12 @@ pub spec data Progress {
   day: time.Date? = none,
   job: Job? = none,
   printed: List<Job> = [],
+  pauses: List<Int> = [],  // The number of steps before each of those.
 }
 
 pub spec fn Progress.after_printing(self) -> Progress {
   job = @job else return self
-  Progress { ..self, job: none, printed: @printed + [job] }
+  Progress { ..self, job: none, printed: @printed + [job], pauses: @pauses + [@steps.size] }
 }
 
 pub spec fn Progress.has_printed(self, order: [Size]) -> Bool {
@@ -101,6 +104,9 @@ pub fn Page.add_print(edit self, places: [(Int, Ink)]) {
 
 pub fn Page.add_total(edit self, schedule: Schedule) {
   proved require @so_far.has_printed(schedule.order) and schedule.changes == washes(@so_far.steps)
+
+  // The sheet is itself one of the ways that it's compared with.
+  proved require can_print(@so_far.shop, schedule.order, @so_far.steps, @so_far.pauses)
   proved require no_way_has_fewer(@so_far.shop, schedule.order, schedule.changes)
   proved require no_way_has_fewer(@so_far.shop, listed_order(@so_far.shop.jobs), schedule.changes)
 

@@ -84,3 +84,22 @@ pub spec fn has_inks(shop: Shop, steps: [Step], set: InkSet) -> Bool {
     }
   }
 }
+
+pub proof fn one_more_job(
+  shop: Shop,
+  order: [Size],
+  earlier: [Step],
+  steps: [Step],
+  pauses: [Int],
+  places: [(Int, Ink)],
+) {
+  require order.size > 0, can_print(shop, order[..order.size - 1], earlier, pauses)
+  require earlier.size <= steps.size, steps[..earlier.size] == earlier
+  require can_follow(shop, steps), keeps_reservations(shop, steps)
+  require shop.jobs.get(order[order.size - 1]) is some(job) and finds(shop, steps, job.inks, places)
+  claim can_print(shop, order, steps, pauses + [steps.size])
+
+  prove every pause in pauses { steps[..pause] == earlier[..pause] }
+  prove steps[..steps.size] == steps
+  prove has_inks(shop, steps, shop.jobs[order[order.size - 1]].inks)
+}

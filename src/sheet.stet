@@ -3,7 +3,7 @@ import ./other_ways
 import ./page { Page }
 import ./press { Press }
 import ./press_rules { changes, setup_after }
-import ./printer { washes }
+import ./printer { can_print, washes }
 import ./schedule { Schedule, listed_order, takes_at_least }
 import ./set_up
 import ./shop { Shop }
@@ -28,13 +28,24 @@ pub fn write<E>(shop: Shop, schedule: Schedule, add: fn([u8]) fails E) {
       invariant washes(press.steps)
         == shop.set_up_washes() + changes(shop.start(), schedule.setups, at)
       invariant at == 0 or page.so_far.day == shop.jobs[schedule.order[at - 1]].due
+      invariant can_print(shop, schedule.order[..at], press.steps, page.so_far.pauses)
 
+      spec earlier = press.steps
       job = shop.jobs[index]
       if at == 0 or shop.jobs[schedule.order[at - 1]].due != job.due { page.add_day(job.due) }
       page.add_job(at + 1, job)
       page.add_steps(press.change_to(schedule.setups[at]))
       proof press.is_as_reserved()
-      page.add_print(press.locate(job.inks))
+      places = press.locate(job.inks)
+      proof printer.one_more_job(
+        shop,
+        schedule.order[..at + 1],
+        earlier,
+        press.steps,
+        page.so_far.pauses,
+        places,
+      )
+      page.add_print(places)
       page.pass_on(add)
     }
   }
