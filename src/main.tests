@@ -350,6 +350,14 @@ test "with no jobs there's no set-up" with scenarios {
   })
 }
 
+test "the last station of the largest press can be reserved" with scenarios {
+  last = Int.max_value()
+  file = "stations: {last}\nstation {last}: only black\n2027-01-11 | Tees | black, red"
+  with_tool(() => {
+    expect run_command("", input: file).stdout.contains("Print with red (1), black ({last})\n")
+  })
+}
+
 test "a printer who follows the sheet keeps every rule" (shop: SmallShop, seed: u8) with scenarios {
   with_tool(() => {
     run = run_command("--orders 60 --seed {seed}", input: shop.file())

@@ -22,8 +22,8 @@ def make_jobs(count, days, inks, least, most):
     return jobs
 
 
-# Returns the number of washes.
-def follow(sheet, stations, jobs):
+# Returns the number of washes. `reserved` has each reserved station's ink, or None if it's closed.
+def follow(sheet, stations, reserved, jobs):
     press, waiting, washes, today = {}, dict(jobs), 0, datetime.date.min
     for line in map(str.strip, sheet.splitlines()):
         if found := re.fullmatch(r"\d+\. (\w+)", line):
@@ -39,6 +39,8 @@ def follow(sheet, stations, jobs):
             places = re.findall(r"(\w+) \((\d+)\)", line)
             assert sorted(ink for ink, _ in places) == sorted(needs), line
             assert all(press.get(int(station)) == ink for ink, station in places), line
+            assert all(press.get(station) == ink for station, ink in reserved.items()), job
+            assert len(set(press.values())) == len(press), job
             today = due
     assert not waiting
     return washes
@@ -58,13 +60,16 @@ def figures(sheet):
     return tuple(map(int, re.findall(r"\d+", summary)))
 
 
-def check(stations, jobs, orders, share_left):
+def check(stations, jobs, orders, share_left, reserved={}):
+    settings = [f"stations: {stations}"]
+    for station, ink in reserved.items():
+        settings.append(f"station {station}: " + (f"only {ink}" if ink else "closed"))
     began = time.monotonic()
-    sheet = run(f"stations: {stations}", jobs, "--orders", str(orders))
+    sheet = run("\n".join(settings), jobs, "--orders", str(orders))
     seconds = time.monotonic() - began
     changes, listed, scored = figures(sheet)
     print(f"{len(jobs)} jobs: {listed} changes down to {changes}, {scored} orders in {seconds:.2f}s")
-    assert follow(sheet, stations, jobs) == changes
+    assert follow(sheet, stations, reserved, jobs) == changes
     assert scored == orders and changes <= share_left * listed
     assert seconds < 10
 
@@ -124,6 +129,10 @@ def check_quarter(stations, digest, digest_without_repeats):
 check(8, make_jobs(300, 10, 40, 1, 6), orders=900_000, share_left=0.65)
 check(63, make_jobs(200, 2, 64, 20, 50), orders=300_000, share_left=0.6)
 check(8, make_jobs(100_000, 1, 64, 1, 6), orders=900_000, share_left=0.9)
+dryer = {1: "ink0", 2: None, 8: "ink1"}
+check(8, make_jobs(300, 10, 40, 1, 5), orders=900_000, share_left=0.65, reserved=dryer)
+mostly_closed = {station: None for station in range(100_000, 0, -1) if station % 12_500}
+check(100_000, make_jobs(60, 2, 40, 1, 6), orders=900_000, share_left=0.65, reserved=mostly_closed)
 check_four_designs()
 check_quarter(6, "196ccdad0547d9ac", "fbb24d4db4bce38c")
 check_quarter(8, "29ea5d680cac3827", "6c3c2f72aaa58756")
