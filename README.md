@@ -20,14 +20,14 @@ sheet of what to wash and load before each job.
 
 `stations` is how many inks the press holds. `loaded` is what's on it now, from station 1 on, with
 `-` for an empty station. Leave it out if the press is empty. Each job has a due day, a name and its
-inks. `loaded` and the jobs can name up to 64 different inks. With no file, `inkplan` reads standard
+inks. The press and the jobs can name up to 64 different inks. With no file, `inkplan` reads standard
 input.
 
 To catch slips, list the shop's inks on one line, anywhere in the file:
 
     inks: white, black, red, navy, gold, green, brown
 
-Any other name in `loaded` or in a job is then refused, as in `line 3: "nvay" isn't in the list of
+Any other ink's name in the file is then refused, as in `line 3: "nvay" isn't in the list of
 inks`. The list only checks, so it doesn't change the sheet, and it can have more than 64 inks.
 **Without it, any new spelling is a new ink,** and can cost a wash. That goes for `nvay`, and for
 `loaded: none`.
@@ -100,16 +100,65 @@ about 330 and 55. More `--orders` only helps a little.
 | 3 | The sheet couldn't be written in full, as on a full disk. |
 | 141 | Whatever was reading the sheet stopped early, as `head` does. |
 
+## Reserved stations
+On this press, white goes down first, a flash dryer takes the next station, and black prints last:
+
+    stations: 5
+    station 1: only white
+    station 2: closed for the flash dryer
+    station 5: only black
+    loaded: red, navy, gold, white
+
+    2027-01-11 | Tees | white, red, black
+    2027-01-11 | Caps | gold, red
+
+An `only` station holds its ink during every job, even if no job uses it, and that ink is on no other
+station. A `closed` station is empty during every job, and any words after `closed` are a note. These
+lines can go anywhere in the file.
+
+The other stations are *free*, and each job's unreserved inks have to fit on them. **Free stations
+follow no print sequence:** an ink goes wherever there's room. If it has to print first or last,
+reserve a station for it.
+
+    Run sheet: 2 jobs on 5 stations
+    Station 1 is only for white
+    Station 2 is closed for the flash dryer
+    Station 5 is only for black
+    Start with red (1), navy (2), gold (3), white (4)
+
+    Set up
+      Station 1: wash out red, load white
+      Station 2: wash out navy
+      Station 4: wash out white
+      Station 5: load black
+
+    Due Monday 2027-01-11
+      1. Tees
+         Station 4: load red
+         Print with white (1), red (4), black (5)
+      2. Caps
+         Print with gold (3), red (4)
+
+    3 ink changes
+    The order as listed takes 3. The search scored 0 orders.
+
+`Set up` has a step for each station where `loaded` doesn't match the reservations, and its washes are
+in both counts. It loads no free station. With no jobs, there's no set-up.
+
 ## What's proved
-These hold for any press and jobs that are read from a file.
+These hold for any press, reservations and jobs that are read from a file.
 
 **For a printer who follows the sheet:**
 - Each step names a station that the press has, and says to wash out just what's on it. So the press
   never holds more than it can.
 - Every job finds all its inks, on the stations that the sheet gives for them.
-- The sheet's count is the number of washes in its steps, starting from the inks in `loaded`.
-- No other way to load the press for that order has fewer ink changes.
-- Nor has any way to load it for the listed order, taken day by day. The program compares the two
+- While any job prints, every closed station is empty, and every `only` ink is on its own station and
+  no other.
+- The sheet's count is the number of washes in its steps, the set-up's included, starting from the inks
+  in `loaded`.
+- For that order, no other way to load the press that keeps the reservations has fewer ink changes,
+  however it's set up.
+- Nor has any such way for the listed order, taken day by day. The program compares the two
   counts, so this doesn't depend on the search.
 - Every job is there once, under its due day, and none runs after one with a later due day.
 
@@ -123,17 +172,20 @@ These hold for any press and jobs that are read from a file.
 - The order that it returns loses no job and keeps to the due days. That's also checked on every
   run, by a check that's proved to refuse every bad order and accept every good one.
 
-The proofs begin with the stations, inks and jobs that were read, and end with those that are handed
-to each line of the sheet. They're about runs that finish: the program as a whole isn't proved never
-to panic.
+The proofs begin with the stations, reservations, inks and jobs that were read, and end with those
+that are handed to each line of the sheet. They're about runs that finish: the program as a whole
+isn't proved never to panic.
 
 **Only tested:**
-- That every job in the file is read, with the right stations, inks and days, including which
-  spellings are the same ink. And that each mistake is explained.
+- That every job and reservation in the file is read, with the right stations, inks and days,
+  including which spellings are the same ink. And that each mistake is explained.
 - That a repeat's line doesn't change how the rest of the file is read.
 - That an `inks:` line refuses the first name that it lacks, and otherwise doesn't change the sheet.
 - The wording of each line, with the inks' names, and the figures in the first and last lines. The
   tests follow printed sheets line by line.
+- The lines that list the reserved stations. That the set-up has just one step for each wrong station,
+  in station order, and that the lowest empty free station is filled first.
+- That the search stops when only the set-up's washes are left.
 - That a job's repeats run straight after it in the order listed, unless the listed order is kept.
 - That the whole sheet is written, and the exit code if it isn't.
 - That the search finds the same order with any size of vector, and the same as a plain search.
@@ -143,14 +195,15 @@ to panic.
 | In src/ | What it has |
 |-|-|
 | shop.stet, inks.stet | The file, and a set of inks as one word |
+| reservations.stet, set_up.stet | The reserved stations, and the steps that make the press match them |
 | planner.stet, designs.stet | The choice of schedule, with repeats left out of the search |
 | search.stet, moves.stet | Simulated annealing within each due day |
 | scorer.stet | The score of a move, worked out from both of its ends |
 | stack.stet, ring.stet | The masks of inks that can be kept, and their version for 64-byte vectors |
-| schedule.stet, loading.stet | The check of the order, and which inks stay on the press |
+| schedule.stet, loading.stet | The check of the order, and which inks stay on the free stations |
 | press.stet, sheet.stet, page.stet | The stations, the printed sheet, and its wording |
 | press_rules.stet, printer.stet | The rules that are claimed, for sets of inks and for stations |
-| fewest_changes.stet | The proof of fewest changes |
+| fewest_changes.stet, other_ways.stet | The proof of fewest changes, on the free stations and on the whole press |
 | shadowing.stet | The proof that skipping or repeating jobs adds no changes |
 | masks.stet, score.stet | What a stack works out, and the proof that it's the plan's count |
 | proofs/ | The lemmas of the modules with the same names |

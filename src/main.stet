@@ -17,6 +17,7 @@ import ./shop { Shop }
 //   2027-01-11 | Bike club tees | white, red
 //
 // With a line such as "inks: white, black, red", any other ink is refused.
+// "station 1: only white" and "station 2: closed for the dryer" reserve stations.
 data Options {
   file: cli.FileOrDash?,
   orders: search.Budget = 8_000_000,  // score up to N orders; 0 keeps each day as it's listed
