@@ -197,7 +197,13 @@ pub proof fn adds_no_other_ink(
 
   if now > 0 {
     adds_no_other_ink(stations, start, needs, ours, others, now - 1)
+    stays_apart(setup_after(start, ours, now - 1), needs[now - 1], ours[now - 1], others)
   }
+}
+
+proof fn stays_apart(before: InkSet, need: InkSet, after: InkSet, others: InkSet) {
+  require is_within(after, before | need), before & others == 0, need & others == 0
+  claim after & others == 0
 }
 
 pub proof fn needed_from_front(needs: [InkSet], from: Int, to: Int) {

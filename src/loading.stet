@@ -1,6 +1,6 @@
 // Chooses which inks stay on the press, for jobs whose order is settled. An ink is only washed out
 // when its station is needed, and the inks that stay are those that are needed soonest.
-import ./inks { InkSet }
+import ./inks { InkSet, max_inks }
 import ./fewest_changes { are_all_soonest, are_soonest, needed, stopping_gives_soonest }
 import ./press_rules { can_run, changes, is_within, never_empties, setup_after }
 
@@ -41,7 +41,7 @@ pub fn plan(stations: Int, start: InkSet, needs: [InkSet]) -> List<InkSet> {
 
 // Counts the inks that are washed out on the way through the setups.
 pub fn count_changes(start: InkSet, setups: [InkSet]) -> Int {
-  claim result == changes(start, setups, setups.size)
+  claim result == changes(start, setups, setups.size) and result <= max_inks * setups.size
 
   var count = 0, loaded = start
   for at, setup in setups {

@@ -59,6 +59,7 @@ pub fn Schedule.or_better(take self, shop: Shop, proposed: [Size]) -> Schedule {
   claim takes_at_least(shop, @order, result.changes)
     and takes_at_least(shop, proposed, result.changes)
   claim result.changes < @changes or result == self
+  claim result.changes == min(@changes, Schedule.of(shop, proposed).changes)
 
   other = Schedule.of(shop, proposed)
   if other.changes < @changes { other } else { self }

@@ -149,6 +149,7 @@ pub fn Shop.start(self) -> InkSet {
 // With no jobs, there's no set-up.
 pub fn Shop.set_up_washes(self) -> Int {
   claim result == if @jobs.is_empty() { 0 } else { @reserved.count_misplaced(@loaded) }
+  claim 0 <= result <= @loaded.size
 
   if @jobs.is_empty() { return 0 }
 
