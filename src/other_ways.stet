@@ -41,12 +41,9 @@ proof fn one_way(shop: Shop, order: [Size], count: Int, steps: [Step], pauses: [
     while_printing(shop, steps[..pause], shop.jobs[order[at]].inks)
   }
 
+  // So it's one of the plans that `count` is known to be no worse than.
   prove can_run(shop.free_stations(), needs, plan)
-  if pauses.last() is some(last) {
-    pays_for_both(shop, steps, pauses, plan, pauses.size, last)
-    prove steps == steps[..last] + steps[last..]
-    prove washes(steps[..last]) <= washes(steps)
-  }
+  if pauses.last() is some(last) { pays_for_both(shop, steps, pauses, plan, pauses.size, last) }
 }
 
 // Each station's ink after the steps.
@@ -90,7 +87,6 @@ proof fn pays_for_both(
   } else if done > 0 {
     earlier = steps[..done - 1]
     pays_for_both(shop, steps, pauses, plan, jobs, done - 1)
-    prove steps[..done] == earlier + [steps[done - 1]]
     one_step(shop, earlier, steps[done - 1])
     no_shortcut(
       setup_after(shop.start(), plan, jobs),
@@ -128,10 +124,7 @@ proof fn one_station(reserved: Reservations, before: [Ink?], after: [Ink?], at: 
     if has_bit(lost, ink) { before[at] == ink and reserved.are_both_free(at + 1, ink) }
   }
 
-  if lost != 0 {
-    inks.without_lowest(lost)
-    if lost & (lost - 1) != 0 { inks.without_lowest(lost & (lost - 1)) }
-  }
+  if lost != 0 { inks.without_lowest(lost) }
 }
 
 proof fn mends_one_at_most(reserved: Reservations, before: [Ink?], after: [Ink?], at: Int) {
@@ -155,8 +148,6 @@ proof fn empty_stations_add_nothing(reserved: Reservations, first: [Ink?], all: 
 
   if all.size > first.size {
     empty_stations_add_nothing(reserved, first, all[..all.size - 1])
-  } else {
-    prove all == first
   }
 }
 
@@ -192,8 +183,6 @@ proof fn is_allowed(shop: Shop, steps: [Step], station: Int) {
   ink = ink_on(shop, steps, station) else return
   if shop.reserved.station_of[ink] is some(own) {
     prove shop.reserved.by_station.get(own) == :only(ink)
-  } else if shop.reserved.by_station.get(station) is some(reservation) {
-    prove reservation == :only(ink)
   }
 }
 

@@ -196,10 +196,6 @@ proof fn finds_reserved_inks(shop: Shop, steps: [Step], stations: [Int?; max_ink
     if shop.reserved.station_of[ink] is some(station) {
       1 <= station <= shop.stations and ink_on(shop, steps, station) == ink
     }
-  } by {
-    if shop.reserved.station_of[ink] is some(number) {
-      prove shop.reserved.by_station.get(number) == :only(ink)
-    }
   }
 }
 

@@ -99,7 +99,5 @@ pub proof fn one_more_job(
   require shop.jobs.get(order[order.size - 1]) is some(job) and finds(shop, steps, job.inks, places)
   claim can_print(shop, order, steps, pauses + [steps.size])
 
-  prove every pause in pauses { steps[..pause] == earlier[..pause] }
-  prove steps[..steps.size] == steps
   prove has_inks(shop, steps, shop.jobs[order[order.size - 1]].inks)
 }

@@ -28,6 +28,8 @@ pub fn write<E>(shop: Shop, schedule: Schedule, add: fn([u8]) fails E) {
       invariant washes(press.steps)
         == shop.set_up_washes() + changes(shop.start(), schedule.setups, at)
       invariant at == 0 or page.so_far.day == shop.jobs[schedule.order[at - 1]].due
+
+      // The lines so far are a way to print the jobs so far.
       invariant can_print(shop, schedule.order[..at], press.steps, page.so_far.pauses)
 
       spec earlier = press.steps

@@ -154,11 +154,7 @@ pub fn Shop.set_up_washes(self) -> Int {
   if @jobs.is_empty() { return 0 }
 
   var count = 0
-  for at, first in @loaded {
-    invariant count == @reserved.count_misplaced(@loaded[..at])
-
-    count += Int(@reserved.is_misplaced(at + 1, first))
-  }
+  for at, first in @loaded { count += Int(@reserved.is_misplaced(at + 1, first)) }
 
   count
 }
