@@ -1,7 +1,12 @@
 # Notes
 
 ## Open questions about the spec
-None.
+- Should a rush job pass ordinary jobs that are due on an earlier day? The ticket says that it runs
+  "as early as it can, ahead of ordinary jobs", but SPEC.md says that no job runs after one with a
+  later due day (rule 4). That rule is kept, so a rush job only goes to the top of its own day. To get
+  it to the top of the sheet, give it the earliest due day too.
+- Should an unmarked job be refused if its own name begins with `RUSH: `? It looks marked on the
+  sheet. It's printed as named and runs as an ordinary job, since a file with no marks keeps its sheet.
 
 ## Rules that must always hold
 1. Every job finds all its inks on the press.
@@ -10,11 +15,15 @@ None.
    changes, counting the set-up.
 4. No job runs after one with a later due day.
 5. Every job that I listed is on the sheet, once.
-6. The sheet never has more changes than my own order would, taken day by day.
+6. The sheet never has more changes than my own order would. That's the listed order, taken day by
+   day, with each day's rush jobs moved to its top.
 7. Unless I turn the search off, adding a repeat at the end of the file never adds an ink change.
 8. A file that's accepted with its `inks:` line gives exactly the sheet that it gives without it.
 9. While any job prints, every closed station is empty, and every `only` ink is on its own station
    and no other.
+10. A rush job never waits for an ordinary job just to save an ink change. The only ordinary jobs
+    ahead of it are those due on an earlier day.
+11. The jobs that get the mark on the sheet are just those that I marked.
 
 ## Other rules
 - Due days only set the order. Nothing limits how many jobs a day holds, or looks at today's date.
@@ -23,8 +32,9 @@ None.
 - With `--orders` of 1 or more, a file gets the count of changes and of orders scored that it would
   get with its repeats left out. A job's repeats run in the order listed.
 - "The order as listed takes" counts my own order, with every job, repeats included.
-- There's no search if nothing needs washing after the set-up, or no day has two different sets of
-  inks, reserved ones included. Each of the four searches stops if only the set-up's washes are left.
+- There's no search if nothing needs washing after the set-up, or no day has two rush jobs or two
+  ordinary ones with different inks, reserved ones included. Each of the four searches stops if only
+  the set-up's washes are left.
 - With no jobs there's no set-up, but the reserved stations are still listed.
 - The set-up loads no free station. A job fills the lowest empty free station first.
 - A press may have no free station.
@@ -44,6 +54,7 @@ None.
 - Lines can come in any order. Blank ones, and those that begin with `#`, are skipped.
 - A line ends with LF, CR LF, CR or any other of Unicode's line breaks, and a file may mix them.
 - A job needs a name and at least one ink. Two jobs may have the same name.
+- A fourth field that isn't `rush` is reported ahead of any other mistake on its line.
 - A name can't contain `|`, and an ink's can't contain a comma or be just `-`.
 - A job with more unreserved inks than the press has free stations is a mistake in the file, so no
   sheet is printed. The message only speaks of free stations if some are reserved.
