@@ -358,6 +358,14 @@ test "the last station of the largest press can be reserved" with scenarios {
   })
 }
 
+test "the sheet marks just the jobs that the file does" with scenarios {
+  file = "stations: 1\n2027-01-11 | Caps | red | rush\n2027-01-11 | Caps | red"
+  with_tool(() => {
+    expect run_command("", input: file).stdout.lines().filter(line => line.contains("Caps"))
+      == ["  1. RUSH: Caps", "  2. Caps"]
+  })
+}
+
 test "a printer who follows the sheet keeps every rule" (shop: SmallShop, seed: u8) with scenarios {
   with_tool(() => {
     run = run_command("--orders 60 --seed {seed}", input: shop.file())
@@ -520,6 +528,11 @@ test "each mistake in a file is explained" with scenarios {
     ),
     ("2027-01-11 | | red", "1: the job has no name"),
     ("2027-01-11 | a |", "1: an ink's name is missing"),
+    (
+      "stations: 2\n2027-01-11 | Tees | red | rush\n2027-01-11 | Caps | navy | gold\n",
+      `3: only "rush" can follow a job's inks`,
+    ),
+    ("stations: 2\n2027-01-11 | Tees | red |\n", `2: only "rush" can follow a job's inks`),
     ("loaded: red, Red", `1: "Red" is listed twice`),
     ("loaded: {many_inks}", `1: "ink64" is one too many: a file can name 64 different inks`),
   ]

@@ -81,7 +81,9 @@ pub fn Page.add_job(edit self, number: Int, job: Job) {
   proved require @so_far.day == job.due
   claim identical(@so_far, Progress { ..old @so_far, job })
 
-  @text.add("{"{number}. ".pad_start(@indent.size)}{printf.replace_control_chars(job.name)}\n")
+  @text.add("{number}. ".pad_start(@indent.size))
+  if job.is_rush { @text.add("RUSH: ") }
+  @text.add("{printf.replace_control_chars(job.name)}\n")
   @so_far = proof_only(Progress { ..@so_far, job })
 }
 

@@ -6,6 +6,7 @@
 //     inks: white, black, red, navy
 //     loaded: white, -, black
 //     2027-01-11 | Bike club tees | white, red
+//     2027-01-11 | Team caps | navy | rush
 import time
 import unicode
 import ./inks { Ink, InkSet, max_inks }
@@ -13,7 +14,7 @@ import ./reservations { Reservation, Reservations }
 
 pub type StationCount = Int where it >= 1
 
-pub data Job { name: Text, due: time.Date, inks: InkSet }
+pub data Job { name: Text, due: time.Date, inks: InkSet, is_rush: Bool }
 
 pub type Shop {
   pub readonly stations: StationCount,
@@ -47,6 +48,7 @@ pub type Problem =
   | overloaded(stations: Int)
   | bad_date(Text)
   | no_job_name
+  | bad_mark
   | no_ink_name
   | repeated_ink(Text)
   | unlisted_ink(Text)
@@ -171,6 +173,7 @@ pub fn Problem.message(self) -> Text {
     :overloaded(stations) => "the press has only {stations.with_noun("station")}"
     :bad_date(text) => "\"{text}\" isn't a day such as 2027-01-31"
     :no_job_name => "the job has no name"
+    :bad_mark => "only \"rush\" can follow a job's inks"
     :no_ink_name => "an ink's name is missing"
     :repeated_ink(name) => "\"{name}\" is listed twice"
     :unlisted_ink(name) => "\"{name}\" isn't in the list of inks"
@@ -282,14 +285,21 @@ fn Draft.read_reservation(edit self, number: Int, wish: Str) -> Reservation {
 }
 
 fn Draft.read_job(edit self, number: Int, line: Str) -> Job {
-  [day, name, ink_list] =
-    line.split('|').map(field => unicode.trim(field)) else fail Problem.unknown_line
+  fields = line.split('|').map(field => unicode.trim(field))
+  [day, name, ink_list, ..] = fields else fail Problem.unknown_line
+  is_rush = match fields[3..] {
+    [] => false
+    [mark] if unicode.name_key(mark) == "rush" => true
+    [_] => fail Problem.bad_mark
+    else => fail Problem.unknown_line
+  }
+
   due = time.Date.parse(day) else fail Problem.bad_date(day)
   if visible_words(name).is_empty() { fail Problem.no_job_name }
 
   var set: InkSet = 0
   for ink in @read_inks(number, ink_list) { set |= inks.only(ink else fail Problem.no_ink_name) }
-  Job { name, due, inks: set }
+  Job { name, due, inks: set, is_rush }
 }
 
 // Reads a list of different inks, in which none stands for an empty station.

@@ -16,7 +16,7 @@ test "reads the press and the jobs" {
   due = time.Date.of(2027, 1, 11) else panic("that's a date")
   expect shop.stations == 4 and shop.loaded == [0, none, 1] and shop.start() == 0b011
   expect shop.ink_names == ["white", "black", "red"]
-  expect shop.jobs == [Job { name: "Order #12: tees", due, inks: 0b101 }]
+  expect shop.jobs == [Job { name: "Order #12: tees", due, inks: 0b101, is_rush: false }]
 }
 
 test "an ink is the same in any case, and keeps its first spelling" {
@@ -208,14 +208,48 @@ test "a mistake in the list of inks is refused" {
 }
 
 test "a mistake in a job is refused" {
-  expect problem_in(each("tees", "heads: 6", "2027-01-11 | red", "2027-01-11 | a | b | red"))
-    == (1, :unknown_line)
+  expect problem_in(each("tees", "heads: 6", "2027-01-11 | red")) == (1, :unknown_line)
+  expect problem_in("2027-01-11 | a | b | red") == (1, :bad_mark)
   expect problem_in("2027-02-29 | a | red") == (1, :bad_date("2027-02-29"))
   expect problem_in("2027-01-11 | | red") == (1, :no_job_name)
   expect problem_in("2027-01-11 | a | {each("", "-", "red,")}") == (1, :no_ink_name)
   expect problem_in("2027-01-11 | a | red, red") == (1, :repeated_ink("red"))
   expect problem_in("\n2027-01-11 | a | red, blue\nstations: 1") == (2, :job_too_large(2, 1))
   expect problem_in(['\n', 0xff]) == (2, :not_utf8)
+}
+
+test "a fourth field marks a rush, in any case and with any spaces around it" {
+  space = each(spaces).repeat(each(0, 1))
+  mark = "{space}{each("rush", "RUSH", "rUsh")}{space}"
+  shop = Shop.parse("stations: 1\n2027-01-11 | a | red|{mark}\n2027-01-11 | b | red")
+  expect shop.jobs.map(job => job.is_rush) == [true, false] and shop.ink_names == ["red"]
+}
+
+test "a name or a note that says rush marks nothing" {
+  shop = Shop.parse("""
+    stations: 3
+    station 3: closed | for | the | rush
+    2027-01-11 | rush | red
+    2027-01-11 | Mats | rush
+    2027-01-11 | RUSH: Tees | red, rush
+    """)
+  expect shop.jobs.map(job => job.is_rush) == [false, false, false]
+}
+
+test "nothing else can follow a job's inks" {
+  for field in ["", " ", "-", "rushed", "ru sh", "rush rush", "rush, gold", "rush # today"] {
+    expect problem_in("2027-01-11 | a | red |{field}") == (1, :bad_mark)
+  }
+
+  expect problem_in("Monday | | | red") == (1, :bad_mark)
+  expect problem_in("2027-01-11 | a | red | {each("rush |", "rush | rush", "| rush", "b | c | d")}")
+    == (1, :unknown_line)
+}
+
+test "a rush job's other mistakes are still refused" {
+  expect problem_in("Monday | a | red | rush") == (1, :bad_date("Monday"))
+  expect problem_in("2027-01-11 | | red | rush") == (1, :no_job_name)
+  expect problem_in("2027-01-11 | a | | rush") == (1, :no_ink_name)
 }
 
 test "a file can name 64 inks, and no more" {
