@@ -1,9 +1,8 @@
 // Jobs with the same due day and the same inks are one design. All but the first are its repeats.
-import time
 import ./inks { InkSet }
 import ./schedule { Schedule, is_valid_order, listed_order }
 import ./shadowing
-import ./shop { Job, Shop }
+import ./shop { Job, Rank, Shop }
 
 part proofs/designs
 
@@ -34,7 +33,7 @@ pub fn Designs.of(whole: Shop) -> Designs {
   claim identical(result.whole, whole) and result.shop.jobs == without_repeats(whole.jobs)
   claim result.shop.has_press_of(whole)
 
-  var firsts = List<Job>(), of_job = List<Size>(), known = Map<(time.Date, InkSet), Size>()
+  var firsts = List<Job>(), of_job = List<Size>(), known = Map<(Rank, InkSet), Size>()
   spec var first_jobs = List<Size>()
   known.reserve(whole.jobs.size)
   for at, job in whole.jobs {
@@ -42,15 +41,15 @@ pub fn Designs.of(whole: Shop) -> Designs {
     invariant firsts == without_repeats(whole.jobs[..at])
     invariant are_matched(whole.jobs[..at], firsts, of_job, first_jobs)
     invariant every key, design in known {
-      design < firsts.size and key == (firsts[design].due, firsts[design].inks)
+      design < firsts.size and key == (firsts[design].rank(), firsts[design].inks)
     }
 
     invariant every first in firsts {
-      known.has((first.due, first.inks))
+      known.has((first.rank(), first.inks))
         and whole.free_inks(first).count_ones() <= whole.free_stations()
     }
 
-    design = known.get_or_insert((job.due, job.inks), firsts.size)
+    design = known.get_or_insert((job.rank(), job.inks), firsts.size)
     prove design == firsts.size or are_one_design(whole.jobs[..at][first_jobs[design]], job)
     prove (design < firsts.size) == is_repeat(job, whole.jobs[..at])
     if design == firsts.size {

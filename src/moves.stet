@@ -1,4 +1,4 @@
-// The small edits to an order that the search tries. Each stays within one due day.
+// The small edits to an order that the search tries. Each stays among jobs of one rank.
 import random
 
 part proofs/moves
@@ -9,11 +9,11 @@ pub const max_span = 48
 // The most jobs that a move carries along together.
 const max_block = 4
 
-// The positions from..end in an order, whose jobs have the same due day.
-pub data Day { from: Size, end: Size } where from + 2 <= end
+// The positions from..end in an order, whose jobs have the same rank.
+pub data Group { from: Size, end: Size } where from + 2 <= end
 
-pub spec fn Day.is_one_day<T: Equal>(self, due_days: [T]) -> Bool {
-  @end <= due_days.size and every at in @from..@end { due_days[at] == due_days[@from] }
+pub spec fn Group.has_one_rank<T: Equal>(self, ranks: [T]) -> Bool {
+  @end <= ranks.size and every at in @from..@end { ranks[at] == ranks[@from] }
 }
 
 // Rearranges the jobs at from..end. Its kind is a row in a table, since a processor can't predict
@@ -69,29 +69,28 @@ fn layout(size: Int, kind: Int, start: Int) -> [Place; max_places] {
   places
 }
 
-// Finds the days that have a choice of order. Each is listed once for each of its jobs, so that a
-// day that's picked at random gets its share of the search.
-pub fn open_days<T: Equal + Copy>(due_days: [T]) -> List<Day> {
-  claim every day in result { day.is_one_day(due_days) }
+// Finds the groups that have a choice of order. Each is listed once for each of its jobs, so that a
+// group that's picked at random gets its share of the search.
+pub fn open_groups<T: Equal + Copy>(ranks: [T]) -> List<Group> {
+  claim every group in result { group.has_one_rank(ranks) }
 
-  var days = List<Day>(), from = 0
-  for end in 1..=due_days.size {
-    invariant from < end
-      and every at in from..min(end, due_days.size) { due_days[at] == due_days[from] }
+  var groups = List<Group>(), from = 0
+  for end in 1..=ranks.size {
+    invariant from < end and every at in from..min(end, ranks.size) { ranks[at] == ranks[from] }
 
-    if end < due_days.size and due_days[end] == due_days[from] { continue }
-    if end - from >= 2 { days.grow_by(end - from, Day { from, end }) }
+    if end < ranks.size and ranks[end] == ranks[from] { continue }
+    if end - from >= 2 { groups.grow_by(end - from, Group { from, end }) }
     from = end
   }
 
-  days
+  groups
 }
 
-pub inline fn Move.pick(edit rng: random.Rng, day: Day) -> Move {
-  claim day.from <= result.from and result.end <= day.end
+pub inline fn Move.pick(edit rng: random.Rng, group: Group) -> Move {
+  claim group.from <= result.from and result.end <= group.end
 
-  span = 2 + rng.below(min(day.end - day.from, max_span) - 1)
-  from = day.from + rng.below(day.end - day.from - span + 1)
+  span = 2 + rng.below(min(group.end - group.from, max_span) - 1)
+  from = group.from + rng.below(group.end - group.from - span + 1)
   block = 1 + rng.below(min(span - 1, max_block))
   choice = rng.below(4)
   kind = choice % 2 + choice / 2 * 2 * block

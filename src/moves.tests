@@ -1,16 +1,16 @@
-test "only days with several jobs are open" {
-  expect open_days(List<Int>()).is_empty() and open_days([1, 2, 3]).is_empty()
-  expect open_days([1, 1, 2, 3, 3, 3]).map(day => (day.from, day.end))
+test "only groups with several jobs are open" {
+  expect open_groups(List<Int>()).is_empty() and open_groups([1, 2, 3]).is_empty()
+  expect open_groups([1, 1, 2, 3, 3, 3]).map(group => (group.from, group.end))
     == [(0, 2), (0, 2), (3, 6), (3, 6), (3, 6)]
 }
 
-test "a move reorders jobs of its own day" (seed: u32, first: u8, more: u8) {
+test "a move reorders jobs of its own group" (seed: u32, first: u8, more: u8) {
   var rng = random.new(seed)
-  day = Day { from: first, end: Int(first) + more + 2 }
-  move = Move.pick(edit rng, day)
-  expect day.from <= move.from and move.end <= day.end and move.end - move.from <= max_span
+  group = Group { from: first, end: Int(first) + more + 2 }
+  move = Move.pick(edit rng, group)
+  expect group.from <= move.from and move.end <= group.end and move.end - move.from <= max_span
 
-  before = List.filled_by(day.end + each(0, 20), i => i)
+  before = List.filled_by(group.end + each(0, 20), i => i)
   var after = copy before
   move.apply(edit after)
   expect after != before and after.sorted() == before

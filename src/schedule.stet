@@ -75,7 +75,7 @@ pub fn listed_order(jobs: [Job]) -> List<Size> {
   }
 
   var order: List<Size> = List.filled_by(jobs.size, i => i)
-  order.sort_by(i => jobs[i].due)
+  order.sort_by(i => jobs[i].rank())
   order
 }
 
@@ -112,7 +112,7 @@ fn check_order(jobs: [Job], order: [Size]) -> Bool {
     invariant every i in 0..at { order[i] < jobs.size and has_run[order[i]] }
 
     if job >= jobs.size or has_run[job] { return false }
-    if at > 0 and jobs[job].due < jobs[order[at - 1]].due { return false }
+    if at > 0 and jobs[job].rank() < jobs[order[at - 1]].rank() { return false }
     has_run[job] = true
   }
 

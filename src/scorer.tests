@@ -40,7 +40,7 @@ fn check_edits<n, method>(stations: Int, seed: u32) {
 
   var scorer = new<n, method>(stations, start, needs)
   for _ in 0..6 {
-    move = Move.pick(edit rng, moves.Day { from: 0, end: needs.size })
+    move = Move.pick(edit rng, moves.Group { from: 0, end: needs.size })
     move.apply(edit needs)
     expected = loading.count_changes(start, loading.plan(stations, start, needs))
     extra_changes = scorer.extra_changes(move)

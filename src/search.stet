@@ -4,7 +4,7 @@ import parallel
 import random
 import ./fewest_changes { are_all_soonest }
 import ./inks { InkSet, max_inks }
-import ./moves { Day, Move }
+import ./moves { Group, Move }
 import ./press_rules
 import ./ring
 import ./schedule { Schedule, is_valid_order, needs_of }
@@ -60,7 +60,7 @@ pub fn improve(shop: Shop, order: [Size], budget: Budget, seed: Int, vectors: Ve
     stations: min(shop.free_stations(), max_inks),  // Any more would stay empty.
     start: shop.start(),
     needs: schedule.needs_in(shop, order),
-    days: moves.open_days(order.map(job => shop.jobs[job].due)),
+    groups: moves.open_groups(order.map(job => shop.jobs[job].rank())),
     order,
     shop: proof_only(shop),
   }
@@ -99,12 +99,12 @@ type Problem {
   stations: Int,
   start: InkSet,
   needs: List<InkSet>,
-  days: List<Day>,
+  groups: List<Group>,
   order: List<Size>,
   shop: ProofOnly<Shop>,
 }
   claim is_valid_order(@shop.jobs, @order) and @needs == needs_of(@shop, @order)
-  claim every day in @days { is_one_day(@shop.jobs, @order, day) }
+  claim every group in @groups { has_one_rank(@shop.jobs, @order, group) }
 
 // The order is valid, and keeping the inks that are needed soonest takes that many changes.
 spec fn Problem.is_answer(self, order: [Size], count: Int) -> Bool {
@@ -136,18 +136,18 @@ simd fn anneal<n, method>(problem: Problem, budget: Budget, edit rng: random.Rng
     invariant fewest == problem.run(n, trail.best).score() <= problem.run(n, problem.order).score()
 
     stage_end = scored + (budget - scored) / (odds_by_stage.size - stage)
-    while scored < stage_end and fewest > 0 and not problem.days.is_empty() {
+    while scored < stage_end and fewest > 0 and not problem.groups.is_empty() {
       invariant fewest
         == problem.run(n, trail.best).score()
         <= problem.run(n, problem.order).score()
 
       scored += 1
-      day = problem.days[rng.below(problem.days.size)]
-      move = Move.pick(edit rng, day)
+      group = problem.groups[rng.below(problem.groups.size)]
+      move = Move.pick(edit rng, group)
       extra_changes = current.extra_changes(move)
       if not accepts(edit rng, odds, extra_changes) { continue }
 
-      proof move_keeps_to_the_days(problem, trail.current, day, move)
+      proof move_keeps_the_ranks(problem, trail.current, group, move)
       current.make(move, extra_changes)
       trail.follow(move)
       if current.changes < fewest {

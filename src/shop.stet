@@ -16,6 +16,11 @@ pub type StationCount = Int where it >= 1
 
 pub data Job { name: Text, due: time.Date, inks: InkSet, is_rush: Bool }
 
+// Jobs run from the lowest rank up, so only those of one rank can trade places.
+pub type Rank = time.Date
+
+pub fn Job.rank(self) -> Rank { @due }
+
 pub type Shop {
   pub readonly stations: StationCount,
   pub readonly reserved: Reservations,

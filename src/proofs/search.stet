@@ -5,20 +5,20 @@ spec fn Problem.run(self, depth: Int, order: [Size]) -> Run {
   Run { stations: @stations, depth, start: @start, needs: needs_of(@shop, order) }
 }
 
-spec fn have_same_day(jobs: [Job], one: Size, other: Size) -> Bool {
-  one < jobs.size and other < jobs.size and jobs[one].due == jobs[other].due
+spec fn have_same_rank(jobs: [Job], one: Size, other: Size) -> Bool {
+  one < jobs.size and other < jobs.size and jobs[one].rank() == jobs[other].rank()
 }
 
-spec fn is_one_day(jobs: [Job], order: [Size], day: Day) -> Bool {
-  day.end <= order.size
-    and every at in day.from..day.end { have_same_day(jobs, order[at], order[day.from]) }
+spec fn has_one_rank(jobs: [Job], order: [Size], group: Group) -> Bool {
+  group.end <= order.size
+    and every at in group.from..group.end { have_same_rank(jobs, order[at], order[group.from]) }
 }
 
-// The order has the same jobs as the first one, and the same due day at each position.
+// The order has the same jobs as the first one, and the same rank at each position.
 spec fn Problem.allows(self, order: [Size]) -> Bool {
   order.size == @order.size
     and is_permutation(order, @order)
-    and every at, job in order { have_same_day(@shop.jobs, job, @order[at]) }
+    and every at, job in order { have_same_rank(@shop.jobs, job, @order[at]) }
 }
 
 spec fn replayed(order: [Size], made: [Move]) -> [Size] {
@@ -28,11 +28,11 @@ spec fn replayed(order: [Size], made: [Move]) -> [Size] {
   last.applied(replayed(order, made[..made.size - 1]))
 }
 
-proof fn move_keeps_to_the_days(problem: Problem, order: [Size], day: Day, move: Move) {
+proof fn move_keeps_the_ranks(problem: Problem, order: [Size], group: Group, move: Move) {
   require problem.allows(order),
-    is_one_day(problem.shop.jobs, problem.order, day),
-    day.from <= move.from,
-    move.end <= day.end
+    has_one_rank(problem.shop.jobs, problem.order, group),
+    group.from <= move.from,
+    move.end <= group.end
   claim problem.allows(move.applied(order))
   claim needs_of(problem.shop, move.applied(order)) == move.applied(needs_of(problem.shop, order))
 
