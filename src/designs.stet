@@ -1,4 +1,5 @@
-// Jobs with the same due day and the same inks are one design. All but the first are its repeats.
+// Jobs with the same due day and the same inks are one design, if all or none of them are rush
+// jobs. All but the first are its repeats.
 import ./inks { InkSet }
 import ./schedule { Schedule, is_valid_order, listed_order }
 import ./shadowing
@@ -16,7 +17,7 @@ pub type Designs {
   claim are_matched(@whole.jobs, @shop.jobs, @of_job, @first_jobs)
 
 pub spec fn are_one_design(one: Job, other: Job) -> Bool {
-  one.due == other.due and one.inks == other.inks
+  one.due == other.due and one.inks == other.inks and one.is_rush == other.is_rush
 }
 
 pub spec fn is_repeat(job: Job, above: [Job]) -> Bool {

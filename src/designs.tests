@@ -22,3 +22,9 @@ test "a reserved ink still tells two designs apart" {
   shop = Shop.parse("{file}\nstation 1: only white")
   expect Designs.of(shop).shop.jobs.map(job => job.name) == ["a", "b", "c"]
 }
+
+test "a rush job only repeats another rush job" {
+  designs = Designs.of(Shop.parse("{file}\n2027-01-11|g|red|rush\n2027-01-11|h|red|rush"))
+  expect designs.shop.jobs.map(job => job.name) == ["a", "b", "c", "g"]
+  expect designs.with_repeats([3, 1, 2, 0]) == [6, 7, 1, 5, 2, 4, 0, 3]
+}

@@ -12,7 +12,7 @@ pub data Schedule {
   changes: Int,          // With the set-up's.
 }
 
-// Rules 1 to 5 of NOTES.md hold, and the count is right.
+// Rules 1 to 5 and 10 of NOTES.md hold, and the count is right.
 pub spec fn Schedule.keeps_rules(self, shop: Shop) -> Bool {
   is_valid_order(shop.jobs, @order)
     and can_run(shop.free_stations(), needs_of(shop, @order), @setups)
@@ -38,7 +38,7 @@ pub fn Schedule.of(shop: Shop, order: [Size]) -> Schedule {
   claim never panics
   claim terminates
 
-  if not check_order(shop.jobs, order) { panic("the order loses a job or breaks the due days") }
+  if not check_order(shop.jobs, order) { panic("the order loses a job or runs one out of turn") }
   setups = loading.plan(shop.free_stations(), shop.start(), needs_in(shop, order))
   proof fewest_changes.adds_no_other_ink(
     shop.free_stations(),
@@ -65,12 +65,12 @@ pub fn Schedule.or_better(take self, shop: Shop, proposed: [Size]) -> Schedule {
   if other.changes < @changes { other } else { self }
 }
 
-// The jobs day by day, and in the owner's order within each day.
+// The jobs day by day, with each day's rush jobs first, and otherwise in the owner's order.
 pub fn listed_order(jobs: [Job]) -> List<Size> {
   claim is_valid_order(jobs, result)
   claim every later in 0..result.size {
     every earlier in 0..later {
-      jobs[result[earlier]].due < jobs[result[later]].due or result[earlier] < result[later]
+      goes_before(jobs[result[earlier]], jobs[result[later]]) or result[earlier] < result[later]
     }
   }
 
@@ -91,13 +91,17 @@ pub spec fn needs_of(shop: Shop, order: [Size]) -> [InkSet] {
   order.map(job => if job < shop.jobs.size { shop.free_inks(shop.jobs[job]) } else { 0 })
 }
 
-// Every job runs once, and none runs after one with a later due day.
+pub spec fn goes_before(one: Job, other: Job) -> Bool {
+  one.due < other.due or (one.due == other.due and one.is_rush and not other.is_rush)
+}
+
+// Every job runs once, and none runs after one that it has to go before.
 pub spec fn is_valid_order(jobs: [Job], order: [Size]) -> Bool {
   order.size == jobs.size
     and (every job in order { job < jobs.size })
     and every later in 0..order.size {
       every earlier in 0..later {
-        order[earlier] != order[later] and jobs[order[earlier]].due <= jobs[order[later]].due
+        order[earlier] != order[later] and not goes_before(jobs[order[later]], jobs[order[earlier]])
       }
     }
 }

@@ -38,3 +38,24 @@ test "a proposed order is only taken if it has fewer changes" {
   expect together.or_better(shop, apart.order) == together
   expect together.or_better(shop, [1, 2, 0]) == together
 }
+
+const with_rushes = """
+  stations: 1
+  2027-02-01 | a | red
+  9999-01-01 | b | red | rush
+  2027-01-31 | c | red
+  2027-02-01 | d | red | rush
+  2027-02-01 | e | red
+  2027-02-01 | f | red | rush
+  """
+
+test "the listed order moves each rush job to the top of its own day" {
+  expect listed_order(Shop.parse(with_rushes).jobs) == [2, 3, 5, 0, 4, 1]
+}
+
+test "the check refuses a rush job that waits, and one that passes an earlier day" {
+  jobs = Shop.parse(with_rushes).jobs
+  expect check_order(jobs, [2, 5, 3, 4, 0, 1])
+  expect not check_order(jobs, [2, 3, 0, 5, 4, 1])
+  expect not check_order(jobs, [3, 2, 5, 0, 4, 1])
+}

@@ -1,7 +1,7 @@
 // Why repeats that run straight after their first job neither add changes nor save any.
 part of designs
 
-// Each job has a design with its day and inks, and the designs are in order of their first jobs.
+// Each job has a design with its rank and inks, and the designs are in order of their first jobs.
 spec fn are_matched(jobs: [Job], designs: [Job], of_job: [Size], first_jobs: [Size]) -> Bool {
   of_job.size == jobs.size
     and first_jobs.size == designs.size
