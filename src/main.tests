@@ -654,6 +654,25 @@ test "repeats change neither the count nor the orders scored, wherever they're l
   })
 }
 
+test "it searches just if there's a wash to save, and jobs with different inks could trade places" (
+  drawn: SmallShop,
+) with scenarios {
+  shop = SmallShop { ..drawn, jobs: drawn.jobs.first_items(5) }  // More would nearly always search.
+  jobs = shop.own_order()
+  can_trade = jobs.any(one => jobs.any(other => {
+    shop.jobs[one].day == shop.jobs[other].day
+      and shop.is_rush(one) == shop.is_rush(other)
+      and shop.needs(one) != shop.needs(other)
+  }))
+
+  with_tool(() => {
+    (_, days) = run_command("--orders 0", input: shop.file()).stdout.cut_text("Due")
+    has_wash = days is some(lines) and lines.contains("wash out")
+    scored = if can_trade and has_wash { "1 order." } else { "0 orders." }
+    expect figures(run_command("--orders 1", input: shop.file()).stdout).1 == scored
+  })
+}
+
 test "a file with no jobs gets an empty sheet" with scenarios {
   with_tool(() => {
     expect run_command("", input: "stations: 1").stdout

@@ -27,8 +27,10 @@ pub fn fewest_changes(stations: Int, start: u64, needs: [u64]) -> Int {
   reached.map(((_, washes)) => washes).min() else panic("every job fits on the press")
 }
 
-pub type FewDays = Int where 1 <= it <= 3
-pub data SmallJob { day: FewDays, inks: FewInks } where inks != 0
+const day_count = 3
+
+pub type FewDays = Int where 1 <= it <= day_count
+pub data SmallJob { day: FewDays, inks: FewInks, is_urgent: Bool } where inks != 0
 pub type SmallInk = Int where 0 <= it < ink_count
 
 // Each station with its only ink, or none if it's closed. There are few, so many shops have none.
@@ -39,6 +41,20 @@ pub data SmallShop {
   wishes: Wishes,
   loaded: List<SmallInk?>,
   jobs: List<SmallJob>,
+  takes_rushes: Bool,  // So that many shops have no mark at all.
+}
+
+pub fn SmallShop.is_rush(self, job: Int) -> Bool { @takes_rushes and @jobs[job].is_urgent }
+
+// The owner's own order: each day's rush jobs as they're listed, and then its others.
+pub fn SmallShop.own_order(self) -> List<Int> {
+  var order = List<Int>()
+  for day in 1..=day_count {
+    due = List.filled_by(@jobs.size, job => job).filter(job => @jobs[job].day == day)
+    order += due.filter(job => @is_rush(job)) + due.filter(job => not @is_rush(job))
+  }
+
+  order
 }
 
 // The wishes that aren't mistakes. Closing every station would make any job one.
@@ -83,9 +99,11 @@ pub fn SmallShop.needs(self, job: Int) -> u64 {
   if fitting == 0 { fixed } else { fitting }
 }
 
-// The first job in the file that has this one's day and inks. If that's another, this is a repeat.
+// The first job in the file with this one's day, inks and mark. If that's another, this is a
+// repeat.
 pub fn SmallShop.original(self, job: Int) -> Int {
   for other in 0..job {
+    if @is_rush(other) != @is_rush(job) { continue }
     if @jobs[other].day == @jobs[job].day and @needs(other) == @needs(job) { return other }
   }
 
@@ -107,7 +125,8 @@ pub fn SmallShop.file(self) -> Text {
   }
 
   for at, job in @jobs {
-    file.add("2027-01-0{job.day} | job{at} | {ink_list(@needs(at))}\n")
+    mark = if @is_rush(at) { " | rush" } else { "" }
+    file.add("2027-01-0{job.day} | job{at} | {ink_list(@needs(at))}{mark}\n")
   }
 
   file
@@ -131,13 +150,12 @@ pub fn SmallShop.fewest_changes(self, order: [Int]) -> Int {
     + fewest_changes(open, staying, order.map(job => @needs(job) | @reserved_inks()))
 }
 
-// Tries every order that begins with `first` and keeps to the due days.
+// Tries every order that begins with `first` and keeps to the due days and the marks.
 pub fn SmallShop.fewest_in_any_order(self, first: [Int]) -> Int {
   rest = List.filled_by(@jobs.size, job => job).filter(job => not first.has(job))
   soonest = rest.map(job => @jobs[job].day).min() else return @fewest_changes(first)
-  rest
-      .filter(job => @jobs[job].day == soonest)
-      .map(job => @fewest_in_any_order(first + [job]))
-      .min()
+  due = rest.filter(job => @jobs[job].day == soonest)
+  has_rush = due.any(job => @is_rush(job))
+  due.filter(job => @is_rush(job) == has_rush).map(job => @fewest_in_any_order(first + [job])).min()
     else panic("some job is due soonest")
 }

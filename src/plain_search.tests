@@ -19,18 +19,18 @@ pub fn improve(shop: Shop, order: [Size], budget: Int, seed: Int) -> Found {
 }
 
 fn anneal(shop: Shop, listed: [Size], budget: Int, take rng: random.Rng) -> Found {
-  due_days = listed.map(job => shop.jobs[job].due)
-  open_days = due_days.filter(day => due_days.count(other => other == day) >= 2)
+  kinds = listed.map(job => (shop.jobs[job].due, shop.jobs[job].is_rush))
+  open_kinds = kinds.filter(kind => kinds.count(other => other == kind) >= 2)
   var order = listed.list(), changes = count_changes(shop, listed), scored = 0
   var best = Found { order, changes, orders_scored: 0 }
   for stage, odds in odds_by_stage {
     for _ in 0..(budget - scored) / (odds_by_stage.size - stage) {
-      if best.changes == shop.set_up_washes() or open_days.is_empty() { break }
+      if best.changes == shop.set_up_washes() or open_kinds.is_empty() { break }
       scored += 1
-      day = open_days[rng.below(open_days.size)]
-      from = due_days.count(other => other < day)
+      kind = open_kinds[rng.below(open_kinds.size)]
+      from = kinds.find(kind) else panic("some job is of that kind")
       var tried = copy order
-      rearrange(edit rng, edit tried[from..from + due_days.count(other => other == day)])
+      rearrange(edit rng, edit tried[from..from + kinds.count(other => other == kind)])
 
       tried_changes = count_changes(shop, tried)
       var extra = tried_changes - changes

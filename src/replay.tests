@@ -9,10 +9,16 @@ pub fn follow(shop: SmallShop, sheet: Str) {
   for line in sheet.lines() {
     match line.words().list() {
       ["Due", _, date] => day = date
-      [number, name] if name.starts_with("job") => {
+      [number, name] | [number, "RUSH:", name] if name.starts_with("job") => {
         job = number_in(name)
+        expect line.contains(". RUSH: ") == shop.is_rush(job)
         expect number == "{order.size + 1}." and day == "2027-01-0{shop.jobs[job].day}"
         expect order.all(earlier => earlier != job and shop.jobs[earlier].day <= shop.jobs[job].day)
+        if shop.is_rush(job) {
+          ordinary = order.filter(earlier => not shop.is_rush(earlier))
+          expect ordinary.all(earlier => shop.jobs[earlier].day < shop.jobs[job].day)
+        }
+
         order.push(job)
       }
       ["Station", station, "load", ink] => {
@@ -41,7 +47,7 @@ pub fn follow(shop: SmallShop, sheet: Str) {
       }
       [count, "ink", "change" | "changes"] => expect number_in(count) == washes
       ["The", "order", "as", "listed", "takes", count, ..] => {
-        listed = List.filled_by(shop.jobs.size, job => job).sorted_by(job => shop.jobs[job].day)
+        listed = shop.own_order()
         expect number_in(count) == shop.fewest_changes(listed) and washes <= number_in(count)
         expect order == listed or (washes < number_in(count) and has_repeats_together(shop, order))
       }

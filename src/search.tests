@@ -97,3 +97,15 @@ test "so it does for a busy shop, with small and large jobs on each size of pres
 
   expect_same_as_plain(Shop.parse(file), 400, stations)
 }
+
+test "and for two full days, on which a few jobs or most are a rush" {
+  rushes_in_ten = each(1, 8)
+  var rng = random.new(rushes_in_ten), file = "stations: 6\n"
+  for _ in 0..130 {
+    mark = if rng.below(10) < rushes_in_ten { "| rush" } else { "" }
+    day = 1 + rng.below(2)
+    file.add("2027-01-0{day} | job | {random_inks(edit rng, 3)} {mark}\n")
+  }
+
+  expect_same_as_plain(Shop.parse(file), 400, 1)
+}
