@@ -37,6 +37,15 @@ pub spec fn Progress.has_printed(self, order: [Size]) -> Bool {
   @printed.size == order.size and every i, job in @printed { @shop.jobs.get(order[i]) == job }
 }
 
+// Rule 10 of NOTES.md: an ordinary job only prints ahead of a rush job if it's due sooner.
+pub spec fn Progress.keeps_no_rush_waiting(self) -> Bool {
+  every at, job in @printed {
+    every ahead in @printed[..at] {
+      if job.is_rush and not ahead.is_rush { ahead.due < job.due }
+    }
+  }
+}
+
 pub fn Page.new(shop: Shop, start: [(Int, Ink)]) -> Page {
   // `start` lists just the inks in `loaded`, each after the station that it's on.
   proved require every place in start {
@@ -106,6 +115,7 @@ pub fn Page.add_print(edit self, places: [(Int, Ink)]) {
 
 pub fn Page.add_total(edit self, schedule: Schedule) {
   proved require @so_far.has_printed(schedule.order) and schedule.changes == washes(@so_far.steps)
+  proved require @so_far.keeps_no_rush_waiting()
 
   // The sheet is itself one of the ways that it's compared with.
   proved require can_print(@so_far.shop, schedule.order, @so_far.steps, @so_far.pauses)
