@@ -90,6 +90,12 @@ pub fn Page.add_job(edit self, number: Int, job: Job) {
   proved require @so_far.day == job.due
   claim identical(@so_far, Progress { ..old @so_far, job })
 
+  // Rule 11 of NOTES.md: a rush job has the mark before its name, and another has nothing there.
+  spec numbered = old @text + "{number}. ".pad_start(old @indent.size)
+  spec name = printf.replace_control_chars(job.name)
+  claim @text
+    == if job.is_rush { numbered + "RUSH: " + name + "\n" } else { numbered + name + "\n" }
+
   @text.add("{number}. ".pad_start(@indent.size))
   if job.is_rush { @text.add("RUSH: ") }
   @text.add("{printf.replace_control_chars(job.name)}\n")
