@@ -75,7 +75,7 @@ pub fn listed_order(jobs: [Job]) -> List<Size> {
   }
 
   var order: List<Size> = List.filled_by(jobs.size, i => i)
-  order.sort_by(i => jobs[i].rank())
+  order.sort_by_int(i => jobs[i].rank())
   order
 }
 

@@ -17,10 +17,14 @@ pub type StationCount = Int where it >= 1
 pub data Job { name: Text, due: time.Date, inks: InkSet, is_rush: Bool }
 
 // Jobs run from the lowest rank up, so only those of one rank can trade places.
-pub type Rank = (time.Date, Bool)
+pub type Rank = Int
 
 // The due day comes first, so a rush job only passes the ordinary jobs of its own day.
-pub fn Job.rank(self) -> Rank { (@due, not @is_rush) }
+pub fn Job.rank(self) -> Rank {
+  // This keeps the days in order, and is much quicker to work out than `day_number`.
+  day = (@due.year * 16 + @due.month) * 32 + @due.day
+  2 * day + Int(not @is_rush)
+}
 
 pub type Shop {
   pub readonly stations: StationCount,
