@@ -23,11 +23,13 @@ def make_jobs(count, days, inks, least, most):
 
 
 # Returns the number of washes. `reserved` has each reserved station's ink, or None if it's closed.
-def follow(sheet, stations, reserved, jobs):
+def follow(sheet, stations, reserved, jobs, rushes):
     press, waiting, washes, today = {}, dict(jobs), 0, datetime.date.min
+    last_ordinary_day = None
     for line in map(str.strip, sheet.splitlines()):
-        if found := re.fullmatch(r"\d+\. (\w+)", line):
-            job = found[1]
+        if found := re.fullmatch(r"\d+\. (RUSH: )?(\w+)", line):
+            job = found[2]
+            assert bool(found[1]) == (job in rushes), line
         elif found := re.fullmatch(r"Station (\d+): (?:wash out (\w+), )?load (\w+)", line):
             station = int(found[1])
             assert 1 <= station <= stations and press.get(station) == found[2], line
@@ -41,13 +43,20 @@ def follow(sheet, stations, reserved, jobs):
             assert all(press.get(int(station)) == ink for ink, station in places), line
             assert all(press.get(station) == ink for station, ink in reserved.items()), job
             assert len(set(press.values())) == len(press), job
+            if job in rushes:
+                assert due != last_ordinary_day, job
+            else:
+                last_ordinary_day = due
             today = due
     assert not waiting
     return washes
 
 
-def run(settings, jobs, *options):
-    lines = [f"{due} | {name} | {', '.join(sorted(needs))}" for name, (due, needs) in jobs.items()]
+def run(settings, jobs, *options, rushes=()):
+    lines = [
+        f"{due} | {name} | {', '.join(sorted(needs))}" + (" | rush" if name in rushes else "")
+        for name, (due, needs) in jobs.items()
+    ]
     return subprocess.run(
         [os.environ["PROGRAM"], *options],
         input="\n".join([settings] + lines), stdout=subprocess.PIPE, text=True, check=True,
@@ -60,18 +69,29 @@ def figures(sheet):
     return tuple(map(int, re.findall(r"\d+", summary)))
 
 
-def check(stations, jobs, orders, share_left, reserved={}):
+def check(stations, jobs, orders, share_left, reserved={}, rushes=()):
     settings = [f"stations: {stations}"]
     for station, ink in reserved.items():
         settings.append(f"station {station}: " + (f"only {ink}" if ink else "closed"))
     began = time.monotonic()
-    sheet = run("\n".join(settings), jobs, "--orders", str(orders))
+    sheet = run("\n".join(settings), jobs, "--orders", str(orders), rushes=rushes)
     seconds = time.monotonic() - began
     changes, listed, scored = figures(sheet)
     print(f"{len(jobs)} jobs: {listed} changes down to {changes}, {scored} orders in {seconds:.2f}s")
-    assert follow(sheet, stations, reserved, jobs) == changes
+    assert follow(sheet, stations, reserved, jobs, rushes) == changes
     assert scored == orders and changes <= share_left * listed
     assert seconds < 10
+
+
+# The search does just as well as if each day's rush jobs had a day of their own, just before it.
+def check_like_split_days(jobs, rushes):
+    split = {
+        name: (datetime.date.fromordinal(2 * due.toordinal() - (name in rushes)), needs)
+        for name, (due, needs) in jobs.items()
+    }
+    marked, unmarked = run("stations: 8", jobs, rushes=rushes), run("stations: 8", split)
+    assert re.findall(r"job\d+", marked) == re.findall(r"job\d+", unmarked)
+    assert figures(marked) == figures(unmarked)
 
 
 def check_four_designs():
@@ -133,6 +153,10 @@ dryer = {1: "ink0", 2: None, 8: "ink1"}
 check(8, make_jobs(300, 10, 40, 1, 5), orders=900_000, share_left=0.65, reserved=dryer)
 mostly_closed = {station: None for station in range(100_000, 0, -1) if station % 12_500}
 check(100_000, make_jobs(60, 2, 40, 1, 6), orders=900_000, share_left=0.65, reserved=mostly_closed)
+every_tenth = {f"job{number}" for number in range(0, 100_000, 10)}
+check(8, make_jobs(300, 10, 40, 1, 6), orders=900_000, share_left=0.7, rushes=every_tenth)
+check(8, make_jobs(100_000, 2, 64, 1, 6), orders=900_000, share_left=0.9, rushes=every_tenth)
+check_like_split_days(make_jobs(300, 10, 40, 1, 6), every_tenth)
 check_four_designs()
 check_quarter(6, "196ccdad0547d9ac", "fbb24d4db4bce38c")
 check_quarter(8, "29ea5d680cac3827", "6c3c2f72aaa58756")
