@@ -33,7 +33,7 @@ inks`. The list only checks, so it doesn't change the sheet, and it can have mor
 `loaded: none`.
 
 A note needs a line of its own, which begins with `#`. At the end of a job, `red # rush` is read as
-an ink's name.
+an ink's name, and marks nothing.
 
 A job can't name one ink twice. If it needs an ink on two stations, give the second its own name,
 such as `white base`.
@@ -71,13 +71,17 @@ The byte-order mark that Windows may put before a file is skipped at the start o
 The numbers in parentheses are stations. An ink change is a wash, so filling an empty station isn't
 counted.
 
-A *repeat* is a job with the same due day and the same inks as a job higher in the file. The search
-leaves repeats out, and each job's repeats then run straight after it, so they add no changes. Your
-own order is kept, even with repeats apart, if nothing better is found or with `--orders 0`.
+A *repeat* is a job with the same due day and the same inks as a job higher in the file, if both or
+neither are [rush jobs](#rush-jobs). The search leaves repeats out, and each job's repeats then run
+straight after it, so they add no changes.
+
+*Your own order* is the listed one, taken day by day, with each day's rush jobs moved to its top. It's
+what "The order as listed takes" counts. It's kept, even with repeats apart, if nothing better is found
+or with `--orders 0`.
 
 | Option | What it does |
 |-|-|
-| `--orders N` | Scores up to N orders, and 8,000,000 by default. With 0, each day's jobs stay as they're listed. |
+| `--orders N` | Scores up to N orders, and 8,000,000 by default. With 0, the sheet has your own order. |
 | `--seed N` | Searches differently. The same file and options always give the same sheet. |
 
 On four cores, the default search takes about a third of a second for 300 jobs on 8 stations. A
@@ -99,6 +103,38 @@ about 330 and 55. More `--orders` only helps a little.
 | 2 | An option is wrong, or the file can't be read. |
 | 3 | The sheet couldn't be written in full, as on a full disk. |
 | 141 | Whatever was reading the sheet stopped early, as `head` does. |
+
+## Rush jobs
+End a job's line with a fourth field, `rush`, in any case:
+
+    stations: 2
+    loaded: white, red
+
+    2027-01-11 | Tees      | red, white
+    2027-01-11 | Team caps | navy, white | rush
+
+It then runs ahead of its day's ordinary jobs, even if that costs ink changes:
+
+    Run sheet: 2 jobs on 2 stations
+    Start with white (1), red (2)
+
+    Due Monday 2027-01-11
+      1. RUSH: Team caps
+         Station 2: wash out red, load navy
+         Print with white (1), navy (2)
+      2. Tees
+         Station 2: wash out navy, load red
+         Print with white (1), red (2)
+
+    2 ink changes
+    The order as listed takes 2. The search scored 0 orders.
+
+**A rush job still waits for jobs that are due on an earlier day.** To get it to the top of the sheet,
+give it the earliest due day too.
+
+A day's rush jobs have no rank among themselves. The search may reorder them to save changes, as it
+does the ordinary ones. Any other fourth field, even an empty one, is a mistake. A job or an ink that's
+named `rush` marks nothing, and nor does a name that begins with `RUSH:`, though it's printed that way.
 
 ## Reserved stations
 On this press, white goes down first, a flash dryer takes the next station, and black prints last:
@@ -158,9 +194,11 @@ These hold for any press, reservations and jobs that are read from a file.
   in `loaded`.
 - For that order, no other way to load the press that keeps the reservations has fewer ink changes,
   however it's set up.
-- Nor has any such way for the listed order, taken day by day. The program compares the two
-  counts, so this doesn't depend on the search.
+- Nor has any such way for your own order. The program compares the two counts, so this doesn't
+  depend on the search.
 - Every job is there once, under its due day, and none runs after one with a later due day.
+- The only ordinary jobs that run ahead of a rush job are those due on an earlier day.
+- `RUSH: ` is put before the name of each rush job, and of no other.
 
 **For repeats,** with `--orders` of 1 or more and the same options:
 - A file gets just the count of changes, and of orders scored, that it gets with its repeats left out.
@@ -169,24 +207,25 @@ These hold for any press, reservations and jobs that are read from a file.
 **For the search:**
 - Its fast score for an order, and for each move that it tries, is the count of the proved plan.
   That holds on every size of press, with or without 64-byte vectors.
-- The order that it returns loses no job and keeps to the due days. That's also checked on every
-  run, by a check that's proved to refuse every bad order and accept every good one.
+- The order that it returns loses no job and keeps to the due days and the rush marks. That's also
+  checked on every run, by a check that's proved to refuse every bad order and accept every good one.
 
 The proofs begin with the stations, reservations, inks and jobs that were read, and end with those
 that are handed to each line of the sheet. They're about runs that finish: the program as a whole
 isn't proved never to panic.
 
 **Only tested:**
-- That every job and reservation in the file is read, with the right stations, inks and days,
-  including which spellings are the same ink. And that each mistake is explained.
+- That every job and reservation in the file is read, with the right stations, inks, days and rush
+  marks, including which spellings are the same ink. And that each mistake is explained.
 - That a repeat's line doesn't change how the rest of the file is read.
 - That an `inks:` line refuses the first name that it lacks, and otherwise doesn't change the sheet.
-- The wording of each line, with the inks' names, and the figures in the first and last lines. The
+- The rest of the wording, with the inks' names, and the figures in the first and last lines. The
   tests follow printed sheets line by line.
 - The lines that list the reserved stations. That the set-up has just one step for each wrong station,
   in station order, and that the lowest empty free station is filled first.
-- That the search stops when only the set-up's washes are left.
-- That a job's repeats run straight after it in the order listed, unless the listed order is kept.
+- That the search stops when only the set-up's washes are left, and doesn't start if no jobs with
+  different inks could trade places.
+- That a job's repeats run straight after it in the order listed, unless your own order is kept.
 - That the whole sheet is written, and the exit code if it isn't.
 - That the search finds the same order with any size of vector, and the same as a plain search.
 - How good that order is. It may not be the best.
@@ -197,7 +236,7 @@ isn't proved never to panic.
 | shop.stet, inks.stet | The file, and a set of inks as one word |
 | reservations.stet, set_up.stet | The reserved stations, and the steps that make the press match them |
 | planner.stet, designs.stet | The choice of schedule, with repeats left out of the search |
-| search.stet, moves.stet | Simulated annealing within each due day |
+| search.stet, moves.stet | Simulated annealing within each day's rush jobs, and its ordinary ones |
 | scorer.stet | The score of a move, worked out from both of its ends |
 | stack.stet, ring.stet | The masks of inks that can be kept, and their version for 64-byte vectors |
 | schedule.stet, loading.stet | The check of the order, and which inks stay on the free stations |

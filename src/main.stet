@@ -15,12 +15,14 @@ import ./shop { Shop }
 //   stations: 4
 //   loaded: white, -, black
 //   2027-01-11 | Bike club tees | white, red
+//   2027-01-11 | Team caps | navy, gold | rush
 //
+// A job that ends with "| rush" runs ahead of the ordinary jobs of its due day.
 // With a line such as "inks: white, black, red", any other ink is refused.
 // "station 1: only white" and "station 2: closed for the dryer" reserve stations.
 data Options {
   file: cli.FileOrDash?,
-  orders: search.Budget = 8_000_000,  // score up to N orders; 0 keeps each day as it's listed
+  orders: search.Budget = 8_000_000,  // score up to N orders; 0 only moves rush jobs up
   seed: Int = 1,                      // another seed may find another order
 }
 

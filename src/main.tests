@@ -778,6 +778,7 @@ test "each kind of failure has its message and exit code" with scenarios {
     expect run_command("x")
       == CommandResult { exit_code: 2, stderr: "inkplan: \"x\": no such file or folder\n" }
     expect run_command("--help").stdout.contains("stations: 4")
+    expect run_command("--help").stdout.contains("gold | rush\n")
   })
 }
 
