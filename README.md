@@ -182,7 +182,8 @@ reserve a station for it.
 in both counts. It loads no free station. With no jobs, there's no set-up.
 
 ## What's proved
-These hold for any press, reservations and jobs that are read from a file.
+These hold for any press, reservations and jobs, on every run that finishes. Reading them from your
+file is only tested, and so is putting the sheet into words. The program isn't proved never to crash.
 
 **For a printer who follows the sheet:**
 - Each step names a station that the press has, and says to wash out just what's on it. So the press
@@ -192,42 +193,38 @@ These hold for any press, reservations and jobs that are read from a file.
   no other.
 - The sheet's count is the number of washes in its steps, the set-up's included, starting from the inks
   in `loaded`.
-- For that order, no other way to load the press that keeps the reservations has fewer ink changes,
-  however it's set up.
-- Nor has any such way for your own order. The program compares the two counts, so this doesn't
-  depend on the search.
+- You can't print the jobs in the sheet's order with fewer ink changes, however you set up and load
+  the press, if you keep the reservations.
+- Nor can you beat the sheet's count by printing them in your own order.
 - Every job is there once, under its due day, and none runs after one with a later due day.
 - The only ordinary jobs that run ahead of a rush job are those due on an earlier day.
-- `RUSH: ` is put before the name of each rush job, and of no other.
+- `RUSH: ` is put before the name of each rush job, and of no other. But an ordinary job still looks
+  marked if its own name begins that way.
 
 **For repeats,** with `--orders` of 1 or more and the same options:
-- A file gets just the count of changes, and of orders scored, that it gets with its repeats left out.
+- With or without its repeats, a file takes the same number of changes, and as many orders are scored.
 - Adding a repeat at the end of the file never adds a change.
 
 **For the search:**
-- Its fast score for an order, and for each move that it tries, is the count of the proved plan.
-  That holds on every size of press, with or without 64-byte vectors.
+- Its score for each order that it tries is the fewest ink changes that the order needs after the
+  set-up. That holds on every size of press, with or without AVX-512.
 - The order that it returns loses no job and keeps to the due days and the rush marks. That's also
   checked on every run, by a check that's proved to refuse every bad order and accept every good one.
-
-The proofs begin with the stations, reservations, inks and jobs that were read, and end with those
-that are handed to each line of the sheet. They're about runs that finish: the program as a whole
-isn't proved never to panic.
 
 **Only tested:**
 - That every job and reservation in the file is read, with the right stations, inks, days and rush
   marks, including which spellings are the same ink. And that each mistake is explained.
 - That a repeat's line doesn't change how the rest of the file is read.
 - That an `inks:` line refuses the first name that it lacks, and otherwise doesn't change the sheet.
-- The rest of the wording, with the inks' names, and the figures in the first and last lines. The
-  tests follow printed sheets line by line.
+- The sheet's wording, apart from `RUSH: `. That includes the inks' names, and the figures in the first
+  and last lines, such as "The order as listed takes 6". The tests follow printed sheets line by line.
 - The lines that list the reserved stations. That the set-up has just one step for each wrong station,
   in station order, and that the lowest empty free station is filled first.
 - That the search stops when only the set-up's washes are left, and doesn't start if no jobs with
   different inks could trade places.
 - That a job's repeats run straight after it in the order listed, unless your own order is kept.
 - That the whole sheet is written, and the exit code if it isn't.
-- That the search finds the same order with any size of vector, and the same as a plain search.
+- That the search finds the same order with or without AVX-512, and the same as a plain search.
 - How good that order is. It may not be the best.
 
 ## The code
