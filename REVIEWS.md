@@ -59,3 +59,46 @@ All but the last are named in README.md or NOTES.md. Each was tried.
 - A file cut short, given twice and reached by a link, a sheet piped back in, a full disk, closed
   input and output, and one core against four.
 - 2,000,000 jobs with 30% marked took 4 s, and the sheet had as many marks as the file.
+
+## 2027-01-08, a second look
+One more minor bug, in how good the order is. No sheet broke a rule, and nothing panicked.
+
+### Bug: 60 designs listed by palette take twice the washes that they need
+The press is loaded with palette b. One day has 50 designs from palette a, and then 10 from b:
+
+    import itertools
+    inks = lambda palette: [f"{palette}{i}" for i in range(8)]
+    print("stations: 8\nloaded:", ", ".join(inks("b")))
+    for palette, count in [("a", 50), ("b", 10)]:
+        for design in list(itertools.combinations(inks(palette), 5))[:count]:
+            print("2027-01-11 | Tees |", ", ".join(design))
+
+It should take 8 changes, by first printing the ten jobs whose inks are already on the press. The sheet
+takes 16: it washes out all of b, prints a, and loads b again. Seeds 1 to 10 all give 16, and so does
+`--orders 400000000`. With 45 designs from a, or with b listed first, it finds 8.
+
+README.md doesn't promise the best order. But it puts the search's limit at about 150 designs a day,
+and its remedy is to list them by palette. Here that listing does the harm: ten shuffles of the same
+60 jobs all took 8. It also happens with designs of 2 to 4 inks: two palettes of 50 on 6 stations took
+12 where 6 would do.
+
+### More gaps, for the owner to decide
+Each follows from a rule in README.md or NOTES.md, and exits with 0. An `inks:` line catches the last two.
+1. **A second reservation on a `closed` line is just a note.** After `station 1: closed for dryer,
+   station 2: closed for cooling`, the sheet repeats those words at its top, and then says
+   `Station 2: load red`.
+2. **Semicolons hide a job that's too large.** `red; navy; gold` is one ink, so it's accepted on a
+   press of two stations.
+3. **A long dash isn't an empty station.** With `loaded: –, red`, as a word processor might write it,
+   the sheet says `wash out –`, and counts a change.
+
+### What was tried
+- 1,500 random shops of 15 to 130 jobs on 7 to 65 free stations, with up to 64 inks and 70 reservations,
+  rush marks, any seed, and days around New Year and a leap day. A separate checker followed each sheet,
+  and matched both counts with its own look-ahead.
+- 60 of those again without AVX-512, under valgrind. The sheets were the same, byte for byte.
+- Shops built from palettes with a known good order, over 1 to 250 days, both listed and shuffled.
+- Quarters of 1,200 jobs on 6 to 24 stations, with even and lopsided use of inks. The slowest took 5 s.
+- Typing at a terminal, a named pipe, pipes that don't block, input and output that stall for a minute,
+  Ctrl-C and SIGTERM at each stage, a limit on the output's size, and odd file names.
+- About 50 more odd texts: accents typed two ways, other scripts, emoji, and days that don't exist.
