@@ -755,6 +755,56 @@ test "two files from Windows can be joined" with scenarios {
   })
 }
 
+test "a job that's joined onto a comment or a note is refused" with scenarios {
+  onto_comment = "stations: 2\n# end of press2027-01-11 | Tees | red\n2027-01-11 | Caps | navy\n"
+  onto_note = """
+    stations: 3
+    loaded: red
+    station 2: closed for the dryer\u{feff}2027-01-11|Tees|red
+    2027-01-11 | Caps | navy
+    """
+  with_tool(() => {
+    for (file, line) in [(onto_comment, 2), (onto_note, 3)] {
+      expect run_command("", input: file) == CommandResult {
+        exit_code: 1,
+        stderr: "inkplan: line {line}: a job has to start on a new line\n",
+      }
+    }
+  })
+}
+
+test "a comment or a note can still speak of days, jobs and stations" with scenarios {
+  file = """
+    stations: 3
+    station 2: closed to cool after station 1
+    station 3: closed until 2027-01-15 | ask first
+    # 2027-01-11 | Old | gold
+    #2027-01-11 | Older | gold
+    # done: 2027-01-08 | Oldest | gold
+    # jobs-2027-01-11.txt
+    # station 1: closed
+    2027-01-11 | Tees | red
+    """
+  expected = """
+    Run sheet: 1 job on 3 stations
+    Station 2 is closed to cool after station 1
+    Station 3 is closed until 2027-01-15 | ask first
+    Start with an empty press
+
+    Due Monday 2027-01-11
+      1. Tees
+         Station 1: load red
+         Print with red (1)
+
+    0 ink changes
+    The order as listed takes 0. The search scored 0 orders.
+
+    """
+  with_tool(() => {
+    expect run_command("", input: file) == CommandResult { stdout: expected }
+  })
+}
+
 test "a name can't send commands to the terminal" with scenarios {
   with_tool(() => {
     printed = run_command("", input: "stations: 1\n2027-01-11 | a\u{1b}b | c\u{1b}d").stdout
