@@ -189,6 +189,72 @@ test "byte-order marks change nothing, whichever lines they start" (seed: Int, e
   expect problem_in("{joined}Monday | Bags | red") == (lines.size + 1, :bad_date("Monday"))
 }
 
+// What a comment or a note may be made of.
+const scraps: List<Text> = [
+  "end",
+  "é",
+  "7",
+  "-",
+  ",",
+  "|",
+  "#",
+  " ",
+  "\u{a0}",
+  "\u{feff}",
+  " 2027-01-08 | Old | gold",
+]
+
+fn some_scraps(edit rng: random.Rng) -> Text {
+  var text = ""
+  for _ in 0..rng.below(5) { text.add(scraps[rng.below(scraps.size)]) }
+  text
+}
+
+fn some_spaces(edit rng: random.Rng) -> Text { spaces[rng.below(spaces.size)].repeat(rng.below(3)) }
+
+const line_starts: List<Text> = [
+  "#",
+  "station 2: closed",
+  "station 2: closed for",
+  "station 2: only blue",
+  "stations: 2",
+  "inks: red, blue",
+  "loaded: red",
+  "2027-01-11 | Caps | blue",
+  "2027-01-11 | Caps | blue | rush",
+]
+
+test "a job that's joined straight onto any line is read or refused, and never lost" (seed: Int) {
+  var rng = random.new(seed)
+  for start in line_starts {
+    line = "{start}{some_scraps(edit rng)}"
+    last = line.char_list().last() else panic("no line is empty")
+    if last.is_space() or last == '#' { continue }  // The job then looks commented out.
+
+    day = "{rng.below(10_000).zero_pad(4)}-{rng.between(1, 12).zero_pad(2)}-28"
+    job = "{day}{some_spaces(edit rng)}|{some_spaces(edit rng)}Tees | red"
+    count = if start.starts_with("stations") { "" } else { "stations: 9" }
+    shop = Shop.parse("{count}\n{line}{job}") catch e {
+      expect e.line == 2
+      continue
+    }
+
+    expect shop.jobs.any(read_job => read_job.name == "Tees")
+  }
+}
+
+test "a comment or a note is accepted if each day in it stands apart, or has no bar" (seed: Int) {
+  var rng = random.new(seed)
+  apart = "{spaces[rng.below(spaces.size)]}2027-01-11{some_spaces(edit rng)}| Old | gold"
+  for start in ["#", "station 2: closed "] {
+    for end in [apart, "#2027-01-11|Old", "v2027-01-11", "v2027-01-11 a | b", "v2027-13-45 | b"] {
+      expect Shop.parse("stations: 2\n{start}{some_scraps(edit rng)}{end}").jobs.is_empty()
+    }
+  }
+
+  expect problem_in("stations: 2\nstation 2: closed{apart}") is none
+}
+
 test "a mistake in the settings is refused" {
   expect problem_in("") == (none, :no_station_count)
   expect problem_in("stations: {each("0", "-1", "six", "", "99999999999999999999")}")
