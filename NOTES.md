@@ -24,6 +24,7 @@
 10. A rush job never waits for an ordinary job just to save an ink change. The only ordinary jobs
     ahead of it are those due on an earlier day.
 11. The jobs that get the mark on the sheet are just those that I marked.
+12. A job that's joined straight onto a comment's words or a note is never silently lost.
 
 ## Other rules
 - Due days only set the order. Nothing limits how many jobs a day holds, or looks at today's date.
@@ -52,6 +53,8 @@
 - A second `inks:` line is refused at its line. So is a list that's empty, or has a missing name, a
   `-` or one ink twice.
 - Lines can come in any order. Blank ones, and those that begin with `#`, are skipped.
+- A comment or a note is only refused for a joined job if its day is a real one. A byte-order mark
+  before that day isn't white space.
 - A line ends with LF, CR LF, CR or any other of Unicode's line breaks, and a file may mix them.
 - A job needs a name and at least one ink. Two jobs may have the same name.
 - A fourth field that isn't `rush` is reported ahead of any other mistake on its line.

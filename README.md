@@ -41,6 +41,15 @@ such as `white base`.
 You can join files, such as one for the press and one for the jobs, if each ends with a line break.
 The byte-order mark that Windows may put before a file is skipped at the start of any line.
 
+Without that line break, the next file's first line is joined onto the last one. So a comment, or a
+note after `closed`, is refused if it has a day and a `|` straight after anything but white space or
+`#`, as in `# end of press2027-01-11 | Tees | red`. **A missing line break can still hide:**
+- A job, if the comment or the note ends in white space or `#`, or the job's line is indented. That
+  looks just like `# 2027-01-11 | Old | gold`, which is skipped.
+- A job whose day is mistyped.
+- A line that isn't a job, such as `loaded:`, `inks:` or a reservation. It becomes part of the comment,
+  the note or the last ink's name.
+
 ## The sheet
     Run sheet: 6 jobs on 4 stations
     Start with white (1), black (2), red (4)

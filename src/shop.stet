@@ -50,6 +50,7 @@ pub spec fn has_no_repeats(stations: [Ink?]) -> Bool {
 pub type Problem =
   | not_utf8
   | unknown_line
+  | joined_job
   | no_station_count
   | bad_station_count
   | bad_station
@@ -175,6 +176,7 @@ pub fn Problem.message(self) -> Text {
   match self {
     :not_utf8 => "the text isn't UTF-8"
     :unknown_line => "expected \"stations: COUNT\", \"loaded: INKS\" or \"DUE DAY | JOB | INKS\""
+    :joined_job => "a job has to start on a new line"
     :no_station_count => "a line such as \"stations: 6\" has to say how many inks the press holds"
     :bad_station_count => "the number of stations has to be a whole number, from 1 up"
     :bad_station => "a station's number has to be a whole number, from 1 up"
@@ -214,7 +216,11 @@ type Draft {
 
 fn Draft.read_line(edit self, number: Int, bytes: [u8]) {
   line = unicode.trim(without_marks(bytes.utf8() else fail Problem.not_utf8))
-  if line.is_empty() or line.starts_with("#") { return }
+  if line.is_empty() { return }
+  if line.starts_with("#") {
+    if has_joined_job(line) { fail Problem.joined_job }
+    return
+  }
 
   // This comes before jobs, since a note can have a bar in it.
   (setting, after_colon) = line.cut(':')
@@ -250,6 +256,22 @@ fn Draft.read_line(edit self, number: Int, bytes: [u8]) {
   }
 }
 
+// Whether a day and a bar come straight after other words, as when a file with no last line break
+// has another joined on. After a space or a `#`, they're taken to be meant.
+fn has_joined_job(remark: Str) -> Bool {
+  for bar, byte in remark.bytes {
+    if byte != '|' { continue }
+    (before, _) = unicode.split_suffix_where(remark[..bar], char => char.is_space())
+    day = before.last_bytes("2027-01-31".size)
+    if time.Date.parse(day) is none { continue }
+
+    var words = before.trim_suffix(day)
+    if words.next_back() is some(last) and not last.is_space() and last != '#' { return true }
+  }
+
+  false
+}
+
 // Returns the "2" of "station 2".
 fn station_in(setting: Str) -> Str? {
   if setting.has('|') { return none }
@@ -282,6 +304,7 @@ fn Draft.read_reservation(edit self, number: Int, wish: Str) -> Reservation {
 
   (keyword, rest) = cut_keyword(wish)
   if keyword == "closed" {
+    if has_joined_job(rest) { fail Problem.joined_job }
     return :closed(if visible_words(rest).is_empty() { none } else { rest })
   }
 

@@ -224,7 +224,7 @@ const line_starts: List<Text> = [
   "2027-01-11 | Caps | blue | rush",
 ]
 
-test "a job that's joined straight onto any line is read or refused, and never lost" (seed: Int) {
+test "a job that's joined straight onto any line is refused, and never lost" (seed: Int) {
   var rng = random.new(seed)
   for start in line_starts {
     line = "{start}{some_scraps(edit rng)}"
@@ -234,12 +234,7 @@ test "a job that's joined straight onto any line is read or refused, and never l
     day = "{rng.below(10_000).zero_pad(4)}-{rng.between(1, 12).zero_pad(2)}-28"
     job = "{day}{some_spaces(edit rng)}|{some_spaces(edit rng)}Tees | red"
     count = if start.starts_with("stations") { "" } else { "stations: 9" }
-    shop = Shop.parse("{count}\n{line}{job}") catch e {
-      expect e.line == 2
-      continue
-    }
-
-    expect shop.jobs.any(read_job => read_job.name == "Tees")
+    expect problem_in("{count}\n{line}{job}") is some((some(2), _))
   }
 }
 
