@@ -773,6 +773,20 @@ test "a job that's joined onto a comment or a note is refused" with scenarios {
   })
 }
 
+test "a second reservation in a note is refused" with scenarios {
+  file = """
+    stations: 3
+    station 1: closed for dryer, {each("station 2", "Station 2 ")}: closed for cooling
+    2027-01-11 | Tees | red
+    """
+  with_tool(() => {
+    expect run_command("", input: file) == CommandResult {
+      exit_code: 1,
+      stderr: "inkplan: line 2: each reservation needs its own line\n",
+    }
+  })
+}
+
 test "a comment or a note can still speak of days, jobs and stations" with scenarios {
   file = """
     stations: 3
