@@ -357,6 +357,40 @@ test "a mistake in a station's line is refused" {
     == (2, :overloaded(4))
 }
 
+fn in_any_case(edit rng: random.Rng, word: Str) -> Text {
+  var text = ""
+  for char in word.chars {
+    text.push_char(if rng.below(2) == 0 { unicode.upper_char(char) } else { char })
+  }
+
+  text
+}
+
+test "a note never swallows a reservation, however it's written" (seed: Int, station: u64) {
+  var rng = random.new(seed)
+  number = "{["", "0", "+"][rng.below(3)]}{station}"
+  setting = "{in_any_case(edit rng, "station")}{some_spaces(edit rng)}{number}"
+  wish = ["closed", "closed for cooling", "only red", ""][rng.below(4)]
+  second = "{setting}{some_spaces(edit rng)}:{some_spaces(edit rng)}{wish}"
+  first = ["", "for the dryer", "after station 3", "note: station", "at 9:30"][rng.below(5)]
+  expect refusal_of("stations: 9\nstation 1: closed {first}{some_scraps(edit rng)}{second}")
+    == (2, "each reservation needs its own line")
+}
+
+test "a note can name a station, or have a colon" {
+  note = each(
+    "to cool after station 1",
+    "note: see station 1",
+    "station: 2",
+    "this station: hot",
+    "like station 1 until 9:30",
+    "like station two: hot",
+    "2: hot",
+  )
+  expect Shop.parse("stations: 2\nstation 2: closed {note}").reserved.by_station.values()
+    == [:closed(note)]
+}
+
 test "a line that only looks like a station's keeps its own message" {
   expect problem_in(each("station: 4", "station 1 closed", "stations 1: closed"))
     == (1, :unknown_line)
