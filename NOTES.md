@@ -46,6 +46,8 @@
 - The keywords of a `station` line can be in any case, and need a space before what follows them.
 - A note after `closed` is the rest of its line, even with a `|` or a `#`. One with nothing visible
   is left out.
+- A note's `station 2:` is refused even inside a word, as in `dryerstation 2:`, which joined files can
+  give. If the note has a joined job too, that's what is reported.
 - Names are the same ink if they differ only in case, in how wide their spaces are, or in invisible
   or control characters. The sheet uses the first spelling in the file.
 - The `inks:` list goes by the same rule for names. The first name in the file that it lacks is

@@ -48,7 +48,7 @@ note after `closed`, is refused if it has a day and a `|` straight after anythin
   looks just like `# 2027-01-11 | Old | gold`, which is skipped.
 - A job whose day is mistyped.
 - A line that isn't a job, such as `loaded:`, `inks:` or a reservation. It becomes part of the comment,
-  the note or the last ink's name.
+  the note or the last ink's name. Only a reservation in a note is always refused.
 
 ## The sheet
     Run sheet: 6 jobs on 4 stations
@@ -160,6 +160,9 @@ On this press, white goes down first, a flash dryer takes the next station, and 
 An `only` station holds its ink during every job, even if no job uses it, and that ink is on no other
 station. A `closed` station is empty during every job, and any words after `closed` are a note. These
 lines can go anywhere in the file.
+
+Each reservation needs its own line, so a note is refused if it has `station`, a number and a colon.
+`closed to cool after station 1` is just a note.
 
 The other stations are *free*, and each job's unreserved inks have to fit on them. **Free stations
 follow no print sequence:** an ink goes wherever there's room. If it has to print first or last,

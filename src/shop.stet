@@ -55,6 +55,7 @@ pub type Problem =
   | bad_station_count
   | bad_station
   | bad_reservation
+  | joined_reservation
   | repeated_setting
   | overloaded(stations: Int)
   | bad_date(Text)
@@ -181,6 +182,7 @@ pub fn Problem.message(self) -> Text {
     :bad_station_count => "the number of stations has to be a whole number, from 1 up"
     :bad_station => "a station's number has to be a whole number, from 1 up"
     :bad_reservation => "expected \"closed\", or \"only\" and one ink"
+    :joined_reservation => "each reservation needs its own line"
     :repeated_setting => "an earlier line has already set this"
     :overloaded(stations) => "the press has only {stations.with_noun("station")}"
     :bad_date(text) => "\"{text}\" isn't a day such as 2027-01-31"
@@ -305,6 +307,7 @@ fn Draft.read_reservation(edit self, number: Int, wish: Str) -> Reservation {
   (keyword, rest) = cut_keyword(wish)
   if keyword == "closed" {
     if has_joined_job(rest) { fail Problem.joined_job }
+    if has_reservation(rest) { fail Problem.joined_reservation }
     return :closed(if visible_words(rest).is_empty() { none } else { rest })
   }
 
@@ -315,6 +318,15 @@ fn Draft.read_reservation(edit self, number: Int, wish: Str) -> Reservation {
   ink = @ink_named(number, rest, key)
   if @reserved.station_of[ink] is not none { fail Problem.repeated_ink(rest) }
   :only(ink)
+}
+
+// Whether the note has "station", a number and a colon, in any case and however they're spaced.
+fn has_reservation(note: Str) -> Bool {
+  unicode.name_key(visible_words(note)).split_text("station")[1..].any(after => {
+    (before_colon, some(_)) = after.cut(':') else return false
+    digits = before_colon.trim().trim_prefix("+")
+    not digits.is_empty() and digits.bytes.all(byte => byte.is_digit())
+  })
 }
 
 fn Draft.read_job(edit self, number: Int, line: Str) -> Job {
