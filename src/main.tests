@@ -294,6 +294,40 @@ test "the search goes by the reservations, and the counts include the set-up" wi
   })
 }
 
+test "a station can be reserved in the sheet's own words" with scenarios {
+  file = """
+    stations: 3
+    inks: red, forest green, navy
+    loaded: navy, -, red
+    station 1: only FOR red
+    station 2: only forest green
+    2027-01-11 | Tees | red, navy
+    """
+  expected = """
+    Run sheet: 1 job on 3 stations
+    Station 1 is only for red
+    Station 2 is only for forest green
+    Start with navy (1), red (3)
+
+    Set up
+      Station 1: wash out navy, load red
+      Station 2: load forest green
+      Station 3: wash out red
+
+    Due Monday 2027-01-11
+      1. Tees
+         Station 3: load navy
+         Print with red (1), navy (3)
+
+    2 ink changes
+    The order as listed takes 2. The search scored 0 orders.
+
+    """
+  with_tool(() => {
+    expect run_command("", input: file) == CommandResult { stdout: expected }
+  })
+}
+
 test "a press may have no free station" with scenarios {
   file = """
     stations: 2
@@ -856,6 +890,11 @@ test "each mistake in a file is explained" with scenarios {
     ("station 5: closed\nstations: 4", "1: the press has only 4 stations"),
     ("station one: closed", "1: a station's number has to be a whole number, from 1 up"),
     ("station 1: white", `1: expected "closed", or "only" and one ink`),
+    ("stations: 2\nstation 1: only for\n2027-01-11 | Tees | red\n", "2: an ink's name is missing"),
+    (
+      "stations: 3\nstation 1: only red\nstation 2: only for red\n2027-01-11 | Tees | red\n",
+      `3: "red" is listed twice`,
+    ),
     (
       "stations: 4\n2027-01-11 | a | gold, red, navy\nstation 1: only white\nstation 2: closed",
       "2: the job needs 3 free stations, and the press has 2",
