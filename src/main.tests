@@ -328,6 +328,22 @@ test "a station can be reserved in the sheet's own words" with scenarios {
   })
 }
 
+test "a sheet's reservations can be copied into the file, and give the same sheet" (shop: SmallShop)
+    with scenarios {
+  with_tool(() => {
+    run = run_command("--orders 20", input: shop.file())
+    var copied = ""
+    for line in shop.file().lines() {
+      (setting, _) = line.cut(':')
+      start = "{setting.replace("station ", "Station ")} is "
+      words = run.stdout.lines().filter_map(printed => printed.strip_prefix(start)).first()
+      copied.add(if words is some(wish) { "{setting}: {wish}\n" } else { "{line}\n" })
+    }
+
+    expect run_command("--orders 20", input: copied) == run
+  })
+}
+
 test "a press may have no free station" with scenarios {
   file = """
     stations: 2

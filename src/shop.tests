@@ -366,6 +366,23 @@ fn in_any_case(edit rng: random.Rng, word: Str) -> Text {
   text
 }
 
+test "`only for` is read just as `only` is, whatever follows" (seed: Int) {
+  var rng = random.new(seed)
+  name = ["", "-", "Red", "forest green", "fore", "red for caps", "a, b", "nvay"][rng.below(8)]
+  rest = "{spaces[rng.below(spaces.size)]}{name}{some_scraps(edit rng)}\n2027-01-11 | Tees | red"
+  start = "stations: 2\n{["", "inks: red, forest green"][rng.below(2)]}\nstation 1: only"
+  plain = "{start}{rest}"
+  with_for = "{start}{spaces[rng.below(spaces.size)]}{in_any_case(edit rng, "for")}{rest}"
+  expect refusal_of(with_for) == refusal_of(plain)
+  if refusal_of(plain) is none { expect Shop.parse(with_for) == Shop.parse(plain) }
+}
+
+test "only one whole `for` is dropped" {
+  for (wish, name) in [("forest", "forest"), ("for for", "for"), ("for for red", "for red")] {
+    expect Shop.parse("stations: 1\nstation 1: only {wish}").ink_names == [name]
+  }
+}
+
 test "a note never swallows a reservation, however it's written" (seed: Int, station: u64) {
   var rng = random.new(seed)
   number = "{["", "0", "+"][rng.below(3)]}{station}"
