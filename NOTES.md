@@ -25,6 +25,7 @@
     ahead of it are those due on an earlier day.
 11. The jobs that get the mark on the sheet are just those that I marked.
 12. A job that's joined straight onto a comment's words or a note is never silently lost.
+13. `only for INK` gives exactly the sheet that `only INK` gives.
 
 ## Other rules
 - Due days only set the order. Nothing limits how many jobs a day holds, or looks at today's date.
@@ -44,6 +45,8 @@
   a line. So is a word other than `only` or `closed`, and `only` with no ink, several, `-` or the ink
   of an earlier `only` line.
 - The keywords of a `station` line can be in any case, and need a space before what follows them.
+- Just one `for` is dropped after `only`. So an ink whose name begins with that word is reserved by
+  writing it twice, as in `only for for caps`.
 - A note after `closed` is the rest of its line, even with a `|` or a `#`. One with nothing visible
   is left out.
 - A note's `station 2:` is refused even inside a word, as in `dryerstation 2:`, which joined files can

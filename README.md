@@ -159,7 +159,7 @@ On this press, white goes down first, a flash dryer takes the next station, and 
 
 An `only` station holds its ink during every job, even if no job uses it, and that ink is on no other
 station. A `closed` station is empty during every job, and any words after `closed` are a note. These
-lines can go anywhere in the file.
+lines can go anywhere in the file. `only for white`, as the sheet puts it, is the same as `only white`.
 
 Each reservation needs its own line, so a note is refused if it has `station`, a number and a colon.
 `closed to cool after station 1` is just a note.

@@ -313,10 +313,12 @@ fn Draft.read_reservation(edit self, number: Int, wish: Str) -> Reservation {
 
   if keyword != "only" or rest.has(',') or rest.has('|') { fail Problem.bad_reservation }
 
-  key = ink_key(rest)
+  (first_word, after_it) = cut_keyword(rest)
+  name = if first_word == "for" { after_it } else { rest }  // The sheet says "only for red".
+  key = ink_key(name)
   if key == empty_station { fail Problem.no_ink_name }
-  ink = @ink_named(number, rest, key)
-  if @reserved.station_of[ink] is not none { fail Problem.repeated_ink(rest) }
+  ink = @ink_named(number, name, key)
+  if @reserved.station_of[ink] is not none { fail Problem.repeated_ink(name) }
   :only(ink)
 }
 
