@@ -1,12 +1,9 @@
 # Notes
 
 ## Open questions about the spec
-- Should a rush job pass ordinary jobs that are due on an earlier day? The ticket says that it runs
-  "as early as it can, ahead of ordinary jobs", but SPEC.md says that no job runs after one with a
-  later due day (rule 4). That rule is kept, so a rush job only goes to the top of its own day. To get
-  it to the top of the sheet, give it the earliest due day too.
-- Should an unmarked job be refused if its own name begins with `RUSH: `? It looks marked on the
-  sheet. It's printed as named and runs as an ordinary job, since a file with no marks keeps its sheet.
+- Should `station 1: only red; station 2: closed` be refused, as it is after `closed`? Only notes were
+  asked for, so all that follows `only` is still one ink's name, and station 2 stays free. An `inks:`
+  line catches it, and with a comma in place of the semicolon it's always refused.
 
 ## Rules that must always hold
 1. Every job finds all its inks on the press.
