@@ -5,6 +5,7 @@ import hashlib
 import os
 import random
 import re
+import resource
 import subprocess
 import time
 
@@ -146,6 +147,45 @@ def check_quarter(stations, digest, digest_without_repeats):
     assert check_digest(without_repeats(file), digest_without_repeats)[::2] == (changes, scored)
 
 
+def day(number):
+    return datetime.date(2027, 1, 11) + datetime.timedelta(number)
+
+
+def busy_day(number):
+    return {f"busy{number}_{j}": (day(number), {f"i{j}", f"i{(7 * j + 3) % 30}"}) for j in range(30)}
+
+
+def standing_order(name, days, needs):
+    return {f"{name}{number}": (day(number), needs) for number in days}
+
+
+# The processor's time, which other programs disturb less than the clock's. It's the best of three.
+def search_time(stations, jobs, rushes=()):
+    times = []
+    for _ in range(3):
+        began = resource.getrusage(resource.RUSAGE_CHILDREN).ru_utime
+        sheet = run(f"stations: {stations}", jobs, "--orders", "1000000", rushes=rushes)
+        times.append(resource.getrusage(resource.RUSAGE_CHILDREN).ru_utime - began)
+    changes, _, scored = figures(sheet)
+    assert follow(sheet, stations, {}, jobs, rushes) == changes and scored == 1_000_000
+    return min(times)
+
+
+def check_standing_orders():
+    alone = search_time(16, busy_day(0))
+    for days in [365, 1825]:
+        later = range(1, days + 1)
+        bags, copies = standing_order("bags", later, {"black"}), standing_order("r", later, {"black"})
+        for jobs in [
+            busy_day(0) | bags,
+            busy_day(days + 1) | bags,
+            busy_day(0) | standing_order("bags", later, {"black", "white"}),
+            busy_day(0) | bags | copies,
+        ]:
+            ratio = search_time(16, jobs, rushes=copies) / alone
+            assert ratio <= 2, f"{len(jobs)} jobs took {ratio:.1f} times as long as the busy day"
+
+
 check(8, make_jobs(300, 10, 40, 1, 6), orders=900_000, share_left=0.65)
 check(63, make_jobs(200, 2, 64, 20, 50), orders=300_000, share_left=0.6)
 check(8, make_jobs(100_000, 1, 64, 1, 6), orders=900_000, share_left=0.9)
@@ -158,6 +198,7 @@ check(8, make_jobs(300, 10, 40, 1, 6), orders=900_000, share_left=0.7, rushes=ev
 check(8, make_jobs(100_000, 2, 64, 1, 6), orders=900_000, share_left=0.9, rushes=every_tenth)
 check_like_split_days(make_jobs(300, 10, 40, 1, 6), every_tenth)
 check_four_designs()
+check_standing_orders()
 check_quarter(6, "196ccdad0547d9ac", "fbb24d4db4bce38c")
 check_quarter(8, "29ea5d680cac3827", "6c3c2f72aaa58756")
 check_quarter(12, "07b5d348813cc6ba", "d668e24cbfece8ca")
