@@ -186,6 +186,25 @@ def check_standing_orders():
             assert ratio <= 2, f"{len(jobs)} jobs took {ratio:.1f} times as long as the busy day"
 
 
+# Days with nothing to reorder add little time, whatever their inks, and wherever the busy days are.
+def check_quiet_days(seed):
+    rng = random.Random(seed)
+    stations, days = rng.choice([8, 12, 16, 18]), rng.randint(500, 2000)
+    busy, quiet, rushes = {}, {}, {}
+    busy_days = rng.sample([0, days // 2, days], 1 + seed % 3)
+    for number in busy_days:
+        busy |= busy_day(number)
+    inks = ["black", "white", "gold", "i0", "i7"]
+    rota = [set(rng.sample(inks, rng.randint(1, 3))) for _ in range(rng.randint(1, 7))]
+    for number in range(days):
+        if number not in busy_days:
+            quiet[f"quiet{number}"] = (day(number), rota[number % len(rota)])
+            if seed % 2:
+                rushes[f"rush{number}"] = (day(number), rng.choice(rota))
+    ratio = search_time(stations, busy | quiet | rushes, rushes) / search_time(stations, busy)
+    assert ratio <= 2, f"with seed {seed}, quiet days made it take {ratio:.1f} times as long"
+
+
 check(8, make_jobs(300, 10, 40, 1, 6), orders=900_000, share_left=0.65)
 check(63, make_jobs(200, 2, 64, 20, 50), orders=300_000, share_left=0.6)
 check(8, make_jobs(100_000, 1, 64, 1, 6), orders=900_000, share_left=0.9)
@@ -198,6 +217,8 @@ check(8, make_jobs(300, 10, 40, 1, 6), orders=900_000, share_left=0.7, rushes=ev
 check(8, make_jobs(100_000, 2, 64, 1, 6), orders=900_000, share_left=0.9, rushes=every_tenth)
 check_like_split_days(make_jobs(300, 10, 40, 1, 6), every_tenth)
 check_four_designs()
+for seed in range(6):
+    check_quiet_days(seed)
 check_standing_orders()
 check_quarter(6, "196ccdad0547d9ac", "fbb24d4db4bce38c")
 check_quarter(8, "29ea5d680cac3827", "6c3c2f72aaa58756")
