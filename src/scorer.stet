@@ -4,12 +4,16 @@
 // the last. A move is scored by running both stacks on from its two ends until they meet, so no job
 // outside it is looked at. Only a move that's made has to be followed further.
 //
+// That could be to both ends of the order, since a stack never forgets a change if the jobs always
+// leave a station free. So moves stay within a *focus*, and are only followed to its ends. The
+// stacks catch up when the focus moves.
+//
 // Jobs are taken in pairs, so that the two stacks always have as far to go, and only half as many
 // are stored. Pair p is the jobs 2p and 2p + 1.
 import ./fewest_changes { needed }
 import ./inks { InkSet }
 import ./masks { after_job, is_stack, keepable }
-import ./moves { Move, max_places }
+import ./moves { Group, Move, max_places }
 import ./ring
 import ./score { Run, level }
 import ./stack { InkCount, Stack, can_take }
@@ -22,6 +26,7 @@ pub type Scorer<n, method> {
   before: List<[InkSet; n]>,  // The forward stack where each pair starts, and after the last.
   after: List<[InkSet; n]>,   // The backward stack at the same places.
   kept: List<Kept>,           // So is this.
+  focus: Focus,
   pub readonly changes: Int,
   pub readonly run: ProofOnly<Run>,
 }
@@ -30,7 +35,15 @@ pub type Scorer<n, method> {
 // `forward` for the pairs before it and `backward` for the rest.
 data Kept { forward: u8 = 0, backward: u8 = 0, across: u8 = 0 }
 
-// All that's stored is right for the order as it now is.
+// The pairs first..end. Forward stacks after them, and backward ones before them, may be stale.
+data Focus { first: Size, end: Size }
+
+// The jobs at from..end are within the focus.
+pub spec fn Scorer.can_move(self, from: Int, end: Int) -> Bool {
+  2 * @focus.first <= from and end <= min(2 * @focus.end, @run.needs.size)
+}
+
+// All that a move within the focus reads is right for the order as it now is.
 pub spec fn Scorer.is_current(self) -> Bool { @changes == @run.score() and @is_right_outside(0, 0) }
 
 pub spec fn after_move(run: Run, move: Move) -> Run {
@@ -49,6 +62,7 @@ pub simd fn new<n, method>(
   }
 
   claim result.is_current() and result.run == Run { stations, depth: n, start, needs }
+  claim result.can_move(0, needs.size)
 
   pairs = needs.size.ceil_div(2)
   var scorer: Scorer<n, method> = Scorer {
@@ -57,6 +71,7 @@ pub simd fn new<n, method>(
     before: List.filled(pairs + 1, [start; n]),
     after: List.filled(pairs + 1, [InkSet(0); n]),
     kept: List.filled(pairs + 1, Kept {}),
+    focus: Focus { first: 0, end: pairs },
     changes: 0,
     run: proof_only(Run { stations, depth: n, start, needs }),
   }
@@ -80,9 +95,25 @@ pub simd fn new<n, method>(
   scorer
 }
 
+// Takes as long as running all the jobs from the old focus to the new one.
+pub simd fn Scorer.focus_on(edit self, group: Group) {
+  proved require @is_current(), group.end <= @run.needs.size
+  claim @is_current() and @can_move(group.from, group.end) and @run == old @run
+
+  wanted = Focus { first: group.from / 2, end: (group.end + 1) / 2 }
+  both = Focus { first: min(@focus.first, wanted.first), end: max(@focus.end, wanted.end) }
+  proof stored_forward(self, both.first)
+  proof stored_backward(self, both.end)
+  proof score.forward_is_stack(@run, 2 * both.first)
+  proof score.backward_is_stack(@run, 2 * both.end)
+  @focus = both
+  @rescore(both.first, both.end)
+  @focus = wanted
+}
+
 // Returns how many more changes there would be after the move. It's negative for a better order.
 pub inline fn Scorer.extra_changes(self, move: Move) -> Int {
-  proved require @is_current(), move.end <= @run.needs.size
+  proved require @is_current(), @can_move(move.from, move.end)
   claim result == after_move(@run, move).score() - @changes
 
   (first, end) = move.pairs()
@@ -117,9 +148,10 @@ pub inline fn Scorer.extra_changes(self, move: Move) -> Int {
 
 // `extra_changes` is the move's score.
 pub inline fn Scorer.make(edit self, move: Move, extra_changes: Int) {
-  proved require @is_current(), move.end <= @run.needs.size
+  proved require @is_current(), @can_move(move.from, move.end)
   proved require extra_changes == after_move(@run, move).score() - @changes
   claim @is_current() and @run == after_move(old @run, move)
+  claim @focus == old @focus
 
   (first, end) = move.pairs()
   spec was = self
@@ -130,18 +162,20 @@ pub inline fn Scorer.make(edit self, move: Move, extra_changes: Int) {
   @rescore(first, end)
 }
 
-// Runs both stacks over the pairs first..end, and on until each is again what it was.
+// Runs both stacks over the pairs first..end, and on until each is again what it was, or is at
+// the end of the focus.
 inline fn Scorer.rescore(edit self, first: Size, end: Size) {
-  proved require first <= end < @kept.size, @is_right_outside(first, end)
+  proved require @focus.first <= first <= end <= @focus.end, @is_right_outside(first, end)
   proved require is_stack(@before[first]), is_stack(@after[end])
   claim @is_right_outside(0, 0) and @run == old @run and @changes == old @changes
+  claim @focus == old @focus
 
-  pairs = @kept.size - 1
+  focus = @focus
   var forward = stack.of<n, method>(@before[first]), high = first, high_changed = true
   var backward = stack.of<n, method>(@after[end]), low = end, low_changed = true
 
   // Each job has to wait for the one before, so two stacks take little longer than one.
-  while high < pairs and low > 0 and (high < end or (high_changed & low_changed)) {
+  while high < focus.end and low > focus.first and (high < end or (high_changed & low_changed)) {
     invariant @has_run_forward(forward, high, high_changed, end)
     invariant @has_run_backward(backward, low, low_changed, first)
 
@@ -150,14 +184,14 @@ inline fn Scorer.rescore(edit self, first: Size, end: Size) {
     (low, high) = (low - 1, high + 1)
   }
 
-  while high < pairs and (high < end or high_changed) {
+  while high < focus.end and (high < end or high_changed) {
     invariant @has_run_forward(forward, high, high_changed, end)
 
     high_changed = @run_forward(edit forward, high)
     high += 1
   }
 
-  while low > 0 and (low > first or low_changed) {
+  while low > focus.first and (low > first or low_changed) {
     invariant @has_run_forward(forward, high, high_changed, end)
     invariant @has_run_backward(backward, low, low_changed, first)
     invariant @meets_outside(min(first, low), max(end, high + Int(high_changed)))
@@ -166,9 +200,12 @@ inline fn Scorer.rescore(edit self, first: Size, end: Size) {
     low -= 1
   }
 
-  // What's kept across `high` hasn't changed, and the total is the same at every place.
+  if high == focus.end {
+    @kept[high].across = u8(forward.kept_across(stack.of<n, method>(@after[high])))
+  }
+
+  // What's kept across `high` is right, and the total is the same at every place.
   var across = Int(@kept[high].across)
-  proof nothing_follows_the_end(@before[pairs], n)
   for pair in reverse low..high {
     invariant @meets_outside(low, pair) and across == @kept[pair].across
 

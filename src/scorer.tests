@@ -26,7 +26,7 @@ fn random_inks(edit rng: random.Rng, palette: Int, most: Int) -> InkSet {
 // A Scorer has no `==`, since one of its fields is only for proofs. These are all the others.
 fn Scorer.stores_same_as(self, other: Scorer<n, method>) -> Bool {
   (@stations, @needs, @changes) == (other.stations, other.needs, other.changes)
-    and (@before, @after, @kept) == (other.before, other.after, other.kept)
+    and (@before, @after, @kept, @focus) == (other.before, other.after, other.kept, other.focus)
 }
 
 // Makes moves in a random order, and compares each score with the plan that's proved best.
@@ -39,17 +39,39 @@ fn check_edits<n, method>(stations: Int, seed: u32) {
   for _ in 0..30 + rng.below(2) { needs.push(random_inks(edit rng, palette, most)) }
 
   var scorer = new<n, method>(stations, start, needs)
+  whole = Group { from: 0, end: needs.size }
   for _ in 0..6 {
-    move = Move.pick(edit rng, moves.Group { from: 0, end: needs.size })
-    move.apply(edit needs)
-    expected = loading.count_changes(start, loading.plan(stations, start, needs))
-    extra_changes = scorer.extra_changes(move)
-    expect scorer.changes + extra_changes == expected
-
-    scorer.make(move, extra_changes)
+    check_move(edit scorer, start, edit needs, Move.pick(edit rng, whole))
     expect scorer.stores_same_as(new<n, method>(stations, start, needs))
-      and scorer.changes == expected
   }
+
+  // The stacks go stale outside each focus, and have to catch up wherever the next one is.
+  for _ in 0..3 {
+    from = rng.below(needs.size - 1)
+    group = Group { from, end: min(from + 2 + rng.below(8), needs.size) }
+    scorer.focus_on(group)
+    for _ in 0..2 {
+      check_move(edit scorer, start, edit needs, Move.pick(edit rng, group))
+    }
+  }
+
+  scorer.focus_on(whole)
+  expect scorer.stores_same_as(new<n, method>(stations, start, needs))
+}
+
+fn check_move<n, method>(
+  edit scorer: Scorer<n, method>,
+  start: InkSet,
+  edit needs: List<InkSet>,
+  move: Move,
+) {
+  move.apply(edit needs)
+  expected = loading.count_changes(start, loading.plan(scorer.stations, start, needs))
+  extra_changes = scorer.extra_changes(move)
+  expect scorer.changes + extra_changes == expected
+
+  scorer.make(move, extra_changes)
+  expect scorer.changes == expected
 }
 
 test "an edit scores the same as planning the whole order again" (seed: u32) {
