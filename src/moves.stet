@@ -12,6 +12,8 @@ const max_block = 4
 // The positions from..end in an order, whose jobs have the same rank.
 pub data Group { from: Size, end: Size } where from + 2 <= end
 
+pub fn Group.size(self) -> Int { @end - @from }
+
 pub spec fn Group.has_one_rank<T: Equal>(self, ranks: [T]) -> Bool {
   @end <= ranks.size and every at in @from..@end { ranks[at] == ranks[@from] }
 }
@@ -69,8 +71,7 @@ fn layout(size: Int, kind: Int, start: Int) -> [Place; max_places] {
   places
 }
 
-// Finds the groups that have a choice of order. Each is listed once for each of its jobs, so that a
-// group that's picked at random gets its share of the search.
+// Finds the groups that have a choice of order.
 pub fn open_groups<T: Equal + Copy>(ranks: [T]) -> List<Group> {
   claim every group in result { group.has_one_rank(ranks) }
 
@@ -79,7 +80,7 @@ pub fn open_groups<T: Equal + Copy>(ranks: [T]) -> List<Group> {
     invariant from < end and every at in from..min(end, ranks.size) { ranks[at] == ranks[from] }
 
     if end < ranks.size and ranks[end] == ranks[from] { continue }
-    if end - from >= 2 { groups.grow_by(end - from, Group { from, end }) }
+    if end - from >= 2 { groups.push(Group { from, end }) }
     from = end
   }
 

@@ -23,20 +23,29 @@ fn anneal(shop: Shop, listed: [Size], budget: Int, take rng: random.Rng) -> Foun
   open_kinds = kinds.filter(kind => kinds.count(other => other == kind) >= 2)
   var order = listed.list(), changes = count_changes(shop, listed), scored = 0
   var best = Found { order, changes, orders_scored: 0 }
-  for stage, odds in odds_by_stage {
-    for _ in 0..(budget - scored) / (odds_by_stage.size - stage) {
-      if best.changes == shop.set_up_washes() or open_kinds.is_empty() { break }
-      scored += 1
-      kind = open_kinds[rng.below(open_kinds.size)]
-      from = kinds.find(kind) else panic("some job is of that kind")
-      var tried = copy order
-      rearrange(edit rng, edit tried[from..from + kinds.count(other => other == kind)])
+  if open_kinds.is_empty() { return best }
 
-      tried_changes = count_changes(shop, tried)
-      var extra = tried_changes - changes
-      while extra > 0 and rng.below(odds) == 0 { extra -= 1 }
-      if extra <= 0 { (order, changes) = (tried, tried_changes) }
-      if changes < best.changes { best = Found { order, changes, orders_scored: 0 } }
+  rounds = max(budget / (4 * listed.size), 1)
+  for round in 1..=rounds {
+    odds = odds_by_stage[(round * odds_by_stage.size).ceil_div(rounds) - 1]
+    var moves_left = (budget - scored) / (rounds - round + 1)
+    for kind in Set.of(open_kinds) {
+      from = kinds.find(kind) else panic("some job is of that kind")
+      size = kinds.count(other => other == kind)
+      turn = moves_left * size / kinds[from..].count(other => open_kinds.has(other))
+      moves_left -= turn
+      for _ in 0..turn {
+        if best.changes == shop.set_up_washes() { break }
+        scored += 1
+        var tried = copy order
+        rearrange(edit rng, edit tried[from..from + size])
+
+        tried_changes = count_changes(shop, tried)
+        var extra = tried_changes - changes
+        while extra > 0 and rng.below(odds) == 0 { extra -= 1 }
+        if extra <= 0 { (order, changes) = (tried, tried_changes) }
+        if changes < best.changes { best = Found { order, changes, orders_scored: 0 } }
+      }
     }
   }
 

@@ -20,6 +20,11 @@ const odds_by_stage = [
   8, 12, 16, 24, 32, 48, 64, 96, 128, 192, 256, 512, 1024, 4096, 16_384, 65_536,
 ]
 
+// In each round of the search, the groups take turns, and share its moves by their sizes. Taking
+// the scorer's focus around costs a few runs of every job, even of those that can't move. So a
+// round has at least this many moves for each job in the order, if the budget allows.
+const moves_per_job = 4
+
 // The number of searches that share the budget. It's fixed, so that every machine prints the same
 // sheet however many cores it has.
 const searches = 4
@@ -130,29 +135,36 @@ simd fn anneal<n, method>(problem: Problem, budget: Budget, edit rng: random.Rng
   var current = scorer.new<n, method>(problem.stations, problem.start, problem.needs)
   var trail = Trail { current: problem.order, best: problem.order, moves: [] }
   var fewest = current.changes, scored = 0
-  for stage, odds in odds_by_stage {
+  open_jobs = problem.groups.sum(group => group.size())
+  rounds = if open_jobs == 0 { 0 } else { max(budget / problem.order.size / moves_per_job, 1) }
+  for round in 0..rounds {
     invariant current.is_current() and current.run == problem.run(n, trail.current)
     invariant problem.allows(trail.current) and problem.allows(trail.best)
     invariant fewest == problem.run(n, trail.best).score() <= problem.run(n, problem.order).score()
 
-    stage_end = scored + (budget - scored) / (odds_by_stage.size - stage)
-    while scored < stage_end and fewest > 0 and not problem.groups.is_empty() {
-      invariant fewest
-        == problem.run(n, trail.best).score()
-        <= problem.run(n, problem.order).score()
+    if fewest == 0 { break }
 
-      scored += 1
-      group = problem.groups[rng.below(problem.groups.size)]
-      move = Move.pick(edit rng, group)
-      extra_changes = current.extra_changes(move)
-      if not accepts(edit rng, odds, extra_changes) { continue }
+    // However few rounds there are, the last is in the last stage.
+    odds = odds_by_stage[((round + 1) * odds_by_stage.size - 1) / rounds]
+    round_end = scored + (budget - scored) / (rounds - round)
+    var jobs_left = open_jobs
+    for group in problem.groups {
+      turn_end = scored + (round_end - scored) * group.size() / jobs_left
+      jobs_left -= group.size()
+      current.focus_on(group)
+      while scored < turn_end and fewest > 0 {
+        scored += 1
+        move = Move.pick(edit rng, group)
+        extra_changes = current.extra_changes(move)
+        if not accepts(edit rng, odds, extra_changes) { continue }
 
-      proof move_keeps_the_ranks(problem, trail.current, group, move)
-      current.make(move, extra_changes)
-      trail.follow(move)
-      if current.changes < fewest {
-        fewest = current.changes
-        trail.mark_best()
+        proof move_keeps_the_ranks(problem, trail.current, group, move)
+        current.make(move, extra_changes)
+        trail.follow(move)
+        if current.changes < fewest {
+          fewest = current.changes
+          trail.mark_best()
+        }
       }
     }
   }

@@ -220,7 +220,7 @@ check_four_designs()
 for seed in range(6):
     check_quiet_days(seed)
 check_standing_orders()
-check_quarter(6, "196ccdad0547d9ac", "fbb24d4db4bce38c")
-check_quarter(8, "29ea5d680cac3827", "6c3c2f72aaa58756")
-check_quarter(12, "07b5d348813cc6ba", "d668e24cbfece8ca")
-check_quarter(16, "37f66f74f5729571", "484d2187d1865820")
+check_quarter(6, "fe38da17496396a2", "9e17924e6a6e01c9")
+check_quarter(8, "4947ea8b0b5532a7", "dc7656e9f3938033")
+check_quarter(12, "7be8ad5f511e353c", "65e1b5330b10febd")
+check_quarter(16, "679044dd6090cf51", "3c65ac8467ede93c")
