@@ -2,6 +2,7 @@
 # Runs the built program on large files, times it, and follows each sheet to check the shop's rules.
 import datetime
 import hashlib
+import itertools
 import os
 import random
 import re
@@ -205,6 +206,31 @@ def check_quiet_days(seed):
     assert ratio <= 2, f"with seed {seed}, quiet days made it take {ratio:.1f} times as long"
 
 
+def palette(letter, size=8):
+    return [f"{letter}{number}" for number in range(size)]
+
+
+def combinations(inks, size, count):
+    return list(itertools.islice(itertools.combinations(inks, size), count))
+
+
+# The count that the default search gets for one day's designs.
+def changes_for(stations, loaded, designs):
+    jobs = {f"job{number}": (day(0), set(needs)) for number, needs in enumerate(designs)}
+    return figures(run(f"stations: {stations}\nloaded: {', '.join(loaded)}", jobs))[0]
+
+
+def check_listed_palettes():
+    a, b, c = map(palette, "abc")
+    for loaded, blocks, expected in [
+        (b, [combinations(a, 5, 50), combinations(b, 5, 10)], 8),
+        (c, [combinations(inks, 3, 30) for inks in (a, b, c)], 16),
+    ]:
+        for listing in itertools.permutations(blocks):
+            changes = changes_for(8, loaded, sum(listing, []))
+            assert changes == expected, f"{changes} changes, where {expected} would do"
+
+
 check(8, make_jobs(300, 10, 40, 1, 6), orders=900_000, share_left=0.65)
 check(63, make_jobs(200, 2, 64, 20, 50), orders=300_000, share_left=0.6)
 check(8, make_jobs(100_000, 1, 64, 1, 6), orders=900_000, share_left=0.9)
@@ -217,6 +243,7 @@ check(8, make_jobs(300, 10, 40, 1, 6), orders=900_000, share_left=0.7, rushes=ev
 check(8, make_jobs(100_000, 2, 64, 1, 6), orders=900_000, share_left=0.9, rushes=every_tenth)
 check_like_split_days(make_jobs(300, 10, 40, 1, 6), every_tenth)
 check_four_designs()
+check_listed_palettes()
 for seed in range(6):
     check_quiet_days(seed)
 check_standing_orders()
