@@ -231,6 +231,27 @@ def check_listed_palettes():
             assert changes == expected, f"{changes} changes, where {expected} would do"
 
 
+# If a day's palettes share no ink, and each fits on the press, no ink has to be loaded twice.
+def check_drawn_palettes(seed):
+    rng = random.Random(seed)
+    stations = rng.choice([6, 8, 12])
+    palettes = [palette(letter, stations - rng.randrange(2)) for letter in "abcde"[:rng.randint(2, 5)]]
+    blocks = []
+    for inks in palettes:
+        count = rng.randint(10, 120)
+        if rng.randrange(2):
+            blocks.append(combinations(inks, rng.randint(2, 4), count))
+        else:
+            blocks.append([rng.sample(inks, rng.randint(1, 5)) for _ in range(count)])
+    designs = sum(blocks, [])
+    if seed % 3 == 0:
+        rng.shuffle(designs)
+    loaded = rng.choice(palettes)[:rng.choice([0, 3, stations, stations])]
+    fewest = max(len(set(loaded).union(*designs)) - stations, 0)
+    changes = changes_for(stations, loaded, designs)
+    assert changes == fewest, f"with seed {seed}, {changes} changes, where {fewest} would do"
+
+
 check(8, make_jobs(300, 10, 40, 1, 6), orders=900_000, share_left=0.65)
 check(63, make_jobs(200, 2, 64, 20, 50), orders=300_000, share_left=0.6)
 check(8, make_jobs(100_000, 1, 64, 1, 6), orders=900_000, share_left=0.9)
@@ -243,6 +264,8 @@ check(8, make_jobs(300, 10, 40, 1, 6), orders=900_000, share_left=0.7, rushes=ev
 check(8, make_jobs(100_000, 2, 64, 1, 6), orders=900_000, share_left=0.9, rushes=every_tenth)
 check_like_split_days(make_jobs(300, 10, 40, 1, 6), every_tenth)
 check_four_designs()
+for seed in range(24):
+    check_drawn_palettes(seed)
 check_listed_palettes()
 for seed in range(6):
     check_quiet_days(seed)
