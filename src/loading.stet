@@ -85,8 +85,8 @@ fn keep_soonest(stations: Int, candidates: InkSet, needs: [InkSet], from: Size) 
 }
 
 // Drops inks from `wanted` until it just fills the press, but none of those in `kept`. The others
-// are all needed equally soon, so it doesn't matter which of them go.
-fn trim(stations: Int, wanted: InkSet, kept: InkSet) -> InkSet {
+// are taken to be equally useful, so it doesn't matter which of them go.
+pub fn trim(stations: Int, wanted: InkSet, kept: InkSet) -> InkSet {
   proved require is_within(kept, wanted), kept.count_ones() <= stations <= wanted.count_ones()
   claim is_within(kept, result) and is_within(result, wanted) and result.count_ones() == stations
   claim if wanted.count_ones() == stations { result == wanted }
