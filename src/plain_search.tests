@@ -1,6 +1,7 @@
-// The search, written plainly. It makes the same random choices as search.improve, and scores each
-// order from scratch with the plan that's proved best. Tuning mustn't make the two differ.
+// The search, written plainly. It has the same starts and random choices as search.improve, and
+// scores each order from scratch with the plan that's proved best. Tuning mustn't make them differ.
 import random
+import ./greedy
 import ./loading
 import ./search { Found }
 import ./shop { Shop }
@@ -10,8 +11,10 @@ const odds_by_stage = [
 ]
 
 pub fn improve(shop: Shop, order: [Size], budget: Int, seed: Int) -> Found {
+  built = greedy.reorder(shop, order, max(budget / max(order.size, 1), 1))
   results = List.filled_by(4, index => {
-    anneal(shop, order, budget / 4 + Int(index < budget % 4), random.stream(seed, index))
+    start = if index == 0 { order } else { built[..] }
+    anneal(shop, start, budget / 4 + Int(index < budget % 4), random.stream(seed, index))
   })
 
   best = results.min_by(found => found.changes) else panic("there are four searches")

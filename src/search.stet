@@ -3,6 +3,7 @@
 import parallel
 import random
 import ./fewest_changes { are_all_soonest }
+import ./greedy
 import ./inks { InkSet, max_inks }
 import ./moves { Group, Move }
 import ./press_rules
@@ -61,19 +62,14 @@ pub fn improve(shop: Shop, order: [Size], budget: Budget, seed: Int, vectors: Ve
     )
   }
 
-  problem = Problem {
-    stations: min(shop.free_stations(), max_inks),  // Any more would stay empty.
-    start: shop.start(),
-    needs: schedule.needs_in(shop, order),
-    groups: moves.open_groups(order.map(job => shop.jobs[job].rank())),
-    order,
-    shop: proof_only(shop),
-  }
-
+  // The first search starts from `order`, and wins any tie. The others start from a greedy order,
+  // which looks at no more jobs than the budget has orders.
+  given = Problem.of(shop, order)
+  built = Problem.of(shop, greedy.reorder(shop, order, max(budget / max(order.size, 1), 1)))
   results = parallel.filled_by(searches, index => {
     share = budget / searches + Int(index < budget % searches)
     var rng = random.stream(seed, index)
-    search(problem, share, vectors, edit rng)
+    search(if index == 0 { given } else { built }, share, vectors, edit rng)
   })
 
   best = results.min_by(found => found.changes) else panic("there are several searches")
@@ -110,6 +106,19 @@ type Problem {
 }
   claim is_valid_order(@shop.jobs, @order) and @needs == needs_of(@shop, @order)
   claim every group in @groups { has_one_rank(@shop.jobs, @order, group) }
+
+fn Problem.of(shop: Shop, order: [Size]) -> Problem {
+  proved require is_valid_order(shop.jobs, order)
+
+  Problem {
+    stations: min(shop.free_stations(), max_inks),  // Any more would stay empty.
+    start: shop.start(),
+    needs: schedule.needs_in(shop, order),
+    groups: moves.open_groups(order.map(job => shop.jobs[job].rank())),
+    order,
+    shop: proof_only(shop),
+  }
+}
 
 // The order is valid, and keeping the inks that are needed soonest takes that many changes.
 spec fn Problem.is_answer(self, order: [Size], count: Int) -> Bool {

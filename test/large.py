@@ -272,5 +272,5 @@ for seed in range(6):
 check_standing_orders()
 check_quarter(6, "fe38da17496396a2", "9e17924e6a6e01c9")
 check_quarter(8, "4947ea8b0b5532a7", "dc7656e9f3938033")
-check_quarter(12, "7be8ad5f511e353c", "65e1b5330b10febd")
+check_quarter(12, "36a0934e9ec93382", "f18809570b5854f5")
 check_quarter(16, "679044dd6090cf51", "3c65ac8467ede93c")
