@@ -18,7 +18,7 @@ part proofs/search
 
 // A move that adds one change is taken once in this many times, in each stage of the search.
 const odds_by_stage = [
-  8, 12, 16, 24, 32, 48, 64, 96, 128, 192, 256, 512, 1024, 4096, 16_384, 65_536,
+  8, 16, 32, 64, 128, 256, 512, 1024, 2048, 4096, 8192, 16_384, 32_768, 65_536, 65_536, 65_536,
 ]
 
 // In each round of the search, the groups take turns, and share its moves by their sizes. Taking

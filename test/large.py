@@ -270,7 +270,7 @@ check_listed_palettes()
 for seed in range(6):
     check_quiet_days(seed)
 check_standing_orders()
-check_quarter(6, "fe38da17496396a2", "9e17924e6a6e01c9")
-check_quarter(8, "4947ea8b0b5532a7", "dc7656e9f3938033")
-check_quarter(12, "36a0934e9ec93382", "f18809570b5854f5")
-check_quarter(16, "679044dd6090cf51", "3c65ac8467ede93c")
+check_quarter(6, "594f6de12d5d6b5d", "a7cbb8396c389d98")
+check_quarter(8, "d239a4324fd8cc01", "da4f3a9fff1ae655")
+check_quarter(12, "21b8910b1c8b2a7d", "2d44910cc92bb183")
+check_quarter(16, "b5042341fac00816", "611be77d2e91695c")
