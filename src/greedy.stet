@@ -15,6 +15,10 @@ pub fn reorder(shop: Shop, listed: [Size], reach: Int) -> List<Size> {
   var order = listed.list(), needs = schedule.needs_in(shop, listed), loaded = shop.start()
   var end = 0, next_inks: InkSet = 0
   for at in 0..order.size {
+    invariant is_permutation(order, listed) and needs.size == order.size and at <= end <= order.size
+    invariant every i, job in order { job < shop.jobs.size and shop.jobs[job].rank() == ranks[i] }
+    invariant every i in at..end { ranks[i] == ranks[end - 1] }
+
     if at == end {
       end = end_of_rank(ranks, at)
       next_inks = 0
@@ -29,11 +33,16 @@ pub fn reorder(shop: Shop, listed: [Size], reach: Int) -> List<Size> {
     loaded = keep_latest(shop.free_stations(), loaded | needs[at], needs[..=at])
   }
 
+  proof permutation_distinct(order, listed, job => job)
   order
 }
 
 // Where the jobs with the rank at `from` end.
 fn end_of_rank(ranks: [Rank], from: Size) -> Size {
+  require from <= ranks.size
+  claim from <= result <= ranks.size and (from < result or from == ranks.size)
+  claim every at in from..result { ranks[at] == ranks[from] }
+
   var end = from
   while end < ranks.size and ranks[end] == ranks[from] { end += 1 }
   end

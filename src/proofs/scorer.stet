@@ -15,7 +15,8 @@ spec fn Scorer.has_shape(self) -> Bool {
     and @after.size == pairs + 1
     and @before[0][..] == level(@run.start, n)
     and @after[pairs][..] == level(0, n)
-    and @kept[pairs] == Kept {}
+    and @kept[pairs].forward == 0
+    and @focus.first <= @focus.end <= pairs
 }
 
 spec fn has_jobs(run: Run, needs: [InkSet], method: Int) -> Bool {
@@ -64,16 +65,23 @@ spec fn Scorer.is_backward_at(self, pair: Int) -> Bool {
     )
 }
 
+// The forward stack is only kept up to the end of the focus, and the backward one back to its
+// start.
+spec fn Scorer.has_stacks_at(self, pair: Int) -> Bool {
+  (pair >= @focus.end or @is_forward_at(pair)) and (pair < @focus.first or @is_backward_at(pair))
+}
+
 spec fn Scorer.has_stacks_outside(self, first: Int, end: Int) -> Bool {
-  every pair in 0..@kept.size - 1 {
-    first <= pair < end or (@is_forward_at(pair) and @is_backward_at(pair))
-  }
+  every pair in 0..@kept.size - 1 { first <= pair < end or @has_stacks_at(pair) }
 }
 
 spec fn Scorer.meets_outside(self, first: Int, end: Int) -> Bool {
-  @before.size == @kept.size and @after.size == @kept.size and every pair in 0..@kept.size - 1 {
-    first <= pair < end or @kept[pair].across == masks.across(@before[pair], @after[pair])
-  }
+  @before.size == @kept.size
+    and @after.size == @kept.size
+    and @focus.end < @kept.size
+    and every pair in @focus.first..@focus.end {
+      first <= pair < end or @kept[pair].across == masks.across(@before[pair], @after[pair])
+    }
 }
 
 spec fn Scorer.is_right_outside(self, first: Int, end: Int) -> Bool {
@@ -88,10 +96,10 @@ spec fn Scorer.has_run_forward(
   has_changed: Bool,
   end: Int,
 ) -> Bool {
-  0 <= high < @before.size
+  0 <= high <= @focus.end < @before.size
     and is_stack(forward.in_order())
     and forward.in_order() == @before[high][..]
-    and every pair in 0..@kept.size - 1 {
+    and every pair in 0..@focus.end {
       high <= pair < max(end, high + Int(has_changed)) or @is_forward_at(pair)
     }
 }
@@ -103,16 +111,16 @@ spec fn Scorer.has_run_backward(
   has_changed: Bool,
   first: Int,
 ) -> Bool {
-  0 <= low < @after.size
+  @focus.first <= low < @after.size
     and is_stack(backward.in_order())
     and backward.in_order() == @after[low][..]
-    and every pair in 0..@kept.size - 1 {
+    and every pair in @focus.first..@kept.size - 1 {
       min(first, low - Int(has_changed)) <= pair < low or @is_backward_at(pair)
     }
 }
 
 proof fn stored_forward<n, method>(scorer: Scorer<n, method>, pair: Int) {
-  require scorer.has_shape(), scorer.has_stacks_outside(0, 0), 0 <= pair < scorer.kept.size
+  require scorer.has_shape(), scorer.has_stacks_outside(0, 0), 0 <= pair <= scorer.focus.end
 
   spec run = scorer.run
   claim scorer.before[pair][..] == run.forward(2 * pair)
@@ -124,7 +132,8 @@ proof fn stored_forward<n, method>(scorer: Scorer<n, method>, pair: Int) {
 }
 
 proof fn stored_backward<n, method>(scorer: Scorer<n, method>, pair: Int) {
-  require scorer.has_shape(), scorer.has_stacks_outside(0, 0), 0 <= pair < scorer.kept.size
+  require scorer.has_shape(), scorer.has_stacks_outside(0, 0)
+  require scorer.focus.first <= pair < scorer.kept.size
   decreases scorer.kept.size - pair
 
   spec run = scorer.run
@@ -148,7 +157,8 @@ proof fn stored_backward<n, method>(scorer: Scorer<n, method>, pair: Int) {
 }
 
 proof fn total_is_the_same<n, method>(scorer: Scorer<n, method>, pair: Int) {
-  require scorer.has_shape(), scorer.has_stacks_outside(0, 0), 0 <= pair < scorer.kept.size - 1
+  require scorer.has_shape(), scorer.has_stacks_outside(0, 0)
+  require scorer.focus.first <= pair < scorer.focus.end
   claim masks.across(scorer.before[pair], scorer.after[pair]) + scorer.kept[pair].backward
     == masks.across(scorer.before[pair + 1], scorer.after[pair + 1]) + scorer.kept[pair].forward
 
@@ -161,7 +171,7 @@ proof fn total_is_the_same<n, method>(scorer: Scorer<n, method>, pair: Int) {
 }
 
 proof fn forward_counts_add_up<n, method>(scorer: Scorer<n, method>) {
-  require scorer.is_right_outside(0, 0)
+  require scorer.is_right_outside(0, 0), scorer.focus.end == scorer.kept.size - 1
   claim scorer.run.score() == scorer.run.most_changes() - scorer.kept.sum(kept => Int(kept.forward))
 
   pairs = scorer.kept.size - 1
@@ -181,7 +191,7 @@ proof fn ends_are_unmoved<n, method>(scorer: Scorer<n, method>, move: Move, firs
   spec moved = after_move(run, move)
 
   require scorer.is_right_outside(0, 0),
-    move.end <= run.needs.size,
+    scorer.can_move(move.from, move.end),
     first == move.from / 2,
     end == (move.end + 1) / 2
 
@@ -219,14 +229,15 @@ proof fn only_the_move_is_stale<n, method>(
   end: Int,
 ) {
   require was.is_right_outside(0, 0),
-    move.end <= was.run.needs.size,
+    was.can_move(move.from, move.end),
     first == move.from / 2,
     end == (move.end + 1) / 2
   require now.needs == move.applied(was.needs), now.run == after_move(was.run, move)
   require now.stations == was.stations,
     now.before == was.before,
     now.after == was.after,
-    now.kept == was.kept
+    now.kept == was.kept,
+    now.focus == was.focus
   claim now.is_right_outside(first, end)
     and is_stack(now.before[first])
     and is_stack(now.after[end])
@@ -234,7 +245,9 @@ proof fn only_the_move_is_stale<n, method>(
   ends_are_unmoved(was, move, first, end)
   prove every at in 0..now.needs.size { now.run.need(at) == was.run.need(move.origin(at)) }
   prove every pair in 0..now.kept.size - 1 {
-    first <= pair < end or (now.is_forward_at(pair) and now.is_backward_at(pair))
+    first <= pair < end
+      or (now.is_forward_at(pair) == was.is_forward_at(pair)
+        and now.is_backward_at(pair) == was.is_backward_at(pair))
   } by {
     prove now.run.need(2 * pair) == was.run.need(2 * pair)
       and now.run.need(2 * pair + 1) == was.run.need(2 * pair + 1)
