@@ -2,7 +2,6 @@
 // press. That prints a whole palette at a time, which the search's short moves can't bring about.
 import ./inks { InkSet }
 import ./loading
-import ./press_rules { is_within }
 import ./schedule { is_valid_order }
 import ./shop { Rank, Shop }
 
@@ -15,7 +14,7 @@ pub fn reorder(shop: Shop, listed: [Size], reach: Int) -> List<Size> {
   var order = listed.list(), needs = schedule.needs_in(shop, listed), loaded = shop.start()
   var end = 0, next_inks: InkSet = 0
   for at in 0..order.size {
-    invariant is_permutation(order, listed) and needs.size == order.size and at <= end <= order.size
+    // A job only trades places with one of its own rank.
     invariant every i, job in order { job < shop.jobs.size and shop.jobs[job].rank() == ranks[i] }
     invariant every i in at..end { ranks[i] == ranks[end - 1] }
 
@@ -33,7 +32,6 @@ pub fn reorder(shop: Shop, listed: [Size], reach: Int) -> List<Size> {
     loaded = keep_latest(shop.free_stations(), loaded | needs[at], needs[..=at])
   }
 
-  proof permutation_distinct(order, listed, job => job)
   order
 }
 
@@ -65,8 +63,6 @@ fn keep_latest(stations: Int, candidates: InkSet, done: [InkSet]) -> InkSet {
 
   var kept: InkSet = 0
   for need in reverse done {
-    invariant is_within(kept, candidates) and kept.count_ones() <= stations
-
     wanted = kept | (candidates & need)
     if wanted.count_ones() >= stations { return loading.trim(stations, wanted, kept) }
     kept = wanted

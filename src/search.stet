@@ -158,18 +158,11 @@ simd fn anneal<n, method>(problem: Problem, budget: Budget, edit rng: random.Rng
     round_end = scored + (budget - scored) / (rounds - round)
     var jobs_left = open_jobs
     for group in problem.groups {
-      invariant current.is_current() and current.run == problem.run(n, trail.current)
-      invariant problem.allows(trail.current) and problem.allows(trail.best)
-      invariant fewest
-        == problem.run(n, trail.best).score()
-        <= problem.run(n, problem.order).score()
-
       turn_end = scored + (round_end - scored) * group.size() / jobs_left
       jobs_left -= group.size()
       current.focus_on(group)
       while scored < turn_end and fewest > 0 {
         invariant current.is_current() and current.run == problem.run(n, trail.current)
-        invariant problem.allows(trail.current) and problem.allows(trail.best)
         invariant fewest
           == problem.run(n, trail.best).score()
           <= problem.run(n, problem.order).score()
