@@ -165,6 +165,57 @@ test "repeats stay apart if it saves nothing to move them" with scenarios {
   })
 }
 
+test "a standing order is on the sheet for each of its days" with scenarios {
+  file = """
+    stations: 2
+    loaded: red, white
+    2027-01-11 | Caps | navy, white
+    2027-01-11 | Tees | red, white
+    2027-01-12 | Bags | black
+    2027-01-13 | Bags | black
+    2027-01-13 | Bags | black | rush
+    2027-01-14 | Bags | black
+    2027-01-15 | Hats | navy
+    """
+  expected = """
+    Run sheet: 7 jobs on 2 stations
+    Start with red (1), white (2)
+
+    Due Monday 2027-01-11
+      1. Tees
+         Print with red (1), white (2)
+      2. Caps
+         Station 1: wash out red, load navy
+         Print with navy (1), white (2)
+
+    Due Tuesday 2027-01-12
+      3. Bags
+         Station 2: wash out white, load black
+         Print with black (2)
+
+    Due Wednesday 2027-01-13
+      4. RUSH: Bags
+         Print with black (2)
+      5. Bags
+         Print with black (2)
+
+    Due Thursday 2027-01-14
+      6. Bags
+         Print with black (2)
+
+    Due Friday 2027-01-15
+      7. Hats
+         Print with navy (1)
+
+    2 ink changes
+    The order as listed takes 4. The search scored 1,000 orders.
+
+    """
+  with_tool(() => {
+    expect run_command("--orders 1000", input: file) == CommandResult { stdout: expected }
+  })
+}
+
 test "jobs share the free stations, and leave the reserved ones alone" with scenarios {
   file = """
     stations: 5

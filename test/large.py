@@ -252,6 +252,15 @@ def check_drawn_palettes(seed):
     assert changes == fewest, f"with seed {seed}, {changes} changes, where {fewest} would do"
 
 
+# Eight ordinary shops take no more than `most` changes in all, which tuning mustn't raise.
+def check_total(count, days, most):
+    total = sum(
+        figures(run(f"stations: {stations}", make_jobs(count + shop, days, 64, 1, 6)))[0]
+        for shop, stations in enumerate([6, 8, 12, 16] * 2)
+    )
+    assert total <= most, total
+
+
 check(8, make_jobs(300, 10, 40, 1, 6), orders=900_000, share_left=0.65)
 check(63, make_jobs(200, 2, 64, 20, 50), orders=300_000, share_left=0.6)
 check(8, make_jobs(100_000, 1, 64, 1, 6), orders=900_000, share_left=0.9)
@@ -270,6 +279,8 @@ check_listed_palettes()
 for seed in range(6):
     check_quiet_days(seed)
 check_standing_orders()
+check_total(200, 5, most=1567)
+check_total(1200, 60, most=10_888)
 check_quarter(6, "594f6de12d5d6b5d", "a7cbb8396c389d98")
 check_quarter(8, "d239a4324fd8cc01", "da4f3a9fff1ae655")
 check_quarter(12, "21b8910b1c8b2a7d", "2d44910cc92bb183")
