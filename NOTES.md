@@ -34,6 +34,7 @@
 - There's no search if nothing needs washing after the set-up, or no day has two rush jobs or two
   ordinary ones with different inks, reserved ones included. Each of the four searches stops if only
   the set-up's washes are left.
+- The orders that the searches start from aren't counted among the orders scored.
 - With no jobs there's no set-up, but the reserved stations are still listed.
 - The set-up loads no free station. A job fills the lowest empty free station first.
 - A press may have no free station.

@@ -59,12 +59,12 @@ note after `closed`, is refused if it has a day and a `|` straight after anythin
          Print with white (1), black (2), red (4)
       2. Diner aprons
          Print with black (2), red (4)
-      3. Regatta caps
+      3. Bike club tees
          Station 2: wash out black, load navy
          Station 3: load gold
-         Print with navy (2), gold (3)
-      4. Bike club tees
          Print with white (1), navy (2), gold (3)
+      4. Regatta caps
+         Print with navy (2), gold (3)
 
     Due Tuesday 2027-01-12
       5. Choir shirts
@@ -93,17 +93,29 @@ or with `--orders 0`.
 | `--orders N` | Scores up to N orders, and 8,000,000 by default. With 0, the sheet has your own order. |
 | `--seed N` | Searches differently. The same file and options always give the same sheet. |
 
-On four cores, the default search takes about a third of a second for 300 jobs on 8 stations. A
-quarter's 1,200 jobs with `--orders 40000000` take 1 to 3 seconds on 6 to 16 stations, in 3 to 4 MB.
-Those times are with AVX-512. Without it, or if a job has more than 8 inks, the search takes two or
-three times as long, and on a press with dozens of stations it can take 20 times as long or more:
-3,000 small jobs on 63 stations take 20 seconds. The sheet is the same on every processor.
+On four cores, the default search takes about a quarter of a second for 300 jobs on 8 stations. A
+quarter's 1,200 jobs with `--orders 40000000` take 1 to 2 seconds on 6 to 16 stations, in about 4 MB.
+Days with nothing to reorder add almost no time. A day of 30 two-ink jobs on 16 stations takes under a
+second, with or without five years of a standing order before or after it.
 
-The search falls short if one day has more than about 150 *different* designs, or sets of inks. It
-only moves a design a short way at a time, so it may leave similar ones apart. On such a day, list
-the designs that share most of their inks together. With designs drawn from ten palettes of 8 inks,
-on 8 stations, 300 took about 85 changes when shuffled and 50 when listed by palette. 1,000 took
-about 330 and 55. More `--orders` only helps a little.
+Those times are with AVX-512. The sheet is the same on every processor. **These stay slower:**
+- Without AVX-512, or if a job has more than 8 inks, the search takes two or three times as long.
+- More than 16 free stations. That day of 30 jobs takes 2.5 seconds on 18, a quarter of small jobs
+  takes 3 on 32 and 6 on 48, and 3,000 small jobs on 63 take about 15.
+- One day with hundreds of designs that leave stations to spare, which takes 1.5 seconds on 16.
+- A huge file, at 2 to 3 seconds for a million jobs.
+
+The search starts both from your own order, and from one that always prints next the job that best
+suits the inks on the press. So you needn't list jobs by palette. In tests, a day of palettes that fit
+on the press and share no ink takes the fewest changes possible, however it's listed. **Its limits:**
+- That start sees a whole day only if the day's *designs*, or different sets of inks, times the file's
+  are at most `--orders`. By default that's 2,800 designs for a file of one day. Past that, raise
+  `--orders`, or list each palette's designs together, with the loaded palette first. Five palettes
+  with 5,000 designs took about 110 changes when shuffled, where 48 would do.
+- After the start, it only moves a design up to 47 places at a time, so it seldom reorders large
+  palettes. Their order can cost a few changes if they share inks, if parts of two are loaded, or if
+  a later day needs one again. If you know a better order, list the jobs that way, since the sheet
+  never takes more changes than your own order.
 
 | Exit code | What it means |
 |-|-|
@@ -226,6 +238,8 @@ file is only tested, and so is putting the sheet into words. The program isn't p
 **Only tested:**
 - That every job and reservation in the file is read, with the right stations, inks, days and rush
   marks, including which spellings are the same ink. And that each mistake is explained.
+- That a job joined onto a comment or a note is refused, and so is a reservation in a note. That
+  `only for INK` gives the same sheet as `only INK`.
 - That a repeat's line doesn't change how the rest of the file is read.
 - That an `inks:` line refuses the first name that it lacks, and otherwise doesn't change the sheet.
 - The sheet's wording, apart from `RUSH: `. That includes the inks' names, and the figures in the first
@@ -237,7 +251,7 @@ file is only tested, and so is putting the sheet into words. The program isn't p
 - That a job's repeats run straight after it in the order listed, unless your own order is kept.
 - That the whole sheet is written, and the exit code if it isn't.
 - That the search finds the same order with or without AVX-512, and the same as a plain search.
-- How good that order is. It may not be the best.
+- How good that order is, and how long the search takes. It may not be the best order.
 
 ## The code
 | In src/ | What it has |
@@ -245,7 +259,8 @@ file is only tested, and so is putting the sheet into words. The program isn't p
 | shop.stet, inks.stet | The file, and a set of inks as one word |
 | reservations.stet, set_up.stet | The reserved stations, and the steps that make the press match them |
 | planner.stet, designs.stet | The choice of schedule, with repeats left out of the search |
-| search.stet, moves.stet | Simulated annealing within each day's rush jobs, and its ordinary ones |
+| search.stet, moves.stet | Simulated annealing within each day's rush jobs and its ordinary ones, in turn |
+| greedy.stet | The order that three of the four searches start from |
 | scorer.stet | The score of a move, worked out from both of its ends |
 | stack.stet, ring.stet | The masks of inks that can be kept, and their version for 64-byte vectors |
 | schedule.stet, loading.stet | The check of the order, and which inks stay on the free stations |
