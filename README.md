@@ -19,7 +19,8 @@ sheet of what to wash and load before each job.
     2027-01-12 | Choir shirts   | navy, white, gold
 
 `stations` is how many inks the press holds. `loaded` is what's on it now, from station 1 on, with
-`-` for an empty station. Leave it out if the press is empty. Each job has a due day, a name and its
+`-` for an empty station. Leave it out if the press is empty. Lines can come in any order, and blank
+ones are skipped. Each job has a due day, a name and its
 inks. The press and the jobs can name up to 64 different inks. With no file, `inkplan` reads standard
 input.
 
@@ -174,7 +175,8 @@ station. A `closed` station is empty during every job, and any words after `clos
 lines can go anywhere in the file. `only for white`, as the sheet puts it, is the same as `only white`.
 
 Each reservation needs its own line, so a note is refused if it has `station`, a number and a colon.
-`closed to cool after station 1` is just a note.
+`closed to cool after station 1` is just a note. All that follows `only` or `only for` is one ink's
+name, so `station 1: only red; station 2: closed` doesn't close station 2. An `inks:` line catches that.
 
 The other stations are *free*, and each job's unreserved inks have to fit on them. **Free stations
 follow no print sequence:** an ink goes wherever there's room. If it has to print first or last,
