@@ -40,7 +40,7 @@ fn main() -> u8 {
   input = read_input(options.file) catch e { return report_error(2, "{e}") }
   shop = Shop.parse(input) catch e {
     place = if e.line is some(line) { "line {line}: " } else { "" }
-    return report_error(1, "{place}{e.problem.message()}")
+    return report_error(1, "{place}{e.mistake.message()}")
   }
 
   vectors: search.Vectors = if Chip.vector_width() is :bytes64 { :wide } else { :narrow }

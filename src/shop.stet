@@ -9,7 +9,8 @@
 //     2027-01-11 | Team caps | navy | rush
 import time
 import unicode
-import ./inks { Ink, InkSet, max_inks }
+import ./inks { Ink, InkSet }
+import ./mistakes { Mistake, ParseError }
 import ./reservations { Reservation, Reservations }
 
 pub type StationCount = Int where it >= 1
@@ -47,30 +48,6 @@ pub spec fn has_no_repeats(stations: [Ink?]) -> Bool {
   }
 }
 
-pub type Problem =
-  | not_utf8
-  | unknown_line
-  | joined_job
-  | no_station_count
-  | bad_station_count
-  | bad_station
-  | bad_reservation
-  | joined_reservation
-  | repeated_setting
-  | overloaded(stations: Int)
-  | bad_date(Text)
-  | no_job_name
-  | bad_mark
-  | no_ink_name
-  | repeated_ink(Text)
-  | unlisted_ink(Text)
-  | too_many_inks(Text)
-  | job_too_large(inks: Int, stations: Int)
-  | too_few_free_stations(needed: Int, free: Int)
-
-// The line is none if the problem is with the file as a whole.
-pub data ParseError { line: Int?, problem: Problem }
-
 const byte_order_mark = "\u{feff}"
 const empty_station = "-"
 
@@ -78,7 +55,7 @@ pub fn Shop.parse(file: [u8]) -> Shop {
   var draft = Draft {}, number = 0
   for line in with_line_feeds(file).split('\n') {
     number += 1
-    draft.read_line(number, line) catch problem { fail ParseError { line: number, problem } }
+    draft.read_line(number, line) catch mistake { fail ParseError { line: number, mistake } }
   }
 
   draft.finish()
@@ -173,31 +150,6 @@ pub fn Shop.set_up_washes(self) -> Int {
   count
 }
 
-pub fn Problem.message(self) -> Text {
-  match self {
-    :not_utf8 => "the text isn't UTF-8"
-    :unknown_line => "expected \"stations: COUNT\", \"loaded: INKS\" or \"DUE DAY | JOB | INKS\""
-    :joined_job => "a job has to start on a new line"
-    :no_station_count => "a line such as \"stations: 6\" has to say how many inks the press holds"
-    :bad_station_count => "the number of stations has to be a whole number, from 1 up"
-    :bad_station => "a station's number has to be a whole number, from 1 up"
-    :bad_reservation => "expected \"closed\", or \"only\" and one ink"
-    :joined_reservation => "each reservation needs its own line"
-    :repeated_setting => "an earlier line has already set this"
-    :overloaded(stations) => "the press has only {stations.with_noun("station")}"
-    :bad_date(text) => "\"{text}\" isn't a day such as 2027-01-31"
-    :no_job_name => "the job has no name"
-    :bad_mark => "only \"rush\" can follow a job's inks"
-    :no_ink_name => "an ink's name is missing"
-    :repeated_ink(name) => "\"{name}\" is listed twice"
-    :unlisted_ink(name) => "\"{name}\" isn't in the list of inks"
-    :too_many_inks(name) => "\"{name}\" is one too many: a file can name {max_inks} different inks"
-    :job_too_large(count, stations) => "the job needs {count} inks, and the press holds {stations}"
-    :too_few_free_stations(needed, free) =>
-      "the job needs {needed.with_noun("free station")}, and the press has {free}"
-  }
-}
-
 // What has been read so far. Lines can come in any order, so some are only checked at the end.
 type Draft {
   stations: StationCount? = none,
@@ -217,10 +169,10 @@ type Draft {
   claim has_no_repeats(@loaded)
 
 fn Draft.read_line(edit self, number: Int, bytes: [u8]) {
-  line = unicode.trim(without_marks(bytes.utf8() else fail Problem.not_utf8))
+  line = unicode.trim(without_marks(bytes.utf8() else fail Mistake.not_utf8))
   if line.is_empty() { return }
   if line.starts_with("#") {
-    if has_joined_job(line) { fail Problem.joined_job }
+    if has_joined_job(line) { fail Mistake.joined_job }
     return
   }
 
@@ -238,23 +190,23 @@ fn Draft.read_line(edit self, number: Int, bytes: [u8]) {
     return
   }
 
-  value = after_colon else fail Problem.unknown_line
+  value = after_colon else fail Mistake.unknown_line
   match unicode.name_key(setting)[..] {
     "stations" => {
-      if @stations is not none { fail Problem.repeated_setting }
-      count = unicode.trim(value).to_int() else fail Problem.bad_station_count
-      @stations = StationCount.of(count) else fail Problem.bad_station_count
+      if @stations is not none { fail Mistake.repeated_setting }
+      count = unicode.trim(value).to_int() else fail Mistake.bad_station_count
+      @stations = StationCount.of(count) else fail Mistake.bad_station_count
     }
     "loaded" => {
-      if @loaded_line is not none { fail Problem.repeated_setting }
+      if @loaded_line is not none { fail Mistake.repeated_setting }
       @loaded_line = number
       if not visible_words(value).is_empty() { @loaded = @read_inks(number, value) }
     }
     "inks" => {
-      if @listed_keys is not none { fail Problem.repeated_setting }
+      if @listed_keys is not none { fail Mistake.repeated_setting }
       @listed_keys = read_ink_keys(value)
     }
-    else => fail Problem.unknown_line
+    else => fail Mistake.unknown_line
   }
 }
 
@@ -290,13 +242,13 @@ fn cut_keyword(text: Str) -> (Text, Str) {
 fn Draft.read_station(edit self, number: Int, digits: Str, wish: Str) {
   reservation = @read_reservation(number, wish)
   station = digits.to_int() else {
-    if not digits.bytes.all(byte => byte.is_digit()) { fail Problem.bad_station }
+    if not digits.bytes.all(byte => byte.is_digit()) { fail Mistake.bad_station }
     @huge_station_line = number
     return
   }
 
-  if station < 1 { fail Problem.bad_station }
-  if @reserved.has(station) { fail Problem.repeated_setting }
+  if station < 1 { fail Mistake.bad_station }
+  if @reserved.has(station) { fail Mistake.repeated_setting }
   @reserved.add(station, reservation)
   @reserved_lines[station] = number
 }
@@ -306,19 +258,19 @@ fn Draft.read_reservation(edit self, number: Int, wish: Str) -> Reservation {
 
   (keyword, rest) = cut_keyword(wish)
   if keyword == "closed" {
-    if has_joined_job(rest) { fail Problem.joined_job }
-    if has_reservation(rest) { fail Problem.joined_reservation }
+    if has_joined_job(rest) { fail Mistake.joined_job }
+    if has_reservation(rest) { fail Mistake.joined_reservation }
     return :closed(if visible_words(rest).is_empty() { none } else { rest })
   }
 
-  if keyword != "only" or rest.has(',') or rest.has('|') { fail Problem.bad_reservation }
+  if keyword != "only" or rest.has(',') or rest.has('|') { fail Mistake.bad_reservation }
 
   (first_word, after_it) = cut_keyword(rest)
   name = if first_word == "for" { after_it } else { rest }  // The sheet says "only for red".
   key = ink_key(name)
-  if key == empty_station { fail Problem.no_ink_name }
+  if key == empty_station { fail Mistake.no_ink_name }
   ink = @ink_named(number, name, key)
-  if @reserved.station_of[ink] is not none { fail Problem.repeated_ink(name) }
+  if @reserved.station_of[ink] is not none { fail Mistake.repeated_ink(name) }
   :only(ink)
 }
 
@@ -333,19 +285,19 @@ fn has_reservation(note: Str) -> Bool {
 
 fn Draft.read_job(edit self, number: Int, line: Str) -> Job {
   fields = line.split('|').map(field => unicode.trim(field))
-  [day, name, ink_list, ..] = fields else fail Problem.unknown_line
+  [day, name, ink_list, ..] = fields else fail Mistake.unknown_line
   is_rush = match fields[3..] {
     [] => false
     [mark] if unicode.name_key(mark) == "rush" => true
-    [_] => fail Problem.bad_mark
-    else => fail Problem.unknown_line
+    [_] => fail Mistake.bad_mark
+    else => fail Mistake.unknown_line
   }
 
-  due = time.Date.parse(day) else fail Problem.bad_date(day)
-  if visible_words(name).is_empty() { fail Problem.no_job_name }
+  due = time.Date.parse(day) else fail Mistake.bad_date(day)
+  if visible_words(name).is_empty() { fail Mistake.no_job_name }
 
   var set: InkSet = 0
-  for ink in @read_inks(number, ink_list) { set |= inks.only(ink else fail Problem.no_ink_name) }
+  for ink in @read_inks(number, ink_list) { set |= inks.only(ink else fail Mistake.no_ink_name) }
   Job { name, due, inks: set, is_rush }
 }
 
@@ -367,7 +319,7 @@ fn Draft.read_inks(edit self, number: Int, list: Str) -> List<Ink?> {
     }
 
     ink = @ink_named(number, name, key)
-    if seen & inks.only(ink) != 0 { fail Problem.repeated_ink(name) }
+    if seen & inks.only(ink) != 0 { fail Mistake.repeated_ink(name) }
     seen |= inks.only(ink)
     found.push(ink)
   }
@@ -381,8 +333,8 @@ fn read_ink_keys(list: Str) -> Set<Text> {
   for item in list.split(',') {
     name = unicode.trim(item)
     key = ink_key(name)
-    if key.is_empty() or key == empty_station { fail Problem.no_ink_name }
-    if not keys.add(key) { fail Problem.repeated_ink(name) }
+    if key.is_empty() or key == empty_station { fail Mistake.no_ink_name }
+    if not keys.add(key) { fail Mistake.repeated_ink(name) }
   }
 
   keys
@@ -390,10 +342,10 @@ fn read_ink_keys(list: Str) -> Set<Text> {
 
 // A name that hasn't come up before gets the next free bit.
 fn Draft.ink_named(edit self, number: Int, name: Str, key: Str) -> Ink {
-  if key.is_empty() { fail Problem.no_ink_name }
+  if key.is_empty() { fail Mistake.no_ink_name }
   if @ink_by_key.get(key) is some(known) { return known }
 
-  ink = Ink.of(@ink_names.size) else fail Problem.too_many_inks(name)
+  ink = Ink.of(@ink_names.size) else fail Mistake.too_many_inks(name)
   @ink_names.push(name)
   @ink_lines.push(number)
   @ink_by_key[key] = ink
@@ -415,22 +367,22 @@ fn visible_words(text: Str) -> Text {
 }
 
 fn Draft.finish(take self) -> Shop {
-  stations = @stations else fail ParseError { line: none, problem: :no_station_count }
+  stations = @stations else fail ParseError { line: none, mistake: :no_station_count }
   if @loaded.size > stations {
-    fail ParseError { line: @loaded_line, problem: :overloaded(stations) }
+    fail ParseError { line: @loaded_line, mistake: :overloaded(stations) }
   }
 
-  if @huge_station_line is some(line) { fail ParseError { line, problem: :overloaded(stations) } }
+  if @huge_station_line is some(line) { fail ParseError { line, mistake: :overloaded(stations) } }
   for station, _ in @reserved.by_station {
     if station > stations {
-      fail ParseError { line: @reserved_lines.get(station), problem: :overloaded(stations) }
+      fail ParseError { line: @reserved_lines.get(station), mistake: :overloaded(stations) }
     }
   }
 
   // Inks are numbered as they come up, so this finds the first slip in the file.
   for ink, name in @ink_names {
     if @listed_keys is some(keys) and not keys.has(ink_key(name)) {
-      fail ParseError { line: @ink_lines[ink], problem: :unlisted_ink(name) }
+      fail ParseError { line: @ink_lines[ink], mistake: :unlisted_ink(name) }
     }
   }
 
@@ -438,13 +390,13 @@ fn Draft.finish(take self) -> Shop {
   for i, job in @jobs {
     count = (job.inks & ~@reserved.inks).count_ones()
     if count > free {
-      problem: Problem = if free == stations {
+      mistake: Mistake = if free == stations {
         :job_too_large(count, stations)
       } else {
         :too_few_free_stations(count, free)
       }
 
-      fail ParseError { line: @job_lines[i], problem }
+      fail ParseError { line: @job_lines[i], mistake }
     }
   }
 

@@ -1,7 +1,7 @@
 import random
 
-fn problem_in(file: [u8]) -> (Int?, Problem)? {
-  _ = Shop.parse(file) catch e { return (e.line, e.problem) }
+fn mistake_in(file: [u8]) -> (Int?, Mistake)? {
+  _ = Shop.parse(file) catch e { return (e.line, e.mistake) }
   none
 }
 
@@ -74,15 +74,15 @@ test "what reads as a dash, a blank or a repeat is taken for one" (seed: Int) {
   blank = respell(edit rng, "")
   expect Shop.parse("stations: 1\nloaded:{respell(edit rng, "-")}").loaded == [none]
   expect Shop.parse("stations: 1\nloaded:{blank}").loaded.is_empty()
-  expect problem_in("2027-01-11 | a | red,{blank}") == (1, :no_ink_name)
-  expect problem_in("2027-01-11 |{blank}| red") == (1, :no_job_name)
-  expect problem_in("loaded: sky blue,{respell(edit rng, "sky blue")}")
+  expect mistake_in("2027-01-11 | a | red,{blank}") == (1, :no_ink_name)
+  expect mistake_in("2027-01-11 |{blank}| red") == (1, :no_job_name)
+  expect mistake_in("loaded: sky blue,{respell(edit rng, "sky blue")}")
     is some((_, :repeated_ink(_)))
 }
 
 // The line and the message.
 fn refusal_of(file: [u8]) -> (Int?, Text)? {
-  problem_in(file).map(((line, problem)) => (line, problem.message()))
+  mistake_in(file).map(((line, mistake)) => (line, mistake.message()))
 }
 
 fn some_close_names(edit rng: random.Rng, count: Int) -> List<Text> {
@@ -159,8 +159,8 @@ test "each line is read and counted, however it ends" (lines: List<(LineKind, En
   }
 
   expect Shop.parse(file).jobs.map(job => job.name) == names
-  expect problem_in("{file}tees") == (lines.size + 2, :unknown_line)
-  expect problem_in(concat([file, [0xff]])) == (lines.size + 2, :not_utf8)
+  expect mistake_in("{file}tees") == (lines.size + 2, :unknown_line)
+  expect mistake_in(concat([file, [0xff]])) == (lines.size + 2, :not_utf8)
 }
 
 const lines_of_each_kind: List<Text> = [
@@ -186,7 +186,7 @@ test "byte-order marks change nothing, whichever lines they start" (seed: Int, e
 
   joined.add("\u{feff}".repeat(rng.below(3)))
   expect Shop.parse(joined) == Shop.parse(lines.join("\n"))
-  expect problem_in("{joined}Monday | Bags | red") == (lines.size + 1, :bad_date("Monday"))
+  expect mistake_in("{joined}Monday | Bags | red") == (lines.size + 1, :bad_date("Monday"))
 }
 
 // What a comment or a note may be made of.
@@ -234,7 +234,7 @@ test "a job that's joined straight onto any line is refused, and never lost" (se
     day = "{rng.below(10_000).zero_pad(4)}-{rng.between(1, 12).zero_pad(2)}-28"
     job = "{day}{some_spaces(edit rng)}|{some_spaces(edit rng)}Tees | red"
     count = if start.starts_with("stations") { "" } else { "stations: 9" }
-    expect problem_in("{count}\n{line}{job}") is some((some(2), _))
+    expect mistake_in("{count}\n{line}{job}") is some((some(2), _))
   }
 }
 
@@ -247,36 +247,36 @@ test "a comment or a note is accepted if each day in it stands apart, or has no 
     }
   }
 
-  expect problem_in("stations: 2\nstation 2: closed{apart}") is none
+  expect mistake_in("stations: 2\nstation 2: closed{apart}") is none
 }
 
 test "a mistake in the settings is refused" {
-  expect problem_in("") == (none, :no_station_count)
-  expect problem_in("stations: {each("0", "-1", "six", "", "99999999999999999999")}")
+  expect mistake_in("") == (none, :no_station_count)
+  expect mistake_in("stations: {each("0", "-1", "six", "", "99999999999999999999")}")
     == (1, :bad_station_count)
-  expect problem_in("stations: 2\nstations: 2") == (2, :repeated_setting)
-  expect problem_in("loaded:\nloaded: red") == (2, :repeated_setting)
-  expect problem_in("loaded: red, -, blue\nstations: 2") == (1, :overloaded(2))
-  expect problem_in("loaded: red, Red") == (1, :repeated_ink("Red"))
-  expect problem_in("loaded: red,, blue") == (1, :no_ink_name)
+  expect mistake_in("stations: 2\nstations: 2") == (2, :repeated_setting)
+  expect mistake_in("loaded:\nloaded: red") == (2, :repeated_setting)
+  expect mistake_in("loaded: red, -, blue\nstations: 2") == (1, :overloaded(2))
+  expect mistake_in("loaded: red, Red") == (1, :repeated_ink("Red"))
+  expect mistake_in("loaded: red,, blue") == (1, :no_ink_name)
 }
 
 test "a mistake in the list of inks is refused" {
-  expect problem_in("inks: red\nstations: 1\nInks: red") == (3, :repeated_setting)
-  expect problem_in("inks:{each("", " \u{200b}", "red,", ",red", "red,,blue", "-", "red, -")}")
+  expect mistake_in("inks: red\nstations: 1\nInks: red") == (3, :repeated_setting)
+  expect mistake_in("inks:{each("", " \u{200b}", "red,", ",red", "red,,blue", "-", "red, -")}")
     == (1, :no_ink_name)
-  expect problem_in("inks: sky blue, red, Sky  Blue") == (1, :repeated_ink("Sky  Blue"))
+  expect mistake_in("inks: sky blue, red, Sky  Blue") == (1, :repeated_ink("Sky  Blue"))
 }
 
 test "a mistake in a job is refused" {
-  expect problem_in(each("tees", "heads: 6", "2027-01-11 | red")) == (1, :unknown_line)
-  expect problem_in("2027-01-11 | a | b | red") == (1, :bad_mark)
-  expect problem_in("2027-02-29 | a | red") == (1, :bad_date("2027-02-29"))
-  expect problem_in("2027-01-11 | | red") == (1, :no_job_name)
-  expect problem_in("2027-01-11 | a | {each("", "-", "red,")}") == (1, :no_ink_name)
-  expect problem_in("2027-01-11 | a | red, red") == (1, :repeated_ink("red"))
-  expect problem_in("\n2027-01-11 | a | red, blue\nstations: 1") == (2, :job_too_large(2, 1))
-  expect problem_in(['\n', 0xff]) == (2, :not_utf8)
+  expect mistake_in(each("tees", "heads: 6", "2027-01-11 | red")) == (1, :unknown_line)
+  expect mistake_in("2027-01-11 | a | b | red") == (1, :bad_mark)
+  expect mistake_in("2027-02-29 | a | red") == (1, :bad_date("2027-02-29"))
+  expect mistake_in("2027-01-11 | | red") == (1, :no_job_name)
+  expect mistake_in("2027-01-11 | a | {each("", "-", "red,")}") == (1, :no_ink_name)
+  expect mistake_in("2027-01-11 | a | red, red") == (1, :repeated_ink("red"))
+  expect mistake_in("\n2027-01-11 | a | red, blue\nstations: 1") == (2, :job_too_large(2, 1))
+  expect mistake_in(['\n', 0xff]) == (2, :not_utf8)
 }
 
 test "a fourth field marks a rush, in any case and with any spaces around it" {
@@ -299,31 +299,31 @@ test "a name or a note that says rush marks nothing" {
 
 test "nothing else can follow a job's inks" {
   for field in ["", " ", "-", "rushed", "ru sh", "rush rush", "rush, gold", "rush # today"] {
-    expect problem_in("2027-01-11 | a | red |{field}") == (1, :bad_mark)
+    expect mistake_in("2027-01-11 | a | red |{field}") == (1, :bad_mark)
   }
 
-  expect problem_in("Monday | | | red") == (1, :bad_mark)
-  expect problem_in("2027-01-11 | a | red | {each("rush |", "rush | rush", "| rush", "b | c | d")}")
+  expect mistake_in("Monday | | | red") == (1, :bad_mark)
+  expect mistake_in("2027-01-11 | a | red | {each("rush |", "rush | rush", "| rush", "b | c | d")}")
     == (1, :unknown_line)
 }
 
 test "a rush job's other mistakes are still refused" {
-  expect problem_in("Monday | a | red | rush") == (1, :bad_date("Monday"))
-  expect problem_in("2027-01-11 | | red | rush") == (1, :no_job_name)
-  expect problem_in("2027-01-11 | a | | rush") == (1, :no_ink_name)
+  expect mistake_in("Monday | a | red | rush") == (1, :bad_date("Monday"))
+  expect mistake_in("2027-01-11 | | red | rush") == (1, :no_job_name)
+  expect mistake_in("2027-01-11 | a | | rush") == (1, :no_ink_name)
 }
 
 test "a file can name 64 inks, and no more" {
   file = "stations: 70\n2027-01-11 | all | {List.filled_by(64, n => "ink {n}").join(", ")}"
   expect Shop.parse(file).jobs[0].inks == u64.max_value()
-  expect problem_in("{file}\nloaded: gold") == (3, :too_many_inks("gold"))
+  expect mistake_in("{file}\nloaded: gold") == (3, :too_many_inks("gold"))
 }
 
 test "only the listed inks that are used count toward the 64" {
   names = List.filled_by(100, n => "ink {n}")
   file = "inks: {names.join(",")}\nstations: 70\n2027-01-11 | all | {names[36..].join(",")}"
   expect Shop.parse(file).jobs[0].inks == u64.max_value()
-  expect problem_in("{file}\nloaded: ink 0") == (4, :too_many_inks("ink 0"))
+  expect mistake_in("{file}\nloaded: ink 0") == (4, :too_many_inks("ink 0"))
 }
 
 test "reads reserved stations from anywhere, with their keywords in any case" {
@@ -344,16 +344,16 @@ test "reads reserved stations from anywhere, with their keywords in any case" {
 }
 
 test "a mistake in a station's line is refused" {
-  expect problem_in("station {each("0", "-1", "1.5", "two", "1 2")}: closed") == (1, :bad_station)
+  expect mistake_in("station {each("0", "-1", "1.5", "two", "1 2")}: closed") == (1, :bad_station)
   for wish in ["", "open", "white", "closed.", "onlywhite", "only a, b", "only a,", "only a | b"] {
-    expect problem_in("station 1: {wish}") == (1, :bad_reservation)
+    expect mistake_in("station 1: {wish}") == (1, :bad_reservation)
   }
 
-  expect problem_in("station 1: only{each("", " -", " \u{200b}")}") == (1, :no_ink_name)
-  expect problem_in("station 1: closed\nstation 01: only red") == (2, :repeated_setting)
-  expect problem_in("station 2: only red\nstation 1: only Red") == (2, :repeated_ink("Red"))
+  expect mistake_in("station 1: only{each("", " -", " \u{200b}")}") == (1, :no_ink_name)
+  expect mistake_in("station 1: closed\nstation 01: only red") == (2, :repeated_setting)
+  expect mistake_in("station 2: only red\nstation 1: only Red") == (2, :repeated_ink("Red"))
   past_the_last = each("5", "99999999999999999999")
-  expect problem_in("station 4: closed\nstation {past_the_last}: closed\nstations: 4")
+  expect mistake_in("station 4: closed\nstation {past_the_last}: closed\nstations: 4")
     == (2, :overloaded(4))
 }
 
@@ -409,9 +409,9 @@ test "a note can name a station, or have a colon" {
 }
 
 test "a line that only looks like a station's keeps its own message" {
-  expect problem_in(each("station: 4", "station 1 closed", "stations 1: closed"))
+  expect mistake_in(each("station: 4", "station 1 closed", "stations 1: closed"))
     == (1, :unknown_line)
-  expect problem_in("station 1 | Tees: red | red") == (1, :bad_date("station 1"))
+  expect mistake_in("station 1 | Tees: red | red") == (1, :bad_date("station 1"))
 }
 
 test "a job's unreserved inks have to fit on the free stations" {
@@ -424,10 +424,10 @@ test "a job's unreserved inks have to fit on the free stations" {
 }
 
 test "a reserved ink has to be in the list, and counts toward the 64" {
-  expect problem_in("stations: 4\nstation 1: only whtie\n2027-01-11 | a | nvay\ninks: white, navy")
+  expect mistake_in("stations: 4\nstation 1: only whtie\n2027-01-11 | a | nvay\ninks: white, navy")
     == (2, :unlisted_ink("whtie"))
   lines = List.filled_by(65, n => "station {n + 1}: only ink {n}")
-  expect problem_in(lines.join("\n")) == (65, :too_many_inks("ink 64"))
+  expect mistake_in(lines.join("\n")) == (65, :too_many_inks("ink 64"))
 }
 
 test "a damaged file is refused, or has jobs that fit" (position: u16, new_byte: u8?) {
