@@ -1,8 +1,9 @@
 import ./model { SmallShop }
+import ./shop_file
 
 // The jobs' names in the greedy order.
 fn names(file: Str, reach: Int = 100) -> Text {
-  shop = Shop.parse(file)
+  shop = shop_file.parse(file)
   reorder(shop, schedule.listed_order(shop.jobs), reach).map(job => shop.jobs[job].name).join("")
 }
 
@@ -36,7 +37,7 @@ test "the inks that were used last are taken to stay" {
 }
 
 test "every job is there once, and keeps to its day and its mark" (small: SmallShop, reach: u8) {
-  shop = Shop.parse(small.file())
+  shop = shop_file.parse(small.file())
   listed = schedule.listed_order(shop.jobs)
   order = reorder(shop, listed, 1 + Int(reach))
   expect order.sorted() == listed.sorted()

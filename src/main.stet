@@ -7,7 +7,7 @@ import system
 import ./planner
 import ./search
 import ./sheet
-import ./shop { Shop }
+import ./shop_file
 
 // Orders screen printing jobs, and prints what to wash and load before each one.
 //
@@ -38,7 +38,7 @@ fn report_error(exit_code: u8, message: Str) -> u8 {
 fn main() -> u8 {
   options = cli.read<Options>("inkplan") catch e { return cli.report(e) }
   input = read_input(options.file) catch e { return report_error(2, "{e}") }
-  shop = Shop.parse(input) catch e {
+  shop = shop_file.parse(input) catch e {
     place = if e.line is some(line) { "line {line}: " } else { "" }
     return report_error(1, "{place}{e.mistake.message()}")
   }

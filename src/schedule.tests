@@ -1,3 +1,5 @@
+import ./shop_file
+
 const file = """
   stations: 2
   loaded: white
@@ -8,11 +10,11 @@ const file = """
   """
 
 test "the listed order goes by due day, and then as the file does" {
-  expect listed_order(Shop.parse(file).jobs) == [1, 3, 0, 2]
+  expect listed_order(shop_file.parse(file).jobs) == [1, 3, 0, 2]
 }
 
 test "the check refuses a late job, and one that's missing, repeated or unknown" {
-  jobs = Shop.parse(file).jobs
+  jobs = shop_file.parse(file).jobs
   expect check_order(jobs, [1, 3, 0, 2]) and check_order(jobs, [3, 1, 0, 2])
   expect not check_order(jobs, [1, 0, 3, 2])
   expect not check_order(jobs, [1, 3, 0])
@@ -21,16 +23,16 @@ test "the check refuses a late job, and one that's missing, repeated or unknown"
 }
 
 test "a schedule has a setup for each job" {
-  schedule = Schedule.of(Shop.parse(file), [1, 3, 0, 2])
+  schedule = Schedule.of(shop_file.parse(file), [1, 3, 0, 2])
   expect schedule.setups == [0b001, 0b011, 0b110, 0b101] and schedule.changes == 2
 }
 
 test "a shop may have no jobs" {
-  expect Schedule.of(Shop.parse("stations: 1"), []).changes == 0
+  expect Schedule.of(shop_file.parse("stations: 1"), []).changes == 0
 }
 
 test "a proposed order is only taken if it has fewer changes" {
-  shop = Shop.parse("stations: 1\n2027-01-11|a|red\n2027-01-11|b|blue\n2027-01-11|c|red")
+  shop = shop_file.parse("stations: 1\n2027-01-11|a|red\n2027-01-11|b|blue\n2027-01-11|c|red")
   apart = Schedule.of(shop, [0, 1, 2])
   together = Schedule.of(shop, [0, 2, 1])
   expect apart.changes == 2 and together.changes == 1
@@ -50,11 +52,11 @@ const with_rushes = """
   """
 
 test "the listed order moves each rush job to the top of its own day" {
-  expect listed_order(Shop.parse(with_rushes).jobs) == [2, 3, 5, 0, 4, 1]
+  expect listed_order(shop_file.parse(with_rushes).jobs) == [2, 3, 5, 0, 4, 1]
 }
 
 test "the check refuses a rush job that waits, and one that passes an earlier day" {
-  jobs = Shop.parse(with_rushes).jobs
+  jobs = shop_file.parse(with_rushes).jobs
   expect check_order(jobs, [2, 5, 3, 4, 0, 1])
   expect not check_order(jobs, [2, 3, 0, 5, 4, 1])
   expect not check_order(jobs, [3, 2, 5, 0, 4, 1])

@@ -1,5 +1,6 @@
 import ./model { SmallShop }
 import ./plain_search
+import ./shop_file
 
 fn improve_listed(shop: Shop, budget: Budget, seed: Int) -> Found {
   improve(shop, schedule.listed_order(shop.jobs), budget, seed, :wide)
@@ -7,7 +8,7 @@ fn improve_listed(shop: Shop, budget: Budget, seed: Int) -> Found {
 
 test "it finds the best of all orders for a few jobs" (drawn: SmallShop, seed: Int) {
   small = SmallShop { ..drawn, jobs: drawn.jobs.first_items(4) }
-  expect improve_listed(Shop.parse(small.file()), 1600, seed).changes
+  expect improve_listed(shop_file.parse(small.file()), 1600, seed).changes
     == small.fewest_in_any_order([])
 }
 
@@ -16,7 +17,7 @@ test "the order keeps to the days, has the changes that it was scored at, and is
   budget: u8,
   seed: Int,
 ) {
-  shop = Shop.parse(small.file())
+  shop = shop_file.parse(small.file())
   listed = Schedule.of(shop, schedule.listed_order(shop.jobs))
   found = improve_listed(shop, budget, seed)
   expect Schedule.of(shop, found.order).changes == found.changes
@@ -33,7 +34,7 @@ fn shuffled_chain(stations: Int, jobs: Int) -> Shop {
 
   var rng = random.new(7)
   rng.shuffle(edit lines)
-  Shop.parse("stations: {stations}\n{lines.join("\n")}")
+  shop_file.parse("stations: {stations}\n{lines.join("\n")}")
 }
 
 test "it puts a shuffled chain of jobs back together, on each size of press" {
@@ -46,14 +47,17 @@ test "it puts a shuffled chain of jobs back together, on each size of press" {
 test "it doesn't search when there's no choice, or nothing to wash" {
   one_a_day = "stations: 1\n2027-01-11 | a | red\n2027-01-12 | b | blue"
   all_fit = "stations: 1000\n2027-01-11 | a | red\n2027-01-11 | b | blue"
-  found = improve_listed(Shop.parse(each(one_a_day, all_fit)), Int.max_value(), 1)
+  found = improve_listed(shop_file.parse(each(one_a_day, all_fit)), Int.max_value(), 1)
   expect found.order == [0, 1] and found.orders_scored == 0
 }
 
 test "nor when only the set-up needs washing" {
   press = "stations: 3\nloaded: gold\nstation 1: closed"
-  found =
-    improve_listed(Shop.parse("{press}\n2027-01-11|a|red\n2027-01-11|b|blue"), Int.max_value(), 1)
+  found = improve_listed(
+    shop_file.parse("{press}\n2027-01-11|a|red\n2027-01-11|b|blue"),
+    Int.max_value(),
+    1,
+  )
   expect found == Found { order: [0, 1], changes: 1, orders_scored: 0 }
 }
 
@@ -72,7 +76,7 @@ fn expect_same_as_plain(shop: Shop, budget: Budget, seed: Int) {
 }
 
 test "it finds what the plain search does" (small: SmallShop, budget: u8, seed: Int) {
-  expect_same_as_plain(Shop.parse(small.file()), budget, seed)
+  expect_same_as_plain(shop_file.parse(small.file()), budget, seed)
 }
 
 // A few inks are in many jobs, and most are rare.
@@ -95,7 +99,7 @@ test "so it does for a busy shop, with small and large jobs on each size of pres
     file.add("2027-01-0{day} | job | {random_inks(edit rng, count)}\n")
   }
 
-  expect_same_as_plain(Shop.parse(file), 400, stations)
+  expect_same_as_plain(shop_file.parse(file), 400, stations)
 }
 
 test "and for two full days, on which a few jobs or most are a rush" {
@@ -107,5 +111,5 @@ test "and for two full days, on which a few jobs or most are a rush" {
     file.add("2027-01-0{day} | job | {random_inks(edit rng, 3)} {mark}\n")
   }
 
-  expect_same_as_plain(Shop.parse(file), 400, 1)
+  expect_same_as_plain(shop_file.parse(file), 400, 1)
 }

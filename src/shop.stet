@@ -1,17 +1,7 @@
-// The owner's file, which describes the press and lists the jobs.
-//
-//     stations: 4
-//     station 1: only white
-//     station 2: closed for the flash dryer
-//     inks: white, black, red, navy
-//     loaded: white, -, black
-//     2027-01-11 | Bike club tees | white, red
-//     2027-01-11 | Team caps | navy | rush
+// The press and the jobs, as the planner and the proofs see them.
 import time
-import unicode
 import ./inks { Ink, InkSet }
-import ./mistakes { Mistake, ParseError }
-import ./reservations { Reservation, Reservations }
+import ./reservations { Reservations }
 
 pub type StationCount = Int where it >= 1
 
@@ -48,41 +38,17 @@ pub spec fn has_no_repeats(stations: [Ink?]) -> Bool {
   }
 }
 
-const byte_order_mark = "\u{feff}"
-const empty_station = "-"
+// A shop with no jobs yet.
+pub fn Shop.new(
+  stations: StationCount,
+  take reserved: Reservations,
+  take loaded: List<Ink?>,
+  take ink_names: List<Text>,
+) -> Shop {
+  proved require loaded.size <= stations and has_no_repeats(loaded)
+  proved require every station, _ in reserved.by_station { station <= stations }
 
-pub fn Shop.parse(file: [u8]) -> Shop {
-  var draft = Draft {}, number = 0
-  for line in with_line_feeds(file).split('\n') {
-    number += 1
-    draft.read_line(number, line) catch mistake { fail ParseError { line: number, mistake } }
-  }
-
-  draft.finish()
-}
-
-// CR LF comes before CR, so that it counts as one ending.
-const other_line_endings: List<Text> = [
-  "\r\n",
-  "\r",
-  "\u{b}",
-  "\u{c}",
-  "\u{85}",
-  "\u{2028}",
-  "\u{2029}",
-]
-
-// Turns every line ending into LF. If one were missed, a comment would hide the jobs below it.
-fn with_line_feeds(take text: List<u8>) -> List<u8> {
-  for ending in other_line_endings { text = text.replace(ending, "\n") }
-  text
-}
-
-// Any line may start a file that was joined on, and each empty file before it leaves a mark too.
-fn without_marks(line: Str) -> Str {
-  var rest = line
-  while rest.strip_prefix(byte_order_mark) is some(after) { rest = after }
-  rest
+  Shop { stations, reserved, loaded, ink_names, jobs: [] }
 }
 
 // The two shops differ only in their jobs.
@@ -148,257 +114,4 @@ pub fn Shop.set_up_washes(self) -> Int {
   for at, first in @loaded { count += Int(@reserved.is_misplaced(at + 1, first)) }
 
   count
-}
-
-// What has been read so far. Lines can come in any order, so some are only checked at the end.
-type Draft {
-  stations: StationCount? = none,
-  reserved: Reservations = Reservations.new(),
-  reserved_lines: Map<Int, Int> = Map(),  // By station.
-  // Its number doesn't fit in an Int, so it's past any press's last.
-  huge_station_line: Int? = none,
-  loaded: List<Ink?> = [],
-  loaded_line: Int? = none,
-  jobs: List<Job> = [],
-  job_lines: List<Int> = [],
-  ink_names: List<Text> = [],
-  ink_lines: List<Int> = [],  // Where each ink first comes up.
-  ink_by_key: Map<Text, Ink> = Map(),
-  listed_keys: Set<Text>? = none,  // Kept apart from the inks above, since the list only checks.
-}
-  claim has_no_repeats(@loaded)
-
-fn Draft.read_line(edit self, number: Int, bytes: [u8]) {
-  line = unicode.trim(without_marks(bytes.utf8() else fail Mistake.not_utf8))
-  if line.is_empty() { return }
-  if line.starts_with("#") {
-    if has_joined_job(line) { fail Mistake.joined_job }
-    return
-  }
-
-  // This comes before jobs, since a note can have a bar in it.
-  (setting, after_colon) = line.cut(':')
-  if after_colon is some(wish) and station_in(setting) is some(station) {
-    @read_station(number, station, wish)
-    return
-  }
-
-  if line.has('|') {
-    job = @read_job(number, line)
-    @jobs.push(job)
-    @job_lines.push(number)
-    return
-  }
-
-  value = after_colon else fail Mistake.unknown_line
-  match unicode.name_key(setting)[..] {
-    "stations" => {
-      if @stations is not none { fail Mistake.repeated_setting }
-      count = unicode.trim(value).to_int() else fail Mistake.bad_station_count
-      @stations = StationCount.of(count) else fail Mistake.bad_station_count
-    }
-    "loaded" => {
-      if @loaded_line is not none { fail Mistake.repeated_setting }
-      @loaded_line = number
-      if not visible_words(value).is_empty() { @loaded = @read_inks(number, value) }
-    }
-    "inks" => {
-      if @listed_keys is not none { fail Mistake.repeated_setting }
-      @listed_keys = read_ink_keys(value)
-    }
-    else => fail Mistake.unknown_line
-  }
-}
-
-// Whether a day and a bar come straight after other words, as when a file with no last line break
-// has another joined on. After a space or a `#`, they're taken to be meant.
-fn has_joined_job(remark: Str) -> Bool {
-  for bar, byte in remark.bytes {
-    if byte != '|' { continue }
-    (before, _) = unicode.split_suffix_where(remark[..bar], char => char.is_space())
-    day = before.last_bytes("2027-01-31".size)
-    if time.Date.parse(day) is none { continue }
-
-    var words = before.trim_suffix(day)
-    if words.next_back() is some(last) and not last.is_space() and last != '#' { return true }
-  }
-
-  false
-}
-
-// Returns the "2" of "station 2".
-fn station_in(setting: Str) -> Str? {
-  if setting.has('|') { return none }
-  (keyword, station) = cut_keyword(setting)
-  if keyword == "station" and not station.is_empty() { station } else { none }
-}
-
-// Returns the first word in lower case, and the rest as it's written.
-fn cut_keyword(text: Str) -> (Text, Str) {
-  word = unicode.words(text).first() else return ("", "")
-  (unicode.name_key(word), unicode.trim(unicode.trim(text).trim_prefix(word)))
-}
-
-fn Draft.read_station(edit self, number: Int, digits: Str, wish: Str) {
-  reservation = @read_reservation(number, wish)
-  station = digits.to_int() else {
-    if not digits.bytes.all(byte => byte.is_digit()) { fail Mistake.bad_station }
-    @huge_station_line = number
-    return
-  }
-
-  if station < 1 { fail Mistake.bad_station }
-  if @reserved.has(station) { fail Mistake.repeated_setting }
-  @reserved.add(station, reservation)
-  @reserved_lines[station] = number
-}
-
-fn Draft.read_reservation(edit self, number: Int, wish: Str) -> Reservation {
-  claim if succeeds and result is :only(ink) { @reserved.station_of[ink] is none }
-
-  (keyword, rest) = cut_keyword(wish)
-  if keyword == "closed" {
-    if has_joined_job(rest) { fail Mistake.joined_job }
-    if has_reservation(rest) { fail Mistake.joined_reservation }
-    return :closed(if visible_words(rest).is_empty() { none } else { rest })
-  }
-
-  if keyword != "only" or rest.has(',') or rest.has('|') { fail Mistake.bad_reservation }
-
-  (first_word, after_it) = cut_keyword(rest)
-  name = if first_word == "for" { after_it } else { rest }  // The sheet says "only for red".
-  key = ink_key(name)
-  if key == empty_station { fail Mistake.no_ink_name }
-  ink = @ink_named(number, name, key)
-  if @reserved.station_of[ink] is not none { fail Mistake.repeated_ink(name) }
-  :only(ink)
-}
-
-// Whether the note has "station", a number and a colon, in any case and however they're spaced.
-fn has_reservation(note: Str) -> Bool {
-  unicode.name_key(visible_words(note)).split_text("station")[1..].any(after => {
-    (before_colon, some(_)) = after.cut(':') else return false
-    digits = before_colon.trim().trim_prefix("+")
-    not digits.is_empty() and digits.bytes.all(byte => byte.is_digit())
-  })
-}
-
-fn Draft.read_job(edit self, number: Int, line: Str) -> Job {
-  fields = line.split('|').map(field => unicode.trim(field))
-  [day, name, ink_list, ..] = fields else fail Mistake.unknown_line
-  is_rush = match fields[3..] {
-    [] => false
-    [mark] if unicode.name_key(mark) == "rush" => true
-    [_] => fail Mistake.bad_mark
-    else => fail Mistake.unknown_line
-  }
-
-  due = time.Date.parse(day) else fail Mistake.bad_date(day)
-  if visible_words(name).is_empty() { fail Mistake.no_job_name }
-
-  var set: InkSet = 0
-  for ink in @read_inks(number, ink_list) { set |= inks.only(ink else fail Mistake.no_ink_name) }
-  Job { name, due, inks: set, is_rush }
-}
-
-// Reads a list of different inks, in which none stands for an empty station.
-fn Draft.read_inks(edit self, number: Int, list: Str) -> List<Ink?> {
-  claim if succeeds { has_no_repeats(result) }
-
-  var found = List<Ink?>(), seen: InkSet = 0
-  for item in list.split(',') {
-    invariant every station in found {
-      if station is some(ink) { has_bit(seen, ink) }
-    }
-
-    name = unicode.trim(item)
-    key = ink_key(name)
-    if key == empty_station {
-      found.push(none)
-      continue
-    }
-
-    ink = @ink_named(number, name, key)
-    if seen & inks.only(ink) != 0 { fail Mistake.repeated_ink(name) }
-    seen |= inks.only(ink)
-    found.push(ink)
-  }
-
-  found
-}
-
-// Reads the list of the shop's inks, which can be of any length.
-fn read_ink_keys(list: Str) -> Set<Text> {
-  var keys = Set<Text>()
-  for item in list.split(',') {
-    name = unicode.trim(item)
-    key = ink_key(name)
-    if key.is_empty() or key == empty_station { fail Mistake.no_ink_name }
-    if not keys.add(key) { fail Mistake.repeated_ink(name) }
-  }
-
-  keys
-}
-
-// A name that hasn't come up before gets the next free bit.
-fn Draft.ink_named(edit self, number: Int, name: Str, key: Str) -> Ink {
-  if key.is_empty() { fail Mistake.no_ink_name }
-  if @ink_by_key.get(key) is some(known) { return known }
-
-  ink = Ink.of(@ink_names.size) else fail Mistake.too_many_inks(name)
-  @ink_names.push(name)
-  @ink_lines.push(number)
-  @ink_by_key[key] = ink
-  ink
-}
-
-// Two names are one ink if they have the same key.
-fn ink_key(name: Str) -> Text { unicode.name_key(visible_words(name)) }
-
-// What a person sees of the text: its words, one space apart, with no invisible characters.
-fn visible_words(text: Str) -> Text {
-  var visible = ""
-  for char in text.chars {
-    is_invisible = char.is_unsafe_to_print() or unicode.is_default_ignorable(char)
-    if char.is_space() or not is_invisible { visible.push_char(char) }
-  }
-
-  unicode.words(visible).join(" ")
-}
-
-fn Draft.finish(take self) -> Shop {
-  stations = @stations else fail ParseError { line: none, mistake: :no_station_count }
-  if @loaded.size > stations {
-    fail ParseError { line: @loaded_line, mistake: :overloaded(stations) }
-  }
-
-  if @huge_station_line is some(line) { fail ParseError { line, mistake: :overloaded(stations) } }
-  for station, _ in @reserved.by_station {
-    if station > stations {
-      fail ParseError { line: @reserved_lines.get(station), mistake: :overloaded(stations) }
-    }
-  }
-
-  // Inks are numbered as they come up, so this finds the first slip in the file.
-  for ink, name in @ink_names {
-    if @listed_keys is some(keys) and not keys.has(ink_key(name)) {
-      fail ParseError { line: @ink_lines[ink], mistake: :unlisted_ink(name) }
-    }
-  }
-
-  free = stations - @reserved.by_station.size
-  for i, job in @jobs {
-    count = (job.inks & ~@reserved.inks).count_ones()
-    if count > free {
-      mistake: Mistake = if free == stations {
-        :job_too_large(count, stations)
-      } else {
-        :too_few_free_stations(count, free)
-      }
-
-      fail ParseError { line: @job_lines[i], mistake }
-    }
-  }
-
-  Shop { stations, reserved: @reserved, loaded: @loaded, ink_names: @ink_names, jobs: @jobs }
 }

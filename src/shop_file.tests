@@ -1,12 +1,12 @@
 import random
 
 fn mistake_in(file: [u8]) -> (Int?, Mistake)? {
-  _ = Shop.parse(file) catch e { return (e.line, e.mistake) }
+  _ = parse(file) catch e { return (e.line, e.mistake) }
   none
 }
 
 test "reads the press and the jobs" {
-  shop = Shop.parse("""
+  shop = parse("""
     # This week
     stations: 4
     loaded: white, -, black
@@ -20,7 +20,7 @@ test "reads the press and the jobs" {
 }
 
 test "an ink is the same in any case, and keeps its first spelling" {
-  shop = Shop.parse("stations: 1\n2027-01-11 | a | Café\n2027-01-11 | b |\tCAFE\u{301} ")
+  shop = parse("stations: 1\n2027-01-11 | a | Café\n2027-01-11 | b |\tCAFE\u{301} ")
   expect shop.ink_names == ["Café"] and shop.jobs.map(job => job.inks) == [1, 1]
 }
 
@@ -62,7 +62,7 @@ test "two names are one ink just if they read the same" (seed: Int) {
   file.add("loaded:{close_names.map(name => respell(edit rng, name)).join(",")}\n")
   for name in close_names { file.add("2027-01-11 | job |{respell(edit rng, name)}\n") }
 
-  shop = Shop.parse(file)
+  shop = parse(file)
   expect shop.ink_names.size == close_names.size
   for ink, job in shop.jobs {
     expect shop.loaded[ink] == ink and job.inks == inks.only(ink)
@@ -72,8 +72,8 @@ test "two names are one ink just if they read the same" (seed: Int) {
 test "what reads as a dash, a blank or a repeat is taken for one" (seed: Int) {
   var rng = random.new(seed)
   blank = respell(edit rng, "")
-  expect Shop.parse("stations: 1\nloaded:{respell(edit rng, "-")}").loaded == [none]
-  expect Shop.parse("stations: 1\nloaded:{blank}").loaded.is_empty()
+  expect parse("stations: 1\nloaded:{respell(edit rng, "-")}").loaded == [none]
+  expect parse("stations: 1\nloaded:{blank}").loaded.is_empty()
   expect mistake_in("2027-01-11 | a | red,{blank}") == (1, :no_ink_name)
   expect mistake_in("2027-01-11 |{blank}| red") == (1, :no_job_name)
   expect mistake_in("loaded: sky blue,{respell(edit rng, "sky blue")}")
@@ -115,19 +115,19 @@ test "a list refuses the first name that it lacks, or else changes nothing" (see
   }
 
   lines.push("stations: 4")
-  without_list = Shop.parse(lines.join("\n"))
+  without_list = parse(lines.join("\n"))
   lines.insert(list_at, list)
   expect refusal_of(lines.join("\n")) == first_slip
-  if first_slip is none { expect Shop.parse(lines.join("\n")) == without_list }
+  if first_slip is none { expect parse(lines.join("\n")) == without_list }
 }
 
 test "reads a file from Windows, with the settings last" {
-  shop = Shop.parse("\u{feff}2027-01-11|a|red\r\nLoaded:\r\nStations: 1\r\n")
+  shop = parse("\u{feff}2027-01-11|a|red\r\nLoaded:\r\nStations: 1\r\n")
   expect shop.stations == 1 and shop.start() == 0 and shop.ink_names == ["red"]
 }
 
 test "a comment that ends with a lone CR doesn't hide the jobs below it" {
-  shop = Shop.parse("stations: 1\n# Monday\r2027-01-11 | Tees | red\r2027-01-11 | Caps | navy\r")
+  shop = parse("stations: 1\n# Monday\r2027-01-11 | Tees | red\r2027-01-11 | Caps | navy\r")
   expect shop.jobs.map(job => job.name) == ["Tees", "Caps"]
 }
 
@@ -158,7 +158,7 @@ test "each line is read and counted, however it ends" (lines: List<(LineKind, En
     if kind is :job { names.push("job {at}") }
   }
 
-  expect Shop.parse(file).jobs.map(job => job.name) == names
+  expect parse(file).jobs.map(job => job.name) == names
   expect mistake_in("{file}tees") == (lines.size + 2, :unknown_line)
   expect mistake_in(concat([file, [0xff]])) == (lines.size + 2, :not_utf8)
 }
@@ -185,7 +185,7 @@ test "byte-order marks change nothing, whichever lines they start" (seed: Int, e
   }
 
   joined.add("\u{feff}".repeat(rng.below(3)))
-  expect Shop.parse(joined) == Shop.parse(lines.join("\n"))
+  expect parse(joined) == parse(lines.join("\n"))
   expect mistake_in("{joined}Monday | Bags | red") == (lines.size + 1, :bad_date("Monday"))
 }
 
@@ -243,7 +243,7 @@ test "a comment or a note is accepted if each day in it stands apart, or has no 
   apart = "{spaces[rng.below(spaces.size)]}2027-01-11{some_spaces(edit rng)}| Old | gold"
   for start in ["#", "station 2: closed "] {
     for end in [apart, "#2027-01-11|Old", "v2027-01-11", "v2027-01-11 a | b", "v2027-13-45 | b"] {
-      expect Shop.parse("stations: 2\n{start}{some_scraps(edit rng)}{end}").jobs.is_empty()
+      expect parse("stations: 2\n{start}{some_scraps(edit rng)}{end}").jobs.is_empty()
     }
   }
 
@@ -282,12 +282,12 @@ test "a mistake in a job is refused" {
 test "a fourth field marks a rush, in any case and with any spaces around it" {
   space = each(spaces).repeat(each(0, 1))
   mark = "{space}{each("rush", "RUSH", "rUsh")}{space}"
-  shop = Shop.parse("stations: 1\n2027-01-11 | a | red|{mark}\n2027-01-11 | b | red")
+  shop = parse("stations: 1\n2027-01-11 | a | red|{mark}\n2027-01-11 | b | red")
   expect shop.jobs.map(job => job.is_rush) == [true, false] and shop.ink_names == ["red"]
 }
 
 test "a name or a note that says rush marks nothing" {
-  shop = Shop.parse("""
+  shop = parse("""
     stations: 3
     station 3: closed | for | the | rush
     2027-01-11 | rush | red
@@ -315,20 +315,20 @@ test "a rush job's other mistakes are still refused" {
 
 test "a file can name 64 inks, and no more" {
   file = "stations: 70\n2027-01-11 | all | {List.filled_by(64, n => "ink {n}").join(", ")}"
-  expect Shop.parse(file).jobs[0].inks == u64.max_value()
+  expect parse(file).jobs[0].inks == u64.max_value()
   expect mistake_in("{file}\nloaded: gold") == (3, :too_many_inks("gold"))
 }
 
 test "only the listed inks that are used count toward the 64" {
   names = List.filled_by(100, n => "ink {n}")
   file = "inks: {names.join(",")}\nstations: 70\n2027-01-11 | all | {names[36..].join(",")}"
-  expect Shop.parse(file).jobs[0].inks == u64.max_value()
+  expect parse(file).jobs[0].inks == u64.max_value()
   expect mistake_in("{file}\nloaded: ink 0") == (4, :too_many_inks("ink 0"))
 }
 
 test "reads reserved stations from anywhere, with their keywords in any case" {
   space = each(spaces)
-  shop = Shop.parse("""
+  shop = parse("""
     Station{space}4{space}:{space}ONLY{space}Navy  blue
     stations: 5
     2027-01-11 | station 5: closed | red, navy blue
@@ -374,12 +374,12 @@ test "`only for` is read just as `only` is, whatever follows" (seed: Int) {
   plain = "{start}{rest}"
   with_for = "{start}{spaces[rng.below(spaces.size)]}{in_any_case(edit rng, "for")}{rest}"
   expect refusal_of(with_for) == refusal_of(plain)
-  if refusal_of(plain) is none { expect Shop.parse(with_for) == Shop.parse(plain) }
+  if refusal_of(plain) is none { expect parse(with_for) == parse(plain) }
 }
 
 test "only one whole `for` is dropped" {
   for (wish, name) in [("forest", "forest"), ("for for", "for"), ("for for red", "for red")] {
-    expect Shop.parse("stations: 1\nstation 1: only {wish}").ink_names == [name]
+    expect parse("stations: 1\nstation 1: only {wish}").ink_names == [name]
   }
 }
 
@@ -404,7 +404,7 @@ test "a note can name a station, or have a colon" {
     "like station two: hot",
     "2: hot",
   )
-  expect Shop.parse("stations: 2\nstation 2: closed {note}").reserved.by_station.values()
+  expect parse("stations: 2\nstation 2: closed {note}").reserved.by_station.values()
     == [:closed(note)]
 }
 
@@ -434,7 +434,7 @@ test "a damaged file is refused, or has jobs that fit" (position: u16, new_byte:
   var file = copy "stations: 3\nloaded: a, -, b\n# c\n2027-01-11 | d | a, e, f\n".bytes
   at = Int(position) % file.size
   if new_byte is some(byte) { file[at] = byte } else { file.truncate(at) }
-  shop = Shop.parse(file) catch _ { return }
+  shop = parse(file) catch _ { return }
   expect shop.loaded.size <= shop.stations
   expect shop.jobs.all(job => 1 <= job.inks.count_ones() <= shop.stations)
 }
