@@ -11,11 +11,11 @@ import time
 import unicode
 import ./inks { Ink, InkSet }
 import ./mistakes { Mistake, ParseError }
+import ./names { InkName, looks_blank, visible_words }
 import ./reservations { Reservation, Reservations }
 import ./shop { Job, Shop, StationCount, has_no_repeats }
 
 const byte_order_mark = "\u{feff}"
-const empty_station = "-"
 
 pub fn parse(file: [u8]) -> Shop {
   var draft = Draft {}, number = 0
@@ -58,16 +58,34 @@ type Draft {
   reserved_lines: Map<Int, Int> = Map(),  // By station.
   // Its number doesn't fit in an Int, so it's past any press's last.
   huge_station_line: Int? = none,
-  loaded: List<Ink?> = [],
+  loaded: InkList = InkList {},
   loaded_line: Int? = none,
   jobs: List<Job> = [],
   job_lines: List<Int> = [],
-  ink_names: List<Text> = [],
-  ink_lines: List<Int> = [],  // Where each ink first comes up.
-  ink_by_key: Map<Text, Ink> = Map(),
-  listed_keys: Set<Text>? = none,  // Kept apart from the inks above, since the list only checks.
+  inks: Map<Text, KnownInk> = Map(),  // By key, in the order that they come up.
+  listed_keys: Set<Text>? = none,     // Kept apart from `inks`, since the list only checks.
 }
-  claim has_no_repeats(@loaded)
+
+// An ink, and how and where the file first names it.
+data KnownInk { ink: Ink, spelling: Text, line: Int }
+
+// Different inks in the order listed, with none for an empty station.
+type InkList { items: List<Ink?> = [], set: InkSet = 0 }
+  claim has_no_repeats(@items)
+  claim every item in @items {
+    if item is some(ink) { has_bit(@set, ink) }
+  }
+
+// Returns false if the list already has the ink.
+fn InkList.add(edit self, item: Ink?) -> Bool {
+  if item is some(ink) {
+    if @set & inks.only(ink) != 0 { return false }
+    @set |= inks.only(ink)
+  }
+
+  @items.push(item)
+  true
+}
 
 fn Draft.read_line(edit self, number: Int, bytes: [u8]) {
   line = unicode.trim(without_marks(bytes.utf8() else fail Mistake.not_utf8))
@@ -101,7 +119,7 @@ fn Draft.read_line(edit self, number: Int, bytes: [u8]) {
     "loaded" => {
       if @loaded_line is not none { fail Mistake.repeated_setting }
       @loaded_line = number
-      if not visible_words(value).is_empty() { @loaded = @read_inks(number, value) }
+      if not looks_blank(value) { @loaded = @read_inks(number, value) }
     }
     "inks" => {
       if @listed_keys is not none { fail Mistake.repeated_setting }
@@ -161,17 +179,16 @@ fn Draft.read_reservation(edit self, number: Int, wish: Str) -> Reservation {
   if keyword == "closed" {
     if has_joined_job(rest) { fail Mistake.joined_job }
     if has_reservation(rest) { fail Mistake.joined_reservation }
-    return :closed(if visible_words(rest).is_empty() { none } else { rest })
+    return :closed(if looks_blank(rest) { none } else { rest })
   }
 
   if keyword != "only" or rest.has(',') or rest.has('|') { fail Mistake.bad_reservation }
 
   (first_word, after_it) = cut_keyword(rest)
-  name = if first_word == "for" { after_it } else { rest }  // The sheet says "only for red".
-  key = ink_key(name)
-  if key == empty_station { fail Mistake.no_ink_name }
-  ink = @ink_named(number, name, key)
-  if @reserved.station_of[ink] is not none { fail Mistake.repeated_ink(name) }
+  spelling = if first_word == "for" { after_it } else { rest }  // The sheet says "only for red".
+  name = InkName.read(spelling) else fail Mistake.no_ink_name
+  ink = @ink_named(number, name)
+  if @reserved.station_of[ink] is not none { fail Mistake.repeated_ink(name.spelling) }
   :only(ink)
 }
 
@@ -195,35 +212,18 @@ fn Draft.read_job(edit self, number: Int, line: Str) -> Job {
   }
 
   due = time.Date.parse(day) else fail Mistake.bad_date(day)
-  if visible_words(name).is_empty() { fail Mistake.no_job_name }
+  if looks_blank(name) { fail Mistake.no_job_name }
 
-  var set: InkSet = 0
-  for ink in @read_inks(number, ink_list) { set |= inks.only(ink else fail Mistake.no_ink_name) }
-  Job { name, due, inks: set, is_rush }
+  needs = @read_inks(number, ink_list)
+  if needs.items.has(none) { fail Mistake.no_ink_name }
+  Job { name, due, inks: needs.set, is_rush }
 }
 
-// Reads a list of different inks, in which none stands for an empty station.
-fn Draft.read_inks(edit self, number: Int, list: Str) -> List<Ink?> {
-  claim if succeeds { has_no_repeats(result) }
-
-  var found = List<Ink?>(), seen: InkSet = 0
-  for item in list.split(',') {
-    invariant every station in found {
-      if station is some(ink) { has_bit(seen, ink) }
-    }
-
-    name = unicode.trim(item)
-    key = ink_key(name)
-    if key == empty_station {
-      found.push(none)
-      continue
-    }
-
-    ink = @ink_named(number, name, key)
-    if seen & inks.only(ink) != 0 { fail Mistake.repeated_ink(name) }
-    seen |= inks.only(ink)
-    found.push(ink)
-  }
+fn Draft.read_inks(edit self, number: Int, list: Str) -> InkList {
+  var found = InkList {}
+  names.read_list(list, item => {
+    found.add(if item is some(name) { @ink_named(number, name) } else { none })
+  })
 
   found
 }
@@ -231,45 +231,26 @@ fn Draft.read_inks(edit self, number: Int, list: Str) -> List<Ink?> {
 // Reads the list of the shop's inks, which can be of any length.
 fn read_ink_keys(list: Str) -> Set<Text> {
   var keys = Set<Text>()
-  for item in list.split(',') {
-    name = unicode.trim(item)
-    key = ink_key(name)
-    if key.is_empty() or key == empty_station { fail Mistake.no_ink_name }
-    if not keys.add(key) { fail Mistake.repeated_ink(name) }
-  }
+  names.read_list(list, item => {
+    name = item else fail Mistake.no_ink_name
+    keys.add(name.key)
+  })
 
   keys
 }
 
 // A name that hasn't come up before gets the next free bit.
-fn Draft.ink_named(edit self, number: Int, name: Str, key: Str) -> Ink {
-  if key.is_empty() { fail Mistake.no_ink_name }
-  if @ink_by_key.get(key) is some(known) { return known }
+fn Draft.ink_named(edit self, number: Int, name: InkName) -> Ink {
+  if @inks.get(name.key) is some(known) { return known.ink }
 
-  ink = Ink.of(@ink_names.size) else fail Mistake.too_many_inks(name)
-  @ink_names.push(name)
-  @ink_lines.push(number)
-  @ink_by_key[key] = ink
+  ink = Ink.of(@inks.size) else fail Mistake.too_many_inks(name.spelling)
+  @inks[name.key] = KnownInk { ink, spelling: name.spelling, line: number }
   ink
-}
-
-// Two names are one ink if they have the same key.
-fn ink_key(name: Str) -> Text { unicode.name_key(visible_words(name)) }
-
-// What a person sees of the text: its words, one space apart, with no invisible characters.
-fn visible_words(text: Str) -> Text {
-  var visible = ""
-  for char in text.chars {
-    is_invisible = char.is_unsafe_to_print() or unicode.is_default_ignorable(char)
-    if char.is_space() or not is_invisible { visible.push_char(char) }
-  }
-
-  unicode.words(visible).join(" ")
 }
 
 fn Draft.finish(take self) -> Shop {
   stations = @stations else fail ParseError { line: none, mistake: :no_station_count }
-  if @loaded.size > stations {
+  if @loaded.items.size > stations {
     fail ParseError { line: @loaded_line, mistake: :overloaded(stations) }
   }
 
@@ -280,14 +261,13 @@ fn Draft.finish(take self) -> Shop {
     }
   }
 
-  // Inks are numbered as they come up, so this finds the first slip in the file.
-  for ink, name in @ink_names {
-    if @listed_keys is some(keys) and not keys.has(ink_key(name)) {
-      fail ParseError { line: @ink_lines[ink], mistake: :unlisted_ink(name) }
+  for key, known in @inks {
+    if @listed_keys is some(keys) and not keys.has(key) {
+      fail ParseError { line: known.line, mistake: :unlisted_ink(known.spelling) }
     }
   }
 
-  shop = Shop.new(stations, @reserved, @loaded, @ink_names)
+  shop = Shop.new(stations, @reserved, @loaded.items, @inks.map((_, known) => known.spelling))
   for i, job in @jobs {
     if too_large(shop, job) is some(mistake) { fail ParseError { line: @job_lines[i], mistake } }
   }
