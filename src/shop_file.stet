@@ -10,45 +10,20 @@
 import time
 import unicode
 import ./inks { Ink, InkSet }
+import ./lines { Line, cut_keyword }
 import ./mistakes { Mistake, ParseError }
-import ./names { InkName, looks_blank, visible_words }
+import ./names { InkName, looks_blank }
 import ./reservations { Reservation, Reservations }
 import ./shop { Job, Shop, StationCount, has_no_repeats }
 
-const byte_order_mark = "\u{feff}"
-
 pub fn parse(file: [u8]) -> Shop {
   var draft = Draft {}, number = 0
-  for line in with_line_feeds(file).split('\n') {
+  for line in lines.with_line_feeds(file).split('\n') {
     number += 1
     draft.read_line(number, line) catch mistake { fail ParseError { line: number, mistake } }
   }
 
   draft.finish()
-}
-
-// CR LF comes before CR, so that it counts as one ending.
-const other_line_endings: List<Text> = [
-  "\r\n",
-  "\r",
-  "\u{b}",
-  "\u{c}",
-  "\u{85}",
-  "\u{2028}",
-  "\u{2029}",
-]
-
-// Turns every line ending into LF. If one were missed, a comment would hide the jobs below it.
-fn with_line_feeds(take text: List<u8>) -> List<u8> {
-  for ending in other_line_endings { text = text.replace(ending, "\n") }
-  text
-}
-
-// Any line may start a file that was joined on, and each empty file before it leaves a mark too.
-fn without_marks(line: Str) -> Str {
-  var rest = line
-  while rest.strip_prefix(byte_order_mark) is some(after) { rest = after }
-  rest
 }
 
 // What has been read so far. Lines can come in any order, so some are only checked at the end.
@@ -88,74 +63,42 @@ fn InkList.add(edit self, item: Ink?) -> Bool {
 }
 
 fn Draft.read_line(edit self, number: Int, bytes: [u8]) {
-  line = unicode.trim(without_marks(bytes.utf8() else fail Mistake.not_utf8))
-  if line.is_empty() { return }
-  if line.starts_with("#") {
-    if has_joined_job(line) { fail Mistake.joined_job }
-    return
-  }
-
-  // This comes before jobs, since a note can have a bar in it.
-  (setting, after_colon) = line.cut(':')
-  if after_colon is some(wish) and station_in(setting) is some(station) {
-    @read_station(number, station, wish)
-    return
-  }
-
-  if line.has('|') {
-    job = @read_job(number, line)
-    @jobs.push(job)
-    @job_lines.push(number)
-    return
-  }
-
-  value = after_colon else fail Mistake.unknown_line
-  match unicode.name_key(setting)[..] {
-    "stations" => {
-      if @stations is not none { fail Mistake.repeated_setting }
-      count = unicode.trim(value).to_int() else fail Mistake.bad_station_count
-      @stations = StationCount.of(count) else fail Mistake.bad_station_count
+  match Line.of(bytes) {
+    :skipped => {}
+    :station_count(digits) => @read_station_count(digits)
+    :loaded(list) => @read_loaded(number, list)
+    :ink_list(list) => @read_listed_keys(list)
+    :reservation(station, wish) => @read_station(number, station, wish)
+    :job(text) => {
+      job = @read_job(number, text)
+      @jobs.push(job)
+      @job_lines.push(number)
     }
-    "loaded" => {
-      if @loaded_line is not none { fail Mistake.repeated_setting }
-      @loaded_line = number
-      if not looks_blank(value) { @loaded = @read_inks(number, value) }
-    }
-    "inks" => {
-      if @listed_keys is not none { fail Mistake.repeated_setting }
-      @listed_keys = read_ink_keys(value)
-    }
-    else => fail Mistake.unknown_line
   }
 }
 
-// Whether a day and a bar come straight after other words, as when a file with no last line break
-// has another joined on. After a space or a `#`, they're taken to be meant.
-fn has_joined_job(remark: Str) -> Bool {
-  for bar, byte in remark.bytes {
-    if byte != '|' { continue }
-    (before, _) = unicode.split_suffix_where(remark[..bar], char => char.is_space())
-    day = before.last_bytes("2027-01-31".size)
-    if time.Date.parse(day) is none { continue }
-
-    var words = before.trim_suffix(day)
-    if words.next_back() is some(last) and not last.is_space() and last != '#' { return true }
-  }
-
-  false
+fn Draft.read_station_count(edit self, digits: Str) {
+  if @stations is not none { fail Mistake.repeated_setting }
+  count = unicode.trim(digits).to_int() else fail Mistake.bad_station_count
+  @stations = StationCount.of(count) else fail Mistake.bad_station_count
 }
 
-// Returns the "2" of "station 2".
-fn station_in(setting: Str) -> Str? {
-  if setting.has('|') { return none }
-  (keyword, station) = cut_keyword(setting)
-  if keyword == "station" and not station.is_empty() { station } else { none }
+fn Draft.read_loaded(edit self, number: Int, list: Str) {
+  if @loaded_line is not none { fail Mistake.repeated_setting }
+  @loaded_line = number
+  if not looks_blank(list) { @loaded = @read_inks(number, list) }
 }
 
-// Returns the first word in lower case, and the rest as it's written.
-fn cut_keyword(text: Str) -> (Text, Str) {
-  word = unicode.words(text).first() else return ("", "")
-  (unicode.name_key(word), unicode.trim(unicode.trim(text).trim_prefix(word)))
+// Reads the list of the shop's inks, which can be of any length.
+fn Draft.read_listed_keys(edit self, list: Str) {
+  if @listed_keys is not none { fail Mistake.repeated_setting }
+  var keys = Set<Text>()
+  names.read_list(list, item => {
+    name = item else fail Mistake.no_ink_name
+    keys.add(name.key)
+  })
+
+  @listed_keys = keys
 }
 
 fn Draft.read_station(edit self, number: Int, digits: Str, wish: Str) {
@@ -176,12 +119,7 @@ fn Draft.read_reservation(edit self, number: Int, wish: Str) -> Reservation {
   claim if succeeds and result is :only(ink) { @reserved.station_of[ink] is none }
 
   (keyword, rest) = cut_keyword(wish)
-  if keyword == "closed" {
-    if has_joined_job(rest) { fail Mistake.joined_job }
-    if has_reservation(rest) { fail Mistake.joined_reservation }
-    return :closed(if looks_blank(rest) { none } else { rest })
-  }
-
+  if keyword == "closed" { return :closed(lines.read_note(rest)) }
   if keyword != "only" or rest.has(',') or rest.has('|') { fail Mistake.bad_reservation }
 
   (first_word, after_it) = cut_keyword(rest)
@@ -190,15 +128,6 @@ fn Draft.read_reservation(edit self, number: Int, wish: Str) -> Reservation {
   ink = @ink_named(number, name)
   if @reserved.station_of[ink] is not none { fail Mistake.repeated_ink(name.spelling) }
   :only(ink)
-}
-
-// Whether the note has "station", a number and a colon, in any case and however they're spaced.
-fn has_reservation(note: Str) -> Bool {
-  unicode.name_key(visible_words(note)).split_text("station")[1..].any(after => {
-    (before_colon, some(_)) = after.cut(':') else return false
-    digits = before_colon.trim().trim_prefix("+")
-    not digits.is_empty() and digits.bytes.all(byte => byte.is_digit())
-  })
 }
 
 fn Draft.read_job(edit self, number: Int, line: Str) -> Job {
@@ -226,17 +155,6 @@ fn Draft.read_inks(edit self, number: Int, list: Str) -> InkList {
   })
 
   found
-}
-
-// Reads the list of the shop's inks, which can be of any length.
-fn read_ink_keys(list: Str) -> Set<Text> {
-  var keys = Set<Text>()
-  names.read_list(list, item => {
-    name = item else fail Mistake.no_ink_name
-    keys.add(name.key)
-  })
-
-  keys
 }
 
 // A name that hasn't come up before gets the next free bit.
