@@ -17,10 +17,10 @@ import ./reservations { Reservation, Reservations }
 import ./shop { Job, Shop, StationCount, has_no_repeats }
 
 pub fn parse(file: [u8]) -> Shop {
-  var draft = Draft {}, number = 0
-  for line in lines.with_line_feeds(file).split('\n') {
-    number += 1
-    draft.read_line(number, line) catch mistake { fail ParseError { line: number, mistake } }
+  var draft = Draft {}, line = 0
+  for bytes in lines.with_line_feeds(file).split('\n') {
+    line += 1
+    draft.read_line(line, bytes) catch mistake { fail ParseError { line, mistake } }
   }
 
   draft.finish()
@@ -30,19 +30,23 @@ pub fn parse(file: [u8]) -> Shop {
 type Draft {
   stations: StationCount? = none,
   reserved: Reservations = Reservations.new(),
-  reserved_lines: Map<Int, Int> = Map(),  // By station.
-  // Its number doesn't fit in an Int, so it's past any press's last.
-  huge_station_line: Int? = none,
-  loaded: InkList = InkList {},
-  loaded_line: Int? = none,
-  jobs: List<Job> = [],
-  job_lines: List<Int> = [],
-  inks: Map<Text, KnownInk> = Map(),  // By key, in the order that they come up.
-  listed_keys: Set<Text>? = none,     // Kept apart from `inks`, since the list only checks.
+  named_stations: List<OnLine<Int?>> = [],  // A number that's too large for an Int is none.
+  loaded: OnLine<InkList>? = none,
+  jobs: List<OnLine<Job>> = [],
+  inks: Map<Text, OnLine<KnownInk>> = Map(),  // By key, in the order that they come up.
+  listed_keys: Set<Text>? = none,             // Kept apart from `inks`, since the list only checks.
 }
+  claim every station, _ in @reserved.by_station {
+    any named in @named_stations { named.value == station }
+  }
 
-// An ink, and how and where the file first names it.
-data KnownInk { ink: Ink, spelling: Text, line: Int }
+// A value, and the number of the line that it was read from.
+data OnLine<T> { line: Int, value: T }
+
+fn OnLine.error(self, take mistake: Mistake) -> ParseError { ParseError { line: @line, mistake } }
+
+// An ink, as the file first spells it.
+data KnownInk { ink: Ink, spelling: Text }
 
 // Different inks in the order listed, with none for an empty station.
 type InkList { items: List<Ink?> = [], set: InkSet = 0 }
@@ -62,18 +66,14 @@ fn InkList.add(edit self, item: Ink?) -> Bool {
   true
 }
 
-fn Draft.read_line(edit self, number: Int, bytes: [u8]) {
+fn Draft.read_line(edit self, line: Int, bytes: [u8]) {
   match Line.of(bytes) {
     :skipped => {}
     :station_count(digits) => @read_station_count(digits)
-    :loaded(list) => @read_loaded(number, list)
+    :loaded(list) => @read_loaded(line, list)
     :ink_list(list) => @read_listed_keys(list)
-    :reservation(station, wish) => @read_station(number, station, wish)
-    :job(text) => {
-      job = @read_job(number, text)
-      @jobs.push(job)
-      @job_lines.push(number)
-    }
+    :reservation(station, wish) => @read_station(line, station, wish)
+    :job(text) => @read_job(line, text)
   }
 }
 
@@ -83,10 +83,10 @@ fn Draft.read_station_count(edit self, digits: Str) {
   @stations = StationCount.of(count) else fail Mistake.bad_station_count
 }
 
-fn Draft.read_loaded(edit self, number: Int, list: Str) {
-  if @loaded_line is not none { fail Mistake.repeated_setting }
-  @loaded_line = number
-  if not looks_blank(list) { @loaded = @read_inks(number, list) }
+fn Draft.read_loaded(edit self, line: Int, list: Str) {
+  if @loaded is not none { fail Mistake.repeated_setting }
+  value = if looks_blank(list) { InkList {} } else { @read_inks(line, list) }
+  @loaded = OnLine { line, value }
 }
 
 // Reads the list of the shop's inks, which can be of any length.
@@ -101,21 +101,21 @@ fn Draft.read_listed_keys(edit self, list: Str) {
   @listed_keys = keys
 }
 
-fn Draft.read_station(edit self, number: Int, digits: Str, wish: Str) {
-  reservation = @read_reservation(number, wish)
+fn Draft.read_station(edit self, line: Int, digits: Str, wish: Str) {
+  reservation = @read_reservation(line, wish)
   station = digits.to_int() else {
     if not digits.bytes.all(byte => byte.is_digit()) { fail Mistake.bad_station }
-    @huge_station_line = number
+    @named_stations.push(OnLine { line, value: none })
     return
   }
 
   if station < 1 { fail Mistake.bad_station }
   if @reserved.has(station) { fail Mistake.repeated_setting }
+  @named_stations.push(OnLine { line, value: station })
   @reserved.add(station, reservation)
-  @reserved_lines[station] = number
 }
 
-fn Draft.read_reservation(edit self, number: Int, wish: Str) -> Reservation {
+fn Draft.read_reservation(edit self, line: Int, wish: Str) -> Reservation {
   claim if succeeds and result is :only(ink) { @reserved.station_of[ink] is none }
 
   (keyword, rest) = cut_keyword(wish)
@@ -125,13 +125,13 @@ fn Draft.read_reservation(edit self, number: Int, wish: Str) -> Reservation {
   (first_word, after_it) = cut_keyword(rest)
   spelling = if first_word == "for" { after_it } else { rest }  // The sheet says "only for red".
   name = InkName.read(spelling) else fail Mistake.no_ink_name
-  ink = @ink_named(number, name)
+  ink = @ink_named(line, name)
   if @reserved.station_of[ink] is not none { fail Mistake.repeated_ink(name.spelling) }
   :only(ink)
 }
 
-fn Draft.read_job(edit self, number: Int, line: Str) -> Job {
-  fields = line.split('|').map(field => unicode.trim(field))
+fn Draft.read_job(edit self, line: Int, text: Str) {
+  fields = text.split('|').map(field => unicode.trim(field))
   [day, name, ink_list, ..] = fields else fail Mistake.unknown_line
   is_rush = match fields[3..] {
     [] => false
@@ -143,54 +143,64 @@ fn Draft.read_job(edit self, number: Int, line: Str) -> Job {
   due = time.Date.parse(day) else fail Mistake.bad_date(day)
   if looks_blank(name) { fail Mistake.no_job_name }
 
-  needs = @read_inks(number, ink_list)
+  needs = @read_inks(line, ink_list)
   if needs.items.has(none) { fail Mistake.no_ink_name }
-  Job { name, due, inks: needs.set, is_rush }
+  @jobs.push(OnLine { line, value: Job { name, due, inks: needs.set, is_rush } })
 }
 
-fn Draft.read_inks(edit self, number: Int, list: Str) -> InkList {
+fn Draft.read_inks(edit self, line: Int, list: Str) -> InkList {
   var found = InkList {}
   names.read_list(list, item => {
-    found.add(if item is some(name) { @ink_named(number, name) } else { none })
+    found.add(if item is some(name) { @ink_named(line, name) } else { none })
   })
 
   found
 }
 
 // A name that hasn't come up before gets the next free bit.
-fn Draft.ink_named(edit self, number: Int, name: InkName) -> Ink {
-  if @inks.get(name.key) is some(known) { return known.ink }
+fn Draft.ink_named(edit self, line: Int, name: InkName) -> Ink {
+  if @inks.get(name.key) is some(known) { return known.value.ink }
 
   ink = Ink.of(@inks.size) else fail Mistake.too_many_inks(name.spelling)
-  @inks[name.key] = KnownInk { ink, spelling: name.spelling, line: number }
+  @inks[name.key] = OnLine { line, value: KnownInk { ink, spelling: name.spelling } }
   ink
 }
 
+// Makes the checks that need the whole file.
 fn Draft.finish(take self) -> Shop {
   stations = @stations else fail ParseError { line: none, mistake: :no_station_count }
-  if @loaded.items.size > stations {
-    fail ParseError { line: @loaded_line, mistake: :overloaded(stations) }
+  if @line_past_last(stations) is some(line) {
+    fail ParseError { line, mistake: :overloaded(stations) }
   }
 
-  if @huge_station_line is some(line) { fail ParseError { line, mistake: :overloaded(stations) } }
-  for station, _ in @reserved.by_station {
-    if station > stations {
-      fail ParseError { line: @reserved_lines.get(station), mistake: :overloaded(stations) }
-    }
+  if @first_unlisted_ink() is some(known) { fail known.error(:unlisted_ink(known.value.spelling)) }
+
+  loaded = @loaded?.value.items else []
+  shop = Shop.new(stations, @reserved, loaded, @inks.map((_, known) => known.value.spelling))
+  var jobs = List<Job>()
+  jobs.reserve(@jobs.size)
+  for job in take @jobs {
+    if too_large(shop, job.value) is some(mistake) { fail job.error(mistake) }
+    jobs.push(take job.value)
   }
 
+  shop.with_jobs(jobs)
+}
+
+// Finds a line that loads or reserves a station that the press doesn't have.
+fn Draft.line_past_last(self, stations: Int) -> Int? {
+  if @loaded is some(loaded) and loaded.value.items.size > stations { return loaded.line }
+  if @named_stations.last_where(named => named.value is none) is some(huge) { return huge.line }
+  @named_stations.first_where(named => named.value is some(station) and station > stations)?.line
+}
+
+fn Draft.first_unlisted_ink(self) -> OnLine<KnownInk>? {
+  listed = try @listed_keys
   for key, known in @inks {
-    if @listed_keys is some(keys) and not keys.has(key) {
-      fail ParseError { line: known.line, mistake: :unlisted_ink(known.spelling) }
-    }
+    if not listed.has(key) { return known }
   }
 
-  shop = Shop.new(stations, @reserved, @loaded.items, @inks.map((_, known) => known.spelling))
-  for i, job in @jobs {
-    if too_large(shop, job) is some(mistake) { fail ParseError { line: @job_lines[i], mistake } }
-  }
-
-  shop.with_jobs(@jobs)
+  none
 }
 
 // Returns the mistake if the job doesn't fit on the press.

@@ -357,6 +357,13 @@ test "a mistake in a station's line is refused" {
     == (2, :overloaded(4))
 }
 
+test "of several stations that the press lacks, one line is reported" {
+  huge = "station 99999999999999999999: closed"
+  expect mistake_in("stations: 1\nstation 3: closed\nstation 2: closed") == (2, :overloaded(1))
+  expect mistake_in("stations: 1\nstation 2: closed\n{huge}\n{huge}") == (4, :overloaded(1))
+  expect mistake_in("stations: 1\n{huge}\nloaded: red, navy") == (3, :overloaded(1))
+}
+
 fn in_any_case(edit rng: random.Rng, word: Str) -> Text {
   var text = ""
   for char in word.chars {
