@@ -3,7 +3,7 @@
 // Take any other plan, and any run of jobs that starts now. The other plan may have more of those
 // jobs' inks on the press than ours does, but only if it has already loaded that many more.
 import ./inks { InkSet }
-import ./press_rules { can_run, changes, is_within, setup_after }
+import ./press_rules { can_run, changes, is_within, lineup_after }
 
 // All the inks of the jobs in from..to.
 pub spec fn needed(needs: [InkSet], from: Int, to: Int) -> InkSet {
@@ -29,7 +29,7 @@ pub spec fn are_soonest(
 
 pub spec fn are_all_soonest(stations: Int, start: InkSet, needs: [InkSet], ours: [InkSet]) -> Bool {
   can_run(stations, needs, ours) and every i in 0..needs.size {
-    are_soonest(stations, setup_after(start, ours, i) | needs[i], needs, i, ours[i])
+    are_soonest(stations, lineup_after(start, ours, i) | needs[i], needs, i, ours[i])
   }
 }
 
@@ -72,13 +72,13 @@ pub proof fn no_plan_does_better(
 }
 
 // Every ink that has been loaded, counting the starting ones, is either washed out or still there.
-pub spec fn loads(start: InkSet, setups: [InkSet], jobs: Int) -> Int {
-  changes(start, setups, jobs) + setup_after(start, setups, jobs).count_ones()
+pub spec fn loads(start: InkSet, lineups: [InkSet], jobs: Int) -> Int {
+  changes(start, lineups, jobs) + lineup_after(start, lineups, jobs).count_ones()
 }
 
 // How many of the inks for the jobs in now..to are on the press already.
-spec fn ready(start: InkSet, needs: [InkSet], setups: [InkSet], now: Int, to: Int) -> Int {
-  (setup_after(start, setups, now) & needed(needs, now, to)).count_ones()
+spec fn ready(start: InkSet, needs: [InkSet], lineups: [InkSet], now: Int, to: Int) -> Int {
+  (lineup_after(start, lineups, now) & needed(needs, now, to)).count_ones()
 }
 
 proof fn stays_ahead(
@@ -105,15 +105,15 @@ proof fn stays_ahead(
     stations,
     needs[last],
     needed(needs, now, to),
-    setup_after(start, ours, last),
+    lineup_after(start, ours, last),
     ours[last],
-    setup_after(start, other, last),
+    lineup_after(start, other, last),
     other[last],
     loads(start, other, last) - loads(start, ours, last),
   )
 }
 
-// One step of stays_ahead. Our setup goes from a0 to a1 and the other from b0 to b1, and before
+// One step of stays_ahead. Our lineup goes from a0 to a1 and the other from b0 to b1, and before
 // that the other plan has loaded `lead` more inks than ours.
 proof fn one_job(
   stations: Int,
@@ -134,7 +134,7 @@ proof fn one_job(
   claim (b1 & later).count_ones() - (a1 & later).count_ones()
     <= lead + added(b0, b1) - added(a0, a1)
 
-  // Both setups have this job's inks, so it makes no difference to count them too.
+  // Both lineups have this job's inks, so it makes no difference to count them too.
   soon = need | later
   prove (a1 & soon).count_ones() == (a1 & later).count_ones() + (need & ~later).count_ones()
   prove (b1 & soon).count_ones() == (b1 & later).count_ones() + (need & ~later).count_ones()
@@ -151,7 +151,7 @@ proof fn one_job(
   }
 }
 
-// How much `loads` goes up from one setup to the next.
+// How much `loads` goes up from one lineup to the next.
 pub spec fn added(before: InkSet, after: InkSet) -> Int {
   (before & ~after).count_ones() + after.count_ones() - before.count_ones()
 }
@@ -173,12 +173,12 @@ proof fn only_washes_when_full(
   now: Int,
 ) {
   require are_all_soonest(stations, start, needs, ours), 0 <= now <= needs.size
-  claim changes(start, ours, now) == 0 or setup_after(start, ours, now).count_ones() == stations
+  claim changes(start, ours, now) == 0 or lineup_after(start, ours, now).count_ones() == stations
 
   if now == 0 { return }
   last = now - 1
   only_washes_when_full(stations, start, needs, ours, last)
-  before = setup_after(start, ours, last)
+  before = lineup_after(start, ours, last)
   prove before.count_ones() <= (before | needs[last]).count_ones()
 }
 
@@ -197,7 +197,7 @@ pub proof fn adds_no_other_ink(
 
   if now > 0 {
     adds_no_other_ink(stations, start, needs, ours, others, now - 1)
-    stays_apart(setup_after(start, ours, now - 1), needs[now - 1], ours[now - 1], others)
+    stays_apart(lineup_after(start, ours, now - 1), needs[now - 1], ours[now - 1], others)
   }
 }
 

@@ -2,9 +2,9 @@
 // when its station is needed, and the inks that stay are those that are needed soonest.
 import ./inks { InkSet, max_inks }
 import ./fewest_changes { are_all_soonest, are_soonest, needed, stopping_gives_soonest }
-import ./press_rules { can_run, changes, is_within, never_empties, setup_after }
+import ./press_rules { can_run, changes, is_within, never_empties, lineup_after }
 
-// Returns the inks that are on the press during each job.
+// Returns each job's lineup, which is the inks that are on the free stations while it prints.
 pub fn plan(stations: Int, start: InkSet, needs: [InkSet]) -> List<InkSet> {
   require start.count_ones() <= stations
   require every need in needs { need.count_ones() <= stations }
@@ -18,37 +18,37 @@ pub fn plan(stations: Int, start: InkSet, needs: [InkSet]) -> List<InkSet> {
     fewest_changes.no_plan_does_better(stations, start, needs, result, other)
   }
 
-  var setups = List<InkSet>(), loaded = start
+  var lineups = List<InkSet>(), loaded = start
   for at in 0..needs.size {
-    invariant setups.size == at and loaded.count_ones() <= stations
-    invariant loaded == setup_after(start, setups, at) and never_empties(start, setups)
+    invariant lineups.size == at and loaded.count_ones() <= stations
+    invariant loaded == lineup_after(start, lineups, at) and never_empties(start, lineups)
     invariant every i in 0..at {
-      is_within(needs[i], setups[i]) and setups[i].count_ones() <= stations
+      is_within(needs[i], lineups[i]) and lineups[i].count_ones() <= stations
     }
 
     // This is all that the proof of fewest changes needs to know about the choices.
     invariant every i in 0..at {
-      are_soonest(stations, setup_after(start, setups, i) | needs[i], needs, i, setups[i])
+      are_soonest(stations, lineup_after(start, lineups, i) | needs[i], needs, i, lineups[i])
     }
 
     prove loaded.count_ones() <= (loaded | needs[at]).count_ones()
     loaded = keep_soonest(stations, loaded | needs[at], needs, at)
-    setups.push(loaded)
+    lineups.push(loaded)
   }
 
-  setups
+  lineups
 }
 
-// Counts the inks that are washed out on the way through the setups.
-pub fn count_changes(start: InkSet, setups: [InkSet]) -> Int {
-  claim result == changes(start, setups, setups.size) and result <= max_inks * setups.size
+// Counts the inks that are washed out on the way through the lineups.
+pub fn count_changes(start: InkSet, lineups: [InkSet]) -> Int {
+  claim result == changes(start, lineups, lineups.size) and result <= max_inks * lineups.size
 
   var count = 0, loaded = start
-  for at, setup in setups {
-    invariant count == changes(start, setups, at) and loaded == setup_after(start, setups, at)
+  for at, lineup in lineups {
+    invariant count == changes(start, lineups, at) and loaded == lineup_after(start, lineups, at)
 
-    count += (loaded & ~setup).count_ones()
-    loaded = setup
+    count += (loaded & ~lineup).count_ones()
+    loaded = lineup
   }
 
   count

@@ -10,7 +10,7 @@ test "an empty station is used before anything is washed" {
   expect count_changes(0b001, [0b011, 0b111]) == 0
 }
 
-test "no jobs need no setups" { expect plan(1, 0b1, []).is_empty() }
+test "no jobs need no lineups" { expect plan(1, 0b1, []).is_empty() }
 
 test "all 64 inks can be used" {
   all = u64.max_value()
@@ -25,11 +25,11 @@ test "every job can run, with the fewest changes of any plan" (
 ) {
   start = model.cut_to_fit(loaded, stations)
   needs = jobs.map(job => model.cut_to_fit(job, stations))
-  setups = plan(stations, start, needs)
-  expect setups.size == needs.size
-  for at, setup in setups {
-    expect needs[at] & ~setup == 0 and setup.count_ones() <= stations
+  lineups = plan(stations, start, needs)
+  expect lineups.size == needs.size
+  for at, lineup in lineups {
+    expect needs[at] & ~lineup == 0 and lineup.count_ones() <= stations
   }
 
-  expect count_changes(start, setups) == model.fewest_changes(stations, start, needs)
+  expect count_changes(start, lineups) == model.fewest_changes(stations, start, needs)
 }

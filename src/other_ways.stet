@@ -4,7 +4,7 @@
 // ink, or takes an unreserved ink off a free station, but never both. All the misplaced inks are
 // gone by the first job, and what's on the free stations at each job is a plan like any other.
 import ./inks { Ink, InkSet }
-import ./press_rules { can_run, changes, is_within, setup_after }
+import ./press_rules { can_run, changes, is_within, lineup_after }
 import ./printer {
   Step, can_follow, can_print, has_inks, ink_on, keeps_reservations, no_way_has_fewer, washes,
 }
@@ -78,7 +78,7 @@ proof fn pays_for_both(
   claim shop.reserved.count_misplaced(shop.loaded)
       - misplaced(shop, steps[..done])
       + changes(shop.start(), plan, jobs)
-      + (setup_after(shop.start(), plan, jobs) & ~on_free(shop, steps[..done])).count_ones()
+      + (lineup_after(shop.start(), plan, jobs) & ~on_free(shop, steps[..done])).count_ones()
     <= washes(steps[..done])
   decreases jobs + done
 
@@ -89,7 +89,7 @@ proof fn pays_for_both(
     pays_for_both(shop, steps, pauses, plan, jobs, done - 1)
     one_step(shop, earlier, steps[done - 1])
     no_shortcut(
-      setup_after(shop.start(), plan, jobs),
+      lineup_after(shop.start(), plan, jobs),
       on_free(shop, earlier),
       on_free(shop, steps[..done]),
     )

@@ -1,4 +1,4 @@
-// Tracks which station holds which ink, to turn each setup into steps for the printer.
+// Tracks which station holds which ink, to turn each lineup into steps for the printer.
 import ./inks { Ink, InkSet, max_inks }
 import ./printer { Step, can_follow, finds, ink_on, keeps_reservations, washes }
 import ./set_up { is_set_up }
@@ -104,23 +104,23 @@ pub fn Press.new(shop: Shop, first_steps: [Step]) -> Press {
 }
 
 // Returns the steps in order of station. Inks that stay don't move.
-pub fn Press.change_to(edit self, setup: InkSet) -> List<Step> {
-  proved require @loaded.count_ones() <= setup.count_ones() <= @shop.free_stations()
-  proved require setup & @shop.reserved.inks == 0
-  claim @loaded == setup and @steps == old @steps + result and identical(@shop, old @shop)
-  claim washes(result) == (old @loaded & ~setup).count_ones()
+pub fn Press.change_to(edit self, lineup: InkSet) -> List<Step> {
+  proved require @loaded.count_ones() <= lineup.count_ones() <= @shop.free_stations()
+  proved require lineup & @shop.reserved.inks == 0
+  claim @loaded == lineup and @steps == old @steps + result and identical(@shop, old @shop)
+  claim washes(result) == (old @loaded & ~lineup).count_ones()
   claim never panics
 
-  arriving = inks.members(setup & ~@loaded)
-  var leaving = inks.members(@loaded & ~setup), steps = List<Step>()
+  arriving = inks.members(lineup & ~@loaded)
+  var leaving = inks.members(@loaded & ~lineup), steps = List<Step>()
   spec to_wash = leaving.size
-  prove setup.count_ones() + to_wash == @loaded.count_ones() + arriving.size
+  prove lineup.count_ones() + to_wash == @loaded.count_ones() + arriving.size
   prove every ink: Ink {
-    arriving.has(ink) == (has_bit(setup, ink) and not has_bit(@loaded, ink))
+    arriving.has(ink) == (has_bit(lineup, ink) and not has_bit(@loaded, ink))
   }
 
   prove every ink: Ink {
-    leaving.has(ink) == (has_bit(@loaded, ink) and not has_bit(setup, ink))
+    leaving.has(ink) == (has_bit(@loaded, ink) and not has_bit(lineup, ink))
   }
 
   for at, ink in arriving {
@@ -129,13 +129,13 @@ pub fn Press.change_to(edit self, setup: InkSet) -> List<Step> {
     invariant leaving.all_distinct(other => other)
     invariant every other in leaving {
       has_bit(@loaded, other)
-        and not has_bit(setup, other)
+        and not has_bit(lineup, other)
         and @stations[other] == (old @stations)[other]
     }
 
     invariant every other: Ink {
       (@stations[other] is not none)
-        == ((has_bit(@loaded, other) and has_bit(setup, other))
+        == ((has_bit(@loaded, other) and has_bit(lineup, other))
           or leaving.has(other)
           or arriving[..at].has(other))
     }
@@ -152,7 +152,7 @@ pub fn Press.change_to(edit self, setup: InkSet) -> List<Step> {
     prove @stations[ink] is none
     washed = leaving.pop()
     freed = if washed is some(old_ink) { @stations[old_ink].take() } else { @empty.pop() }
-    station = freed else panic("every setup fits on the press")
+    station = freed else panic("every lineup fits on the press")
     prove ink_on(@shop, @steps + steps, station) == washed
     prove every step in steps { step.station != station }
     proof after_independent(@shop, @steps, steps, station)
@@ -167,11 +167,11 @@ pub fn Press.change_to(edit self, setup: InkSet) -> List<Step> {
   }
 
   prove leaving.is_empty()
-  prove every ink: Ink { has_bit(setup, ink) == (@stations[ink] is not none) }
+  prove every ink: Ink { has_bit(lineup, ink) == (@stations[ink] is not none) }
   spec unsorted = steps
   sorted = steps.sorted_by(step => step.station)
   proof any_order_will_do(@shop, @steps, unsorted, sorted)
-  @loaded = setup
+  @loaded = lineup
   @steps = proof_only(@steps + sorted)
   sorted
 }

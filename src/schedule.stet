@@ -7,18 +7,18 @@ import ./press_rules { can_run, changes, never_empties }
 import ./shop { Job, Shop }
 
 pub data Schedule {
-  order: List<Size>,     // Positions in the shop's list of jobs.
-  setups: List<InkSet>,  // The inks on the free stations during each of those jobs.
-  changes: Int,          // With the set-up's.
+  order: List<Size>,      // Positions in the shop's list of jobs.
+  lineups: List<InkSet>,  // The inks on the free stations during each of those jobs.
+  changes: Int,           // With the set-up's.
 }
 
 // Rules 1 to 5 and 10 of NOTES.md hold, and the count is right.
 pub spec fn Schedule.keeps_rules(self, shop: Shop) -> Bool {
   is_valid_order(shop.jobs, @order)
-    and can_run(shop.free_stations(), needs_of(shop, @order), @setups)
-    and (every setup in @setups { setup & shop.reserved.inks == 0 })
-    and never_empties(shop.start(), @setups)
-    and @changes == shop.set_up_washes() + changes(shop.start(), @setups, @order.size)
+    and can_run(shop.free_stations(), needs_of(shop, @order), @lineups)
+    and (every lineup in @lineups { lineup & shop.reserved.inks == 0 })
+    and never_empties(shop.start(), @lineups)
+    and @changes == shop.set_up_washes() + changes(shop.start(), @lineups, @order.size)
     and takes_at_least(shop, @order, @changes)
 }
 
@@ -34,22 +34,22 @@ pub spec fn takes_at_least(shop: Shop, order: [Size], count: Int) -> Bool {
 pub fn Schedule.of(shop: Shop, order: [Size]) -> Schedule {
   proved require is_valid_order(shop.jobs, order)
   claim result.order == order and result.keeps_rules(shop)
-  claim are_all_soonest(shop.free_stations(), shop.start(), needs_of(shop, order), result.setups)
+  claim are_all_soonest(shop.free_stations(), shop.start(), needs_of(shop, order), result.lineups)
   claim never panics
   claim terminates
 
   if not check_order(shop.jobs, order) { panic("the order loses a job or runs one out of turn") }
-  setups = loading.plan(shop.free_stations(), shop.start(), needs_in(shop, order))
+  lineups = loading.plan(shop.free_stations(), shop.start(), needs_in(shop, order))
   proof fewest_changes.adds_no_other_ink(
     shop.free_stations(),
     shop.start(),
     needs_of(shop, order),
-    setups,
+    lineups,
     shop.reserved.inks,
     order.size,
   )
-  count = shop.set_up_washes() + loading.count_changes(shop.start(), setups)
-  Schedule { order, changes: count, setups }
+  count = shop.set_up_washes() + loading.count_changes(shop.start(), lineups)
+  Schedule { order, changes: count, lineups }
 }
 
 // Only changes to the proposed order if that really takes fewer changes, whatever it was scored at.

@@ -22,9 +22,9 @@ test "the check refuses a late job, and one that's missing, repeated or unknown"
   expect not check_order(jobs, [1, 3, 0, 4])
 }
 
-test "a schedule has a setup for each job" {
+test "a schedule has a lineup for each job" {
   schedule = Schedule.of(shop_file.parse(file), [1, 3, 0, 2])
-  expect schedule.setups == [0b001, 0b011, 0b110, 0b101] and schedule.changes == 2
+  expect schedule.lineups == [0b001, 0b011, 0b110, 0b101] and schedule.changes == 2
 }
 
 test "a shop may have no jobs" {

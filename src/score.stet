@@ -5,7 +5,7 @@ import ./inks { InkSet }
 import ./masks {
   across, after_job, either_stack_can_run, is_stack, keepable, limit, pair_limit, stays_a_stack,
 }
-import ./press_rules { changes, is_within, setup_after }
+import ./press_rules { changes, is_within, lineup_after }
 
 // Jobs in some order, on a press that's followed with stacks of `depth` masks.
 pub spec data Run { stations: Int, depth: Int, start: InkSet, needs: List<InkSet> }
@@ -189,9 +189,9 @@ proof fn counts_later_loads(run: Run, plan: [InkSet], at: Int) {
   claim loads(run.start, plan, run.needs.size) - loads(run.start, plan, at)
     == run.needs[at..].sum(need => need.count_ones())
       - run.kept_after(at)
-      - keepable(run.backward(at), setup_after(run.start, plan, at))
+      - keepable(run.backward(at), lineup_after(run.start, plan, at))
 
-  before = setup_after(run.start, plan, at)
+  before = lineup_after(run.start, plan, at)
   if at == run.needs.size {
     prove limit(run.backward(at), before, 0) == 0
     return
@@ -229,35 +229,36 @@ proof fn masks_are_runs_of_jobs(run: Run, at: Int) {
   }
 }
 
-// Of the inks that are needed `soon`, the setup keeps all that it had, or all that it has room for.
+// Of the inks that are needed `soon`, the lineup keeps all that it had, or all that it has room
+// for.
 spec fn serves_best(
   stations: Int,
   before: InkSet,
   need: InkSet,
-  setup: InkSet,
+  lineup: InkSet,
   soon: InkSet,
 ) -> Bool {
   opaque
 
-  is_within((before | need) & (need | soon), setup)
-    or (is_within(setup, need | soon) and setup.count_ones() == stations)
+  is_within((before | need) & (need | soon), lineup)
+    or (is_within(lineup, need | soon) and lineup.count_ones() == stations)
 }
 
-// The plan chooses its setup now, where a stack would put the choice off, and loses nothing by it.
+// The plan chooses its lineup now, where a stack would put the choice off, and loses nothing by it.
 proof fn plan_keeps_as_many(
   stations: Int,
   before: InkSet,
   need: InkSet,
-  setup: InkSet,
+  lineup: InkSet,
   later: [InkSet],
 ) {
   require is_stack(later),
     before.count_ones() <= stations <= later.size,
     need.count_ones() <= stations
-  require is_within(need, setup), is_within(setup, before | need), setup.count_ones() <= stations
-  require every mask in later { serves_best(stations, before, need, setup, mask) }
+  require is_within(need, lineup), is_within(lineup, before | need), lineup.count_ones() <= stations
+  require every mask in later { serves_best(stations, before, need, lineup, mask) }
   claim keepable(later, need) + keepable(after_job(later, stations, need), before)
-    == (before & need).count_ones() + keepable(later, setup)
+    == (before & need).count_ones() + keepable(later, lineup)
 
   ours = level(before, later.size)
   level_is_stack(before, later.size)
@@ -272,37 +273,37 @@ proof fn plan_keeps_as_many(
   }
 
   prove every t in 0..later.size {
-    every l in 0..later.size { keepable(later, setup) <= pair_limit(next, later, t, l) }
+    every l in 0..later.size { keepable(later, lineup) <= pair_limit(next, later, t, l) }
   } by {
-    counts_in_mask(stations, before, need, setup, later[l])
-    prove limit(later, setup, l) <= pair_limit(next, later, t, l)
+    counts_in_mask(stations, before, need, lineup, later[l])
+    prove limit(later, lineup, l) <= pair_limit(next, later, t, l)
   }
 
-  prove every l in 0..later.size { across(next, later) <= limit(later, setup, l) } by {
-    counts_in_mask(stations, before, need, setup, later[l])
-    prove pair_limit(next, later, 0, l) <= limit(later, setup, l)
-      or (free < later.size and pair_limit(next, later, free, l) <= limit(later, setup, l))
+  prove every l in 0..later.size { across(next, later) <= limit(later, lineup, l) } by {
+    counts_in_mask(stations, before, need, lineup, later[l])
+    prove pair_limit(next, later, 0, l) <= limit(later, lineup, l)
+      or (free < later.size and pair_limit(next, later, free, l) <= limit(later, lineup, l))
   }
 }
 
-proof fn counts_in_mask(stations: Int, before: InkSet, need: InkSet, setup: InkSet, mask: InkSet) {
-  require is_within(need, setup), is_within(setup, before | need), setup.count_ones() <= stations
-  require serves_best(stations, before, need, setup, mask)
-  claim (mask & setup).count_ones() == min(
+proof fn counts_in_mask(stations: Int, before: InkSet, need: InkSet, lineup: InkSet, mask: InkSet) {
+  require is_within(need, lineup), is_within(lineup, before | need), lineup.count_ones() <= stations
+  require serves_best(stations, before, need, lineup, mask)
+  claim (mask & lineup).count_ones() == min(
     ((need | before) & mask).count_ones(),
     stations - need.count_ones() + (need & mask).count_ones(),
   )
-  claim (need & mask).count_ones() <= (mask & setup).count_ones()
+  claim (need & mask).count_ones() <= (mask & lineup).count_ones()
   claim need.count_ones() > 0 or ((need | before) & mask).count_ones() <= before.count_ones()
 
-  count_splits(need & mask, mask & setup)
-  count_splits((mask & setup) & ~(need & mask), setup & ~need)
-  count_splits(mask & setup, (need | before) & mask)
+  count_splits(need & mask, mask & lineup)
+  count_splits((mask & lineup) & ~(need & mask), lineup & ~need)
+  count_splits(mask & lineup, (need | before) & mask)
   prove need.count_ones() > 0 or need == 0
   if need == 0 { count_splits((need | before) & mask, before) }
-  if is_within(setup, need | mask) { prove (mask & setup) & ~(need & mask) == setup & ~need }
-  if is_within((before | need) & (need | mask), setup) {
-    prove (need | before) & mask == mask & setup
+  if is_within(lineup, need | mask) { prove (mask & lineup) & ~(need & mask) == lineup & ~need }
+  if is_within((before | need) & (need | mask), lineup) {
+    prove (need | before) & mask == mask & lineup
   }
 }
 
@@ -311,9 +312,9 @@ proof fn count_splits(part: InkSet, whole: InkSet) {
   claim whole.count_ones() == part.count_ones() + (whole & ~part).count_ones()
 }
 
-proof fn loads_what_it_lacks(before: InkSet, need: InkSet, setup: InkSet) {
-  require is_within(need, setup), is_within(setup, before | need)
-  claim added(before, setup) == need.count_ones() - (before & need).count_ones()
+proof fn loads_what_it_lacks(before: InkSet, need: InkSet, lineup: InkSet) {
+  require is_within(need, lineup), is_within(lineup, before | need)
+  claim added(before, lineup) == need.count_ones() - (before & need).count_ones()
 }
 
 proof fn across_level(set: InkSet, theirs: [InkSet]) {
@@ -331,15 +332,15 @@ proof fn fills_the_press(run: Run, plan: [InkSet], at: Int) {
     0 <= at <= run.needs.size
 
   spec used = run.start | needed(run.needs, 0, at)
-  spec setup = setup_after(run.start, plan, at)
-  claim is_within(setup, used) and (setup == used or setup.count_ones() == run.stations)
-  claim setup.count_ones() == min(run.stations, used.count_ones())
+  spec lineup = lineup_after(run.start, plan, at)
+  claim is_within(lineup, used) and (lineup == used or lineup.count_ones() == run.stations)
+  claim lineup.count_ones() == min(run.stations, used.count_ones())
 
   if at == 0 { return }
   fills_the_press(run, plan, at - 1)
-  before = setup_after(run.start, plan, at - 1)
+  before = lineup_after(run.start, plan, at - 1)
   count_splits(before, before | run.needs[at - 1])
-  prove is_within(setup, before | run.needs[at - 1])
+  prove is_within(lineup, before | run.needs[at - 1])
   prove used == (run.start | needed(run.needs, 0, at - 1)) | run.needs[at - 1]
-  count_splits(setup, used)
+  count_splits(lineup, used)
 }

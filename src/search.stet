@@ -47,7 +47,7 @@ pub fn improve(shop: Shop, order: [Size], budget: Budget, seed: Int, vectors: Ve
       shop.free_stations(),
       shop.start(),
       needs_of(shop, order),
-      Schedule.of(shop, order).setups,
+      Schedule.of(shop, order).lineups,
     )
   }
 
@@ -58,7 +58,7 @@ pub fn improve(shop: Shop, order: [Size], budget: Budget, seed: Int, vectors: Ve
       shop.free_stations(),
       shop.start(),
       needs_of(shop, result.order),
-      Schedule.of(shop, result.order).setups,
+      Schedule.of(shop, result.order).lineups,
     )
   }
 

@@ -1,7 +1,7 @@
 // One order *shadows* another if it goes through the same sets of inks, but may skip some and stay
-// on others. This is the proof that it takes no more changes, since it can use the same setups.
+// on others. This is the proof that it takes no more changes, since it can use the same lineups.
 import ./inks { InkSet }
-import ./press_rules { can_run, changes, setup_after }
+import ./press_rules { can_run, changes, lineup_after }
 import ./schedule { Schedule, is_valid_order, needs_of }
 import ./shop { Shop }
 
@@ -24,13 +24,13 @@ pub proof fn takes_no_more(
   require shadows(needs_of(shop, order), needs_of(other, other_order), places)
   claim Schedule.of(shop, order).changes <= Schedule.of(other, other_order).changes
 
-  theirs = Schedule.of(other, other_order).setups
+  theirs = Schedule.of(other, other_order).lineups
   ours = places.map(place => theirs[place])
   prove can_run(shop.free_stations(), needs_of(shop, order), ours)
   stays_behind(shop.start(), ours, theirs, places, order.size, theirs.size)
 }
 
-// Our first `done` setups take no more changes than theirs do to get as far, or further.
+// Our first `done` lineups take no more changes than theirs do to get as far, or further.
 proof fn stays_behind(
   start: InkSet,
   ours: [InkSet],
@@ -42,7 +42,7 @@ proof fn stays_behind(
   require shadows(ours, theirs, places), 0 <= done <= ours.size, 0 <= reached <= theirs.size
   require done == 0 or places[done - 1] < reached
   claim changes(start, ours, done)
-      + (setup_after(start, ours, done) & ~setup_after(start, theirs, reached)).count_ones()
+      + (lineup_after(start, ours, done) & ~lineup_after(start, theirs, reached)).count_ones()
     <= changes(start, theirs, reached)
   decreases done + reached
 
@@ -51,14 +51,14 @@ proof fn stays_behind(
   } else if reached > 0 {
     stays_behind(start, ours, theirs, places, done, reached - 1)
     no_shortcut(
-      setup_after(start, ours, done),
-      setup_after(start, theirs, reached - 1),
+      lineup_after(start, ours, done),
+      lineup_after(start, theirs, reached - 1),
       theirs[reached - 1],
     )
   }
 }
 
-// Going by way of another setup never saves a wash.
+// Going by way of another lineup never saves a wash.
 pub proof fn no_shortcut(from: InkSet, via: InkSet, to: InkSet) {
   claim (from & ~to).count_ones() <= (from & ~via).count_ones() + (via & ~to).count_ones()
 }

@@ -2,7 +2,7 @@
 import ./other_ways
 import ./page { Page }
 import ./press { Press }
-import ./press_rules { changes, setup_after }
+import ./press_rules { changes, lineup_after }
 import ./printer { can_print, washes }
 import ./schedule { Schedule, listed_order, takes_at_least }
 import ./set_up
@@ -23,10 +23,10 @@ pub fn write<E>(shop: Shop, schedule: Schedule, add: fn([u8]) fails E) {
     var press = Press.new(shop, first_steps)
     for at, index in schedule.order {
       invariant identical(press.shop, shop) and identical(page.so_far.shop, shop)
-      invariant press.loaded == setup_after(shop.start(), schedule.setups, at)
+      invariant press.loaded == lineup_after(shop.start(), schedule.lineups, at)
       invariant page.so_far.steps == press.steps and page.so_far.job is none
       invariant washes(press.steps)
-        == shop.set_up_washes() + changes(shop.start(), schedule.setups, at)
+        == shop.set_up_washes() + changes(shop.start(), schedule.lineups, at)
       invariant at == 0 or page.so_far.day == shop.jobs[schedule.order[at - 1]].due
 
       // The lines so far are a way to print the jobs so far.
@@ -36,7 +36,7 @@ pub fn write<E>(shop: Shop, schedule: Schedule, add: fn([u8]) fails E) {
       job = shop.jobs[index]
       if at == 0 or shop.jobs[schedule.order[at - 1]].due != job.due { page.add_day(job.due) }
       page.add_job(at + 1, job)
-      page.add_steps(press.change_to(schedule.setups[at]))
+      page.add_steps(press.change_to(schedule.lineups[at]))
       proof press.is_as_reserved()
       places = press.locate(job.inks)
       proof printer.one_more_job(
