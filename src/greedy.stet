@@ -11,7 +11,9 @@ pub fn reorder(shop: Shop, listed: [Size], reach: Int) -> List<Size> {
   claim is_valid_order(shop.jobs, result)
 
   ranks = listed.map(job => shop.jobs[job].rank())
-  var order = listed.list(), needs = schedule.needs_in(shop, listed), loaded = shop.start()
+  var order = listed.list()
+  var needs = schedule.needs_in(shop, listed)
+  var loaded = shop.starting_lineup()
   var end = 0, next_inks: InkSet = 0
   for at in 0..order.size {
     // A job only trades places with one of its own rank.

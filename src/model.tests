@@ -86,7 +86,7 @@ pub fn SmallShop.first_inks(self) -> List<Int?> {
   first
 }
 
-pub fn SmallShop.start(self) -> u64 { set_of(@first_inks()) }
+pub fn SmallShop.loaded_inks(self) -> u64 { set_of(@first_inks()) }
 
 fn set_of(stations: [Int?]) -> u64 {
   u64(stations.sum(station => if station is some(ink) { 1 << ink } else { 0 }))
@@ -146,7 +146,7 @@ pub fn SmallShop.fewest_changes(self, order: [Int]) -> Int {
   }
 
   open = @stations - @reserved().count((_, ink) => ink is none)
-  (@start() & ~staying).count_ones()
+  (@loaded_inks() & ~staying).count_ones()
     + fewest_changes(open, staying, order.map(job => @needs(job) | @reserved_inks()))
 }
 

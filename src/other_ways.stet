@@ -77,8 +77,9 @@ proof fn pays_for_both(
   require jobs == 0 or pauses[jobs - 1] <= done
   claim shop.reserved.count_misplaced(shop.loaded)
       - misplaced(shop, steps[..done])
-      + changes(shop.start(), plan, jobs)
-      + (lineup_after(shop.start(), plan, jobs) & ~on_free(shop, steps[..done])).count_ones()
+      + changes(shop.starting_lineup(), plan, jobs)
+      + (lineup_after(shop.starting_lineup(), plan, jobs)
+        & ~on_free(shop, steps[..done])).count_ones()
     <= washes(steps[..done])
   decreases jobs + done
 
@@ -89,7 +90,7 @@ proof fn pays_for_both(
     pays_for_both(shop, steps, pauses, plan, jobs, done - 1)
     one_step(shop, earlier, steps[done - 1])
     no_shortcut(
-      lineup_after(shop.start(), plan, jobs),
+      lineup_after(shop.starting_lineup(), plan, jobs),
       on_free(shop, earlier),
       on_free(shop, steps[..done]),
     )

@@ -46,21 +46,26 @@ pub spec fn Progress.keeps_no_rush_waiting(self) -> Bool {
   }
 }
 
-pub fn Page.new(shop: Shop, start: [(Int, Ink)]) -> Page {
-  // `start` lists just the inks in `loaded`, each after the station that it's on.
-  proved require every place in start {
+pub fn Page.new(shop: Shop, loaded_places: [(Int, Ink)]) -> Page {
+  // `loaded_places` lists just the inks in `loaded`, each after its station, as before the set-up.
+  proved require every place in loaded_places {
     1 <= place.0 <= shop.stations and ink_on(shop, [], place.0) == place.1
   }
 
   proved require every at, first in shop.loaded {
-    if first is some(ink) { start.has((at + 1, ink)) }
+    if first is some(ink) { loaded_places.has((at + 1, ink)) }
   }
 
   claim identical(result.so_far, Progress { shop })
 
   ink_names = shop.ink_names.map(name => printf.replace_control_chars(name))
   title = "Run sheet: {shop.jobs.size.with_noun("job")} on {shop.stations.with_noun("station")}"
-  loaded = if start.is_empty() { "an empty press" } else { list_inks(ink_names, start) }
+  loaded = if loaded_places.is_empty() {
+    "an empty press"
+  } else {
+    list_inks(ink_names, loaded_places)
+  }
+
   Page {
     text: "{title}\n{list_reserved(ink_names, shop.reserved)}Start with {loaded}\n",
     ink_names,
@@ -148,7 +153,7 @@ fn add_step(edit text: Text, indent: Str, names: [Text], step: Step) {
 
 fn list_reserved(names: [Text], reserved: Reservations) -> Text {
   var lines = ""
-  for station in reserved.stations() {
+  for station in reserved.sorted_stations() {
     purpose: Text = match reserved.by_station[station] {
       :only(ink) => "only for {names[ink]}"
       :closed(some(note)) => "closed {printf.replace_control_chars(note)}"

@@ -70,6 +70,6 @@ fn rearrange(edit rng: random.Rng, edit day: [Size]) {
 
 fn count_changes(shop: Shop, order: [Size]) -> Int {
   needs = order.map(job => shop.free_inks(shop.jobs[job]))
-  lineups = loading.plan(shop.free_stations(), shop.start(), needs)
-  shop.set_up_washes() + loading.count_changes(shop.start(), lineups)
+  lineups = loading.plan(shop.free_stations(), shop.starting_lineup(), needs)
+  shop.set_up_washes() + loading.count_changes(shop.starting_lineup(), lineups)
 }

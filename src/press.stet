@@ -5,22 +5,22 @@ import ./set_up { is_set_up }
 import ./shop { Shop }
 
 pub type Press {
-  pub readonly loaded: InkSet,  // The inks on the free stations.
-  stations: [Int?; max_inks],   // The station of each of those.
-  empty: List<Int>,             // The other free stations. The next one to use comes last.
-  reserved: [Int?; max_inks],   // The station of each reserved ink.
+  pub readonly lineup: InkSet,  // The inks on the free stations.
+  station_of: [Int?; max_inks],  // The station of each of those.
+  empty: List<Int>,  // The other free stations. The next one to use comes last.
+  reserved_station_of: [Int?; max_inks],  // The station of each reserved ink.
   pub readonly shop: ProofOnly<Shop>,
   pub readonly steps: ProofOnly<List<Step>>,  // The set-up, and all that change_to has returned.
 }
-  claim can_follow(@shop, @steps) and tracks(@shop, @steps, @stations, @empty)
-  claim every ink: Ink { has_bit(@loaded, ink) == (@stations[ink] is not none) }
-  claim @loaded.count_ones() + @empty.size >= min(@shop.free_stations(), max_inks)
-  claim @reserved == @shop.reserved.station_of and @loaded & @shop.reserved.inks == 0
+  claim can_follow(@shop, @steps) and tracks(@shop, @steps, @station_of, @empty)
+  claim every ink: Ink { has_bit(@lineup, ink) == (@station_of[ink] is not none) }
+  claim @lineup.count_ones() + @empty.size >= min(@shop.free_stations(), max_inks)
+  claim @reserved_station_of == @shop.reserved.station_of and @lineup & @shop.reserved.inks == 0
 
 // The inks and the empty stations are where a printer would find them after the steps.
-spec fn tracks(shop: Shop, steps: [Step], stations: [Int?; max_inks], empty: [Int]) -> Bool {
+spec fn tracks(shop: Shop, steps: [Step], station_of: [Int?; max_inks], empty: [Int]) -> Bool {
   (every ink: Ink {
-    if stations[ink] is some(station) {
+    if station_of[ink] is some(station) {
       1 <= station <= shop.stations
         and ink_on(shop, steps, station) == ink
         and not shop.reserved.by_station.has(station)
@@ -30,7 +30,7 @@ spec fn tracks(shop: Shop, steps: [Step], stations: [Int?; max_inks], empty: [In
       if shop.reserved.by_station.get(station) is some(reservation) {
         ink_on(shop, steps, station) == reservation.ink()
       } else if ink_on(shop, steps, station) is some(ink) {
-        stations[ink] == station
+        station_of[ink] == station
       }
     })
     and (every station in empty {
@@ -48,32 +48,32 @@ pub fn Press.new(shop: Shop, first_steps: [Step]) -> Press {
   proved require is_set_up(shop, first_steps)
   claim identical(result.shop, shop)
     and result.steps == first_steps
-    and result.loaded == shop.start()
+    and result.lineup == shop.starting_lineup()
 
-  var stations: [Int?; max_inks] = [none; max_inks], empty = List<Int>()
+  var station_of: [Int?; max_inks] = [none; max_inks], empty = List<Int>()
   for at, first in shop.loaded {
     spec seen = shop.reserved.free_inks(shop.loaded[..at])
 
     invariant every i in 0..at {
-      if shop.reserved.free_ink(i + 1, shop.loaded[i]) is some(ink) { stations[ink] == i + 1 }
+      if shop.reserved.free_ink(i + 1, shop.loaded[i]) is some(ink) { station_of[ink] == i + 1 }
     }
 
     invariant every ink: Ink {
-      if stations[ink] is some(number) {
+      if station_of[ink] is some(number) {
         1 <= number <= at and shop.reserved.free_ink(number, shop.loaded[number - 1]) == ink
       }
     }
 
-    invariant every ink: Ink { has_bit(seen, ink) == (stations[ink] is not none) }
+    invariant every ink: Ink { has_bit(seen, ink) == (station_of[ink] is not none) }
     invariant every number in empty { 1 <= number <= at and is_spare(shop, first_steps, number) }
     invariant empty.all_distinct(number => number)
     invariant empty.size + seen.count_ones() == shop.reserved.free_up_to(at)
 
     if shop.reserved.free_ink(at + 1, first) is some(ink) {
-      prove stations[ink] is none
+      prove station_of[ink] is none
       prove (seen | inks.only(ink)).count_ones() == seen.count_ones() + 1
       prove shop.reserved.free_inks(shop.loaded[..at + 1]) == seen | inks.only(ink)
-      stations[ink] = at + 1
+      station_of[ink] = at + 1
     } else if not shop.reserved.has(at + 1) {
       empty.push(at + 1)
     }
@@ -85,7 +85,7 @@ pub fn Press.new(shop: Shop, first_steps: [Step]) -> Press {
     invariant 0 <= last <= shop.stations and shop.loaded.size <= last
     invariant every number in empty { 1 <= number <= last and is_spare(shop, first_steps, number) }
     invariant empty.all_distinct(number => number)
-    invariant empty.size + shop.start().count_ones() == shop.reserved.free_up_to(last)
+    invariant empty.size + shop.starting_lineup().count_ones() == shop.reserved.free_up_to(last)
 
     last += 1
     if not shop.reserved.has(last) { empty.push(last) }
@@ -94,33 +94,33 @@ pub fn Press.new(shop: Shop, first_steps: [Step]) -> Press {
   proof shop.reserved.the_rest_are_free(last, shop.stations)
   empty.reverse()
   Press {
-    loaded: shop.start(),
-    stations,
+    lineup: shop.starting_lineup(),
+    station_of,
     empty,
-    reserved: shop.reserved.station_of,
+    reserved_station_of: shop.reserved.station_of,
     shop: proof_only(shop),
     steps: proof_only(first_steps),
   }
 }
 
 // Returns the steps in order of station. Inks that stay don't move.
-pub fn Press.change_to(edit self, lineup: InkSet) -> List<Step> {
-  proved require @loaded.count_ones() <= lineup.count_ones() <= @shop.free_stations()
-  proved require lineup & @shop.reserved.inks == 0
-  claim @loaded == lineup and @steps == old @steps + result and identical(@shop, old @shop)
-  claim washes(result) == (old @loaded & ~lineup).count_ones()
+pub fn Press.change_to(edit self, wanted: InkSet) -> List<Step> {
+  proved require @lineup.count_ones() <= wanted.count_ones() <= @shop.free_stations()
+  proved require wanted & @shop.reserved.inks == 0
+  claim @lineup == wanted and @steps == old @steps + result and identical(@shop, old @shop)
+  claim washes(result) == (old @lineup & ~wanted).count_ones()
   claim never panics
 
-  arriving = inks.members(lineup & ~@loaded)
-  var leaving = inks.members(@loaded & ~lineup), steps = List<Step>()
+  arriving = inks.members(wanted & ~@lineup)
+  var leaving = inks.members(@lineup & ~wanted), steps = List<Step>()
   spec to_wash = leaving.size
-  prove lineup.count_ones() + to_wash == @loaded.count_ones() + arriving.size
+  prove wanted.count_ones() + to_wash == @lineup.count_ones() + arriving.size
   prove every ink: Ink {
-    arriving.has(ink) == (has_bit(lineup, ink) and not has_bit(@loaded, ink))
+    arriving.has(ink) == (has_bit(wanted, ink) and not has_bit(@lineup, ink))
   }
 
   prove every ink: Ink {
-    leaving.has(ink) == (has_bit(@loaded, ink) and not has_bit(lineup, ink))
+    leaving.has(ink) == (has_bit(@lineup, ink) and not has_bit(wanted, ink))
   }
 
   for at, ink in arriving {
@@ -128,35 +128,35 @@ pub fn Press.change_to(edit self, lineup: InkSet) -> List<Step> {
     invariant @empty.size == old @empty.size - max(at - to_wash, 0) and steps.size == at
     invariant leaving.all_distinct(other => other)
     invariant every other in leaving {
-      has_bit(@loaded, other)
-        and not has_bit(lineup, other)
-        and @stations[other] == (old @stations)[other]
+      has_bit(@lineup, other)
+        and not has_bit(wanted, other)
+        and @station_of[other] == (old @station_of)[other]
     }
 
     invariant every other: Ink {
-      (@stations[other] is not none)
-        == ((has_bit(@loaded, other) and has_bit(lineup, other))
+      (@station_of[other] is not none)
+        == ((has_bit(@lineup, other) and has_bit(wanted, other))
           or leaving.has(other)
           or arriving[..at].has(other))
     }
 
-    invariant tracks(@shop, @steps + steps, @stations, @empty)
+    invariant tracks(@shop, @steps + steps, @station_of, @empty)
     invariant every step in steps {
       ink_on(@shop, @steps + steps, step.station) == step.loaded
         and step.loaded is some(added)
-        and not has_bit(@loaded, added)
+        and not has_bit(@lineup, added)
     }
 
     invariant are_independent(@shop, @steps, steps)
 
-    prove @stations[ink] is none
+    prove @station_of[ink] is none
     washed = leaving.pop()
-    freed = if washed is some(old_ink) { @stations[old_ink].take() } else { @empty.pop() }
+    freed = if washed is some(old_ink) { @station_of[old_ink].take() } else { @empty.pop() }
     station = freed else panic("every lineup fits on the press")
     prove ink_on(@shop, @steps + steps, station) == washed
     prove every step in steps { step.station != station }
     proof after_independent(@shop, @steps, steps, station)
-    @stations[ink] = station
+    @station_of[ink] = station
     spec earlier = @steps + steps
     steps.push(Step { station, washed, loaded: ink })
     prove @steps + steps == earlier + [steps[at]]
@@ -167,31 +167,38 @@ pub fn Press.change_to(edit self, lineup: InkSet) -> List<Step> {
   }
 
   prove leaving.is_empty()
-  prove every ink: Ink { has_bit(lineup, ink) == (@stations[ink] is not none) }
+  prove every ink: Ink { has_bit(wanted, ink) == (@station_of[ink] is not none) }
   spec unsorted = steps
   sorted = steps.sorted_by(step => step.station)
   proof any_order_will_do(@shop, @steps, unsorted, sorted)
-  @loaded = lineup
+  @lineup = wanted
   @steps = proof_only(@steps + sorted)
   sorted
 }
 
 // Returns each of these inks after its station, in order of station.
 pub fn Press.locate(self, set: InkSet) -> List<(Int, Ink)> {
-  proved require set & ~@shop.reserved.inks & ~@loaded == 0
+  proved require set & ~@shop.reserved.inks & ~@lineup == 0
   claim finds(@shop, @steps, set, result)
   claim never panics
 
-  proof finds_reserved_inks(@shop, @steps, @stations, @empty)
+  proof finds_reserved_inks(@shop, @steps, @station_of, @empty)
   inks.members(set)
-    .map(ink => (@stations[ink] else @reserved[ink] else panic("the ink is loaded"), ink))
+    .map(
+      ink => (@station_of[ink] else @reserved_station_of[ink] else panic("the ink is loaded"), ink)
+    )
     .sorted()
 }
 
 pub proof fn Press.is_as_reserved(self) { claim keeps_reservations(@shop, @steps) }
 
-proof fn finds_reserved_inks(shop: Shop, steps: [Step], stations: [Int?; max_inks], empty: [Int]) {
-  require tracks(shop, steps, stations, empty)
+proof fn finds_reserved_inks(
+  shop: Shop,
+  steps: [Step],
+  station_of: [Int?; max_inks],
+  empty: [Int],
+) {
+  require tracks(shop, steps, station_of, empty)
   claim every ink: Ink {
     if shop.reserved.station_of[ink] is some(station) {
       1 <= station <= shop.stations and ink_on(shop, steps, station) == ink

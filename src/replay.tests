@@ -34,8 +34,8 @@ pub fn follow(shop: SmallShop, sheet: Str) {
         expect stations[number_in(station) - 1].take() == number_in(washed)
         washes += 1
       }
-      ["Start", "with", "an", "empty", "press"] => expect shop.start() == 0
-      ["Start", "with", ..] => expect inks_at(stations, line) == shop.start()
+      ["Start", "with", "an", "empty", "press"] => expect shop.loaded_inks() == 0
+      ["Start", "with", ..] => expect inks_at(stations, line) == shop.loaded_inks()
       ["Print", "with", ..] => {
         expect inks_at(stations, line) == shop.needs(order[prints])
         expect shop.reserved().all((station, ink) => stations[station - 1] == ink)

@@ -43,7 +43,7 @@ pub fn Reservations.add(edit self, station: Int, take reservation: Reservation) 
 }
 
 // The reserved stations, lowest first.
-pub fn Reservations.stations(self) -> List<Int> {
+pub fn Reservations.sorted_stations(self) -> List<Int> {
   claim every station: Int { result.has(station) == @by_station.has(station) }
   claim result.all_distinct(station => station)
 
@@ -117,10 +117,10 @@ proof fn Reservations.count_free(self, near: Int, far: Int) {
   }
 }
 
-proof fn counts_one_further(stations: [Int], last: Int) {
-  require stations.all_distinct(station => station)
-  claim stations.count(station => station <= last)
-    == stations.count(station => station <= last - 1) + Int(stations.has(last))
+proof fn counts_one_further(numbers: [Int], last: Int) {
+  require numbers.all_distinct(station => station)
+  claim numbers.count(station => station <= last)
+    == numbers.count(station => station <= last - 1) + Int(numbers.has(last))
 
-  if stations.size > 0 { counts_one_further(stations[..stations.size - 1], last) }
+  if numbers.size > 0 { counts_one_further(numbers[..numbers.size - 1], last) }
 }

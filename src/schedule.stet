@@ -17,8 +17,8 @@ pub spec fn Schedule.keeps_rules(self, shop: Shop) -> Bool {
   is_valid_order(shop.jobs, @order)
     and can_run(shop.free_stations(), needs_of(shop, @order), @lineups)
     and (every lineup in @lineups { lineup & shop.reserved.inks == 0 })
-    and never_empties(shop.start(), @lineups)
-    and @changes == shop.set_up_washes() + changes(shop.start(), @lineups, @order.size)
+    and never_empties(shop.starting_lineup(), @lineups)
+    and @changes == shop.set_up_washes() + changes(shop.starting_lineup(), @lineups, @order.size)
     and takes_at_least(shop, @order, @changes)
 }
 
@@ -26,7 +26,7 @@ pub spec fn Schedule.keeps_rules(self, shop: Shop) -> Bool {
 pub spec fn takes_at_least(shop: Shop, order: [Size], count: Int) -> Bool {
   every other: List<InkSet> {
     if can_run(shop.free_stations(), needs_of(shop, order), other) {
-      count <= shop.set_up_washes() + changes(shop.start(), other, order.size)
+      count <= shop.set_up_washes() + changes(shop.starting_lineup(), other, order.size)
     }
   }
 }
@@ -34,21 +34,26 @@ pub spec fn takes_at_least(shop: Shop, order: [Size], count: Int) -> Bool {
 pub fn Schedule.of(shop: Shop, order: [Size]) -> Schedule {
   proved require is_valid_order(shop.jobs, order)
   claim result.order == order and result.keeps_rules(shop)
-  claim are_all_soonest(shop.free_stations(), shop.start(), needs_of(shop, order), result.lineups)
+  claim are_all_soonest(
+    shop.free_stations(),
+    shop.starting_lineup(),
+    needs_of(shop, order),
+    result.lineups,
+  )
   claim never panics
   claim terminates
 
   if not check_order(shop.jobs, order) { panic("the order loses a job or runs one out of turn") }
-  lineups = loading.plan(shop.free_stations(), shop.start(), needs_in(shop, order))
+  lineups = loading.plan(shop.free_stations(), shop.starting_lineup(), needs_in(shop, order))
   proof fewest_changes.adds_no_other_ink(
     shop.free_stations(),
-    shop.start(),
+    shop.starting_lineup(),
     needs_of(shop, order),
     lineups,
     shop.reserved.inks,
     order.size,
   )
-  count = shop.set_up_washes() + loading.count_changes(shop.start(), lineups)
+  count = shop.set_up_washes() + loading.count_changes(shop.starting_lineup(), lineups)
   Schedule { order, changes: count, lineups }
 }
 

@@ -45,7 +45,7 @@ pub fn improve(shop: Shop, order: [Size], budget: Budget, seed: Int, vectors: Ve
   claim result.changes <= Schedule.of(shop, order).changes by {
     spare_stations_stay_empty(
       shop.free_stations(),
-      shop.start(),
+      shop.starting_lineup(),
       needs_of(shop, order),
       Schedule.of(shop, order).lineups,
     )
@@ -56,7 +56,7 @@ pub fn improve(shop: Shop, order: [Size], budget: Budget, seed: Int, vectors: Ve
     // The search leaves out any stations past the 64th, which doesn't change the plan.
     spare_stations_stay_empty(
       shop.free_stations(),
-      shop.start(),
+      shop.starting_lineup(),
       needs_of(shop, result.order),
       Schedule.of(shop, result.order).lineups,
     )
@@ -112,7 +112,7 @@ fn Problem.of(shop: Shop, order: [Size]) -> Problem {
 
   Problem {
     stations: min(shop.free_stations(), max_inks),  // Any more would stay empty.
-    start: shop.start(),
+    start: shop.starting_lineup(),
     needs: schedule.needs_in(shop, order),
     groups: moves.open_groups(order.map(job => shop.jobs[job].rank())),
     order,

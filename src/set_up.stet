@@ -25,12 +25,12 @@ pub fn steps(shop: Shop) -> List<Step> {
     }
   }
 
-  stations = shop.reserved.stations()
-  for at, station in stations {
+  numbers = shop.reserved.sorted_stations()
+  for at, station in numbers {
     invariant can_follow(shop, found)
       and washes(found) == shop.reserved.count_misplaced(shop.loaded)
     invariant every other: Int {
-      is_right(shop, found, other, 1 <= other <= shop.loaded.size or stations[..at].has(other))
+      is_right(shop, found, other, 1 <= other <= shop.loaded.size or numbers[..at].has(other))
     }
 
     wanted = shop.reserved.after_set_up(station, none)

@@ -27,7 +27,7 @@ pub proof fn takes_no_more(
   theirs = Schedule.of(other, other_order).lineups
   ours = places.map(place => theirs[place])
   prove can_run(shop.free_stations(), needs_of(shop, order), ours)
-  stays_behind(shop.start(), ours, theirs, places, order.size, theirs.size)
+  stays_behind(shop.starting_lineup(), ours, theirs, places, order.size, theirs.size)
 }
 
 // Our first `done` lineups take no more changes than theirs do to get as far, or further.

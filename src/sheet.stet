@@ -16,17 +16,17 @@ pub fn write<E>(shop: Shop, schedule: Schedule, add: fn([u8]) fails E) {
   // The total can only be added after every job, so the sheet can't stop short.
   claim if succeeds { Page.add_total(schedule: schedule) called }
 
-  var page = Page.new(shop, shop.first_places())
+  var page = Page.new(shop, shop.loaded_places())
   if not shop.jobs.is_empty() {
     first_steps = set_up.steps(shop)
     page.add_set_up(first_steps)
     var press = Press.new(shop, first_steps)
     for at, index in schedule.order {
       invariant identical(press.shop, shop) and identical(page.so_far.shop, shop)
-      invariant press.loaded == lineup_after(shop.start(), schedule.lineups, at)
+      invariant press.lineup == lineup_after(shop.starting_lineup(), schedule.lineups, at)
       invariant page.so_far.steps == press.steps and page.so_far.job is none
       invariant washes(press.steps)
-        == shop.set_up_washes() + changes(shop.start(), schedule.lineups, at)
+        == shop.set_up_washes() + changes(shop.starting_lineup(), schedule.lineups, at)
       invariant at == 0 or page.so_far.day == shop.jobs[schedule.order[at - 1]].due
 
       // The lines so far are a way to print the jobs so far.

@@ -30,11 +30,9 @@ pub type Shop {
     (job.inks & ~@reserved.inks).count_ones() <= @stations - @reserved.by_station.size
   }
 
-pub spec fn has_no_repeats(stations: [Ink?]) -> Bool {
-  every later in 0..stations.size {
-    every earlier in 0..later {
-      stations[later] is none or stations[earlier] != stations[later]
-    }
+pub spec fn has_no_repeats(held: [Ink?]) -> Bool {
+  every later in 0..held.size {
+    every earlier in 0..later { held[later] is none or held[earlier] != held[later] }
   }
 }
 
@@ -72,7 +70,7 @@ pub fn Shop.free_stations(self) -> Int { @stations - @reserved.by_station.size }
 pub fn Shop.free_inks(self, job: Job) -> InkSet { job.inks & ~@reserved.inks }
 
 // Each ink that's on the press before the set-up, after its station.
-pub fn Shop.first_places(self) -> List<(Int, Ink)> {
+pub fn Shop.loaded_places(self) -> List<(Int, Ink)> {
   claim every place in result { @loaded.get(place.0 - 1) == some(some(place.1)) }
   claim every at, first in @loaded {
     if first is some(ink) { result.has((at + 1, ink)) }
@@ -87,7 +85,7 @@ pub fn Shop.first_places(self) -> List<(Int, Ink)> {
 }
 
 // The inks that are on the free stations after the set-up.
-pub fn Shop.start(self) -> InkSet {
+pub fn Shop.starting_lineup(self) -> InkSet {
   claim result == @reserved.free_inks(@loaded)
   claim result.count_ones() <= @free_stations() by {
     @reserved.the_rest_are_free(@loaded.size, @stations)

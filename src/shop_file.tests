@@ -14,7 +14,7 @@ test "reads the press and the jobs" {
     2027-01-11 | Order #12: tees | red, white
     """)
   due = time.Date.of(2027, 1, 11) else panic("that's a date")
-  expect shop.stations == 4 and shop.loaded == [0, none, 1] and shop.start() == 0b011
+  expect shop.stations == 4 and shop.loaded == [0, none, 1] and shop.starting_lineup() == 0b011
   expect shop.ink_names == ["white", "black", "red"]
   expect shop.jobs == [Job { name: "Order #12: tees", due, inks: 0b101, is_rush: false }]
 }
@@ -123,7 +123,7 @@ test "a list refuses the first name that it lacks, or else changes nothing" (see
 
 test "reads a file from Windows, with the settings last" {
   shop = parse("\u{feff}2027-01-11|a|red\r\nLoaded:\r\nStations: 1\r\n")
-  expect shop.stations == 1 and shop.start() == 0 and shop.ink_names == ["red"]
+  expect shop.stations == 1 and shop.starting_lineup() == 0 and shop.ink_names == ["red"]
 }
 
 test "a comment that ends with a lone CR doesn't hide the jobs below it" {
