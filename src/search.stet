@@ -35,7 +35,11 @@ pub type Budget = Int where it >= 0
 // A processor's vectors are wide if they have 64 bytes.
 pub type Vectors = narrow | wide
 
+// `changes` is the sheet's count, so it includes the set-up's washes.
 pub data Found { order: List<Size>, changes: Int, orders_scored: Int }
+
+// What one of the searches ends with. An order's score is its changes after the set-up.
+data Attempt { order: List<Size>, score: Int, orders_scored: Int }
 
 // Tries up to `budget` other orders, and returns the best. If none beats `order`, that's returned.
 // `vectors` only affects the speed.
@@ -66,23 +70,23 @@ pub fn improve(shop: Shop, order: [Size], budget: Budget, seed: Int, vectors: Ve
   // which looks at no more jobs than the budget has orders.
   given = Problem.of(shop, order)
   built = Problem.of(shop, greedy.reorder(shop, order, max(budget / max(order.size, 1), 1)))
-  results = parallel.filled_by(searches, index => {
+  attempts = parallel.filled_by(searches, index => {
     share = budget / searches + Int(index < budget % searches)
     var rng = random.stream(seed, index)
     search(if index == 0 { given } else { built }, share, vectors, edit rng)
   })
 
-  best = results.min_by(found => found.changes) else panic("there are several searches")
+  best = attempts.min_by(attempt => attempt.score) else panic("there are several searches")
   Found {
     order: best.order,
-    changes: shop.set_up_washes() + best.changes,
-    orders_scored: results.sum(found => found.orders_scored),
+    changes: shop.set_up_washes() + best.score,
+    orders_scored: attempts.sum(attempt => attempt.orders_scored),
   }
 }
 
 // Picks the smallest stack of masks that will do for the press, and the fastest way to run it.
-fn search(problem: Problem, budget: Budget, vectors: Vectors, edit rng: random.Rng) -> Found {
-  claim problem.is_answer(result.order, result.changes) and problem.is_no_worse(result.changes)
+fn search(problem: Problem, budget: Budget, vectors: Vectors, edit rng: random.Rng) -> Attempt {
+  claim problem.is_answer(result.order, result.score) and problem.is_no_worse(result.score)
 
   fits_ring = vectors is :wide and problem.needs.all(need => need.count_ones() <= ring.max_job_size)
   match problem.stations {
@@ -95,7 +99,7 @@ fn search(problem: Problem, budget: Budget, vectors: Vectors, edit rng: random.R
   }
 }
 
-// The search only sees the free stations, so its own scores leave out the set-up's washes.
+// What a search starts from. It only sees the free stations, as the set-up leaves them.
 type Problem {
   stations: Int,
   start: InkSet,
@@ -138,8 +142,8 @@ spec fn Problem.is_no_worse(self, count: Int) -> Bool {
   }
 }
 
-simd fn anneal<n, method>(problem: Problem, budget: Budget, edit rng: random.Rng) -> Found {
-  claim problem.is_answer(result.order, result.changes) and problem.is_no_worse(result.changes)
+simd fn anneal<n, method>(problem: Problem, budget: Budget, edit rng: random.Rng) -> Attempt {
+  claim problem.is_answer(result.order, result.score) and problem.is_no_worse(result.score)
 
   var current = scorer.new<n, method>(problem.stations, problem.start, problem.needs)
   var trail = Trail { current: problem.order, best: problem.order, moves: [] }
@@ -186,7 +190,7 @@ simd fn anneal<n, method>(problem: Problem, budget: Budget, edit rng: random.Rng
 
   proof score_is_an_answer(problem, n, problem.order)  // The score to beat is a plan's count.
   proof score_is_an_answer(problem, n, trail.best)     // So is the best one.
-  Found { order: trail.best, changes: fewest, orders_scored: scored }
+  Attempt { order: trail.best, score: fewest, orders_scored: scored }
 }
 
 // Each extra change has to beat the odds.
