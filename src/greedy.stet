@@ -1,9 +1,10 @@
 // Builds an order from the first job on, by always taking the one that best suits the inks on the
 // press. That prints a whole palette at a time, which the search's short moves can't bring about.
+import ./groups { end_of_rank }
 import ./inks { InkSet }
 import ./loading
 import ./schedule { is_valid_order }
-import ./shop { Rank, Shop }
+import ./shop { Shop }
 
 // Reorders the jobs of each rank. Each is chosen from the next `reach` that are waiting.
 pub fn reorder(shop: Shop, listed: [Size], reach: Int) -> List<Size> {
@@ -35,17 +36,6 @@ pub fn reorder(shop: Shop, listed: [Size], reach: Int) -> List<Size> {
   }
 
   order
-}
-
-// Where the jobs with the rank at `from` end.
-fn end_of_rank(ranks: [Rank], from: Size) -> Size {
-  require from <= ranks.size
-  claim from <= result <= ranks.size and (from < result or from == ranks.size)
-  claim every at in from..result { ranks[at] == ranks[from] }
-
-  var end = from
-  while end < ranks.size and ranks[end] == ranks[from] { end += 1 }
-  end
 }
 
 // The share of a job's inks that aren't loaded. By their number, a small job from another palette

@@ -1,5 +1,6 @@
 // The small edits to an order that the search tries. Each stays among jobs of one rank.
 import random
+import ./groups { Group }
 
 part proofs/moves
 
@@ -8,15 +9,6 @@ pub const max_span = 48
 
 // The most jobs that a move carries along together.
 const max_block = 4
-
-// The positions from..end in an order, whose jobs have the same rank.
-pub data Group { from: Size, end: Size } where from + 2 <= end
-
-pub fn Group.size(self) -> Int { @end - @from }
-
-pub spec fn Group.has_one_rank<T: Equal>(self, ranks: [T]) -> Bool {
-  @end <= ranks.size and every at in @from..@end { ranks[at] == ranks[@from] }
-}
 
 // Rearranges the jobs at from..end. Its kind is a row in a table, since a processor can't predict
 // a branch on a random choice.
@@ -69,22 +61,6 @@ fn layout(size: Int, kind: Int, start: Int) -> [Place; max_places] {
   }
 
   places
-}
-
-// Finds the groups that have a choice of order.
-pub fn open_groups<T: Equal + Copy>(ranks: [T]) -> List<Group> {
-  claim every group in result { group.has_one_rank(ranks) }
-
-  var groups = List<Group>(), from = 0
-  for end in 1..=ranks.size {
-    invariant from < end and every at in from..min(end, ranks.size) { ranks[at] == ranks[from] }
-
-    if end < ranks.size and ranks[end] == ranks[from] { continue }
-    if end - from >= 2 { groups.push(Group { from, end }) }
-    from = end
-  }
-
-  groups
 }
 
 pub inline fn Move.pick(edit rng: random.Rng, group: Group) -> Move {

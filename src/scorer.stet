@@ -11,9 +11,10 @@
 // Jobs are taken in pairs, so that the two stacks always have as far to go, and only half as many
 // are stored. Pair p is the jobs 2p and 2p + 1.
 import ./fewest_changes { needed }
+import ./groups { Group }
 import ./inks { InkSet }
 import ./masks { after_job, is_stack, keepable }
-import ./moves { Group, Move, max_places }
+import ./moves { Move, max_places }
 import ./ring
 import ./score { Run, level }
 import ./stack { InkCount, Stack, can_take }

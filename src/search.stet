@@ -4,8 +4,9 @@ import parallel
 import random
 import ./fewest_changes { are_all_soonest }
 import ./greedy
+import ./groups { Group, open_groups }
 import ./inks { InkSet, max_inks }
-import ./moves { Group, Move }
+import ./moves { Move }
 import ./press_rules
 import ./ring
 import ./schedule { Schedule, is_valid_order, needs_of }
@@ -118,7 +119,7 @@ fn Problem.of(shop: Shop, order: [Size]) -> Problem {
     stations: min(shop.free_stations(), max_inks),  // Any more would stay empty.
     start: shop.starting_lineup(),
     needs: schedule.needs_in(shop, order),
-    groups: moves.open_groups(order.map(job => shop.jobs[job].rank())),
+    groups: open_groups(order.map(job => shop.jobs[job].rank())),
     order,
     shop: proof_only(shop),
   }
