@@ -7,57 +7,90 @@ part proofs/moves
 // No move covers more jobs than this, so it takes no longer to score on a very full day.
 pub const max_span = 48
 
-// The most jobs that a move carries along together.
-const max_block = 4
+// A move turns its span around, swaps its ends, or carries a block of jobs from one end to the
+// other.
+table Kind       | block: Int {
+  turn_around    | 0
+  swap_ends      | 0
+  one_to_end     | 1
+  one_to_front   | 1
+  two_to_end     | 2
+  two_to_front   | 2
+  three_to_end   | 3
+  three_to_front | 3
+  four_to_end    | 4
+  four_to_front  | 4
+}
 
-// Rearranges the jobs at from..end. Its kind is a row in a table, since a processor can't predict
-// a branch on a random choice.
-pub type Move { pub readonly from: Size, pub readonly end: Size, layout: Size }
-  claim @layout < layout_count and @end - @from == span_of(@layout) and @from % 2 == @layout % 2
+// A move draws a size of block, from one up, and then one of the four kinds in that row.
+const kinds_by_block: [[Kind; 4]; 4] = [
+  [:turn_around, :swap_ends, :one_to_end, :one_to_front],
+  [:turn_around, :swap_ends, :two_to_end, :two_to_front],
+  [:turn_around, :swap_ends, :three_to_end, :three_to_front],
+  [:turn_around, :swap_ends, :four_to_end, :four_to_front],
+]
+
+// Rearranges the jobs at from..end. It does so by a row of `layouts`, since a processor can't
+// predict a branch on a random choice.
+pub type Move { pub readonly from: Size, pub readonly end: Size, row: Size }
+  claim @row < layout_count
+  claim Layout.of_row(@row).span == @end - @from and Layout.of_row(@row).offset == @from % 2
 
 // A move's places are counted from the start of the pair of jobs that it begins in.
 pub const max_places = 64
 pub type Place = u8 where it < max_places
 
-// A move turns its span around, swaps its ends, or carries a block from one end to the other.
-const kinds = 2 + 2 * max_block
+// What a move does to its places. `offset` is the place where its span starts, which is 0 or 1.
+data Layout { span: Int, kind: Kind, offset: Int }
 
-// For each span, kind and start within a pair, the place that each job comes from.
+// Layouts are numbered by span, from 2 up, then by kind, and then by offset. Only these three
+// declarations know that.
+const layout_count = (max_span - 1) * Kind.all.size * 2
+
+inline fn Layout.row(self) -> Int { ((@span - 2) * Kind.all.size + Int(@kind)) * 2 + @offset }
+
+fn Layout.of_row(row: Size) -> Layout {
+  Layout {
+    span: 2 + row / 2 / Kind.all.size,
+    kind: Kind.all[row / 2 % Kind.all.size],
+    offset: row % 2,
+  }
+}
+
+// For each layout, the place that each job comes from.
 const layouts = all_layouts()
-const layout_count = (max_span - 1) * kinds * 2
 
 type Layouts { rows: [[Place; max_places]; layout_count] }
-  claim every row in 0..layout_count { is_shuffle(@rows[row], row % 2, span_of(row)) }
-
-fn span_of(row: Size) -> Int { 2 + row / 2 / kinds }
+  claim every row in 0..layout_count {
+    is_shuffle(@rows[row], Layout.of_row(row).offset, Layout.of_row(row).span)
+  }
 
 // The places in the span are shuffled, and the others are left alone.
-spec fn is_shuffle(places: [Place], start: Int, size: Int) -> Bool {
+spec fn is_shuffle(places: [Place], offset: Int, span: Int) -> Bool {
   places.all_distinct(place => place) and every at, place in places {
-    if start <= at < start + size { start <= place < start + size } else { place == at }
+    if offset <= at < offset + span { offset <= place < offset + span } else { place == at }
   }
 }
 
 fn all_layouts() -> Layouts {
   var rows = [[Place(0); max_places]; layout_count]
-  for row in 0..layout_count { rows[row] = layout(span_of(row), row / 2 % kinds, row % 2) }
+  for row in 0..layout_count { rows[row] = Layout.of_row(row).places() }
 
   Layouts { rows }
 }
 
-fn layout(size: Int, kind: Int, start: Int) -> [Place; max_places] {
-  claim is_shuffle(result, start, size)
+fn Layout.places(self) -> [Place; max_places] {
+  claim is_shuffle(result, @offset, @span)
 
   var places = [Place(0); max_places]
   for place in 0..max_places { places[place] = u8(place) }
-  edit span = places[start..start + size]
-  match kind {
-    0 => span.reverse()
-    1 => span.swap(0, size - 1)
-    else => {
-      block = min(kind / 2, size)
-      if kind % 2 == 0 { span.rotate_left(block) } else { span.rotate_right(block) }
-    }
+  edit moved = places[@offset..@offset + @span]
+  block = min(@kind.block, @span)  // A block that's too large has a row, but is never picked.
+  match @kind {
+    :turn_around => moved.reverse()
+    :swap_ends => moved.swap(0, @span - 1)
+    :one_to_end | :two_to_end | :three_to_end | :four_to_end => moved.rotate_left(block)
+    :one_to_front | :two_to_front | :three_to_front | :four_to_front => moved.rotate_right(block)
   }
 
   places
@@ -66,19 +99,18 @@ fn layout(size: Int, kind: Int, start: Int) -> [Place; max_places] {
 pub inline fn Move.pick(edit rng: random.Rng, group: Group) -> Move {
   claim group.from <= result.from and result.end <= group.end
 
-  span = 2 + rng.below(min(group.end - group.from, max_span) - 1)
-  from = group.from + rng.below(group.end - group.from - span + 1)
-  block = 1 + rng.below(min(span - 1, max_block))
-  choice = rng.below(4)
-  kind = choice % 2 + choice / 2 * 2 * block
-  Move { from, end: from + span, layout: ((span - 2) * kinds + kind) * 2 + from % 2 }
+  span = 2 + rng.below(min(group.size(), max_span) - 1)
+  from = group.from + rng.below(group.size() - span + 1)
+  kinds = kinds_by_block[rng.below(min(span - 1, kinds_by_block.size))]
+  kind = kinds[rng.below(kinds.size)]
+  Move { from, end: from + span, row: Layout { span, kind, offset: from % 2 }.row() }
 }
 
 // The range of pairs that the move has jobs in.
 pub inline fn Move.pairs(self) -> (Size, Size) { (@from / 2, (@end + 1) / 2) }
 
 // After the move, the job at place i is the one that was at places[i].
-pub inline fn Move.places(self) -> [Place] { layouts.rows[@layout][..] }
+pub inline fn Move.places(self) -> [Place] { layouts.rows[@row][..] }
 
 // The position that the job at `at` has come from.
 pub spec fn Move.origin(self, at: Int) -> Int {
@@ -88,7 +120,7 @@ pub spec fn Move.origin(self, at: Int) -> Int {
   claim if @from <= at < @end { @from <= result < @end } else { result == at }
 
   first = @from / 2 * 2
-  if first <= at < first + max_places { first + layouts.rows[@layout][at - first] } else { at }
+  if first <= at < first + max_places { first + layouts.rows[@row][at - first] } else { at }
 }
 
 // The order after the move.

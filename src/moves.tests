@@ -10,3 +10,7 @@ test "a move reorders jobs of its own group" (seed: u32, first: u8, more: u8) {
   expect after != before and after.sorted() == before
   expect after[..move.from] == before[..move.from] and after[move.end..] == before[move.end..]
 }
+
+test "each row has a layout of its own" {
+  for row in 0..layout_count { expect Layout.of_row(row).row() == row }
+}
