@@ -7,25 +7,16 @@ import ./greedy
 import ./groups { Group, open_groups }
 import ./inks { InkSet, max_inks }
 import ./moves { Move }
+import ./pacing { Pool }
 import ./press_rules
 import ./ring
 import ./schedule { Schedule, is_valid_order, needs_of }
 import ./score { Run }
-import ./scorer
+import ./scorer { Scorer }
 import ./shop { Job, Shop }
 import ./stack { by_loop, by_ring }
 
 part proofs/search
-
-// A move that adds one change is taken once in this many times, in each stage of the search.
-const odds_by_stage = [
-  8, 16, 32, 64, 128, 256, 512, 1024, 2048, 4096, 8192, 16_384, 32_768, 65_536, 65_536, 65_536,
-]
-
-// In each round of the search, the groups take turns, and share its moves by their sizes. Taking
-// the scorer's focus around costs a few runs of every job, even of those that can't move. So a
-// round has at least this many moves for each job in the order, if the budget allows.
-const moves_per_job = 4
 
 // The number of searches that share the budget. It's fixed, so that every machine prints the same
 // sheet however many cores it has.
@@ -146,52 +137,78 @@ spec fn Problem.is_no_worse(self, count: Int) -> Bool {
 simd fn anneal<n, method>(problem: Problem, budget: Budget, edit rng: random.Rng) -> Attempt {
   claim problem.is_answer(result.order, result.score) and problem.is_no_worse(result.score)
 
-  var current = scorer.new<n, method>(problem.stations, problem.start, problem.needs)
-  var trail = Trail { current: problem.order, best: problem.order, moves: [] }
-  var fewest = current.changes, scored = 0
+  var walk = start_walk<n, method>(problem)
   open_jobs = problem.groups.sum(group => group.size())
-  rounds = if open_jobs == 0 { 0 } else { max(budget / problem.order.size / moves_per_job, 1) }
+  rounds = if open_jobs == 0 { 0 } else { pacing.count_rounds(budget, problem.order.size) }
+  var for_rounds = Pool { moves: budget, shares: rounds }
   for round in 0..rounds {
-    invariant current.is_current() and current.run == problem.run(n, trail.current)
-    invariant problem.allows(trail.current) and problem.allows(trail.best)
-    invariant fewest == problem.run(n, trail.best).score() <= problem.run(n, problem.order).score()
+    invariant walk.is_sound(problem)
 
-    if fewest == 0 { break }
-
-    // However few rounds there are, the last is in the last stage.
-    odds = odds_by_stage[((round + 1) * odds_by_stage.size - 1) / rounds]
-    round_end = scored + (budget - scored) / (rounds - round)
-    var jobs_left = open_jobs
+    if walk.fewest == 0 { break }
+    odds = pacing.odds_in(round, rounds)
+    var for_groups = Pool { moves: for_rounds.draw(1), shares: open_jobs }
     for group in problem.groups {
-      turn_end = scored + (round_end - scored) * group.size() / jobs_left
-      jobs_left -= group.size()
-      current.focus_on(group)
-      while scored < turn_end and fewest > 0 {
-        invariant current.is_current() and current.run == problem.run(n, trail.current)
-        invariant fewest
-          == problem.run(n, trail.best).score()
-          <= problem.run(n, problem.order).score()
-        invariant current.can_move(group.from, group.end)
+      invariant walk.is_sound(problem)
 
-        scored += 1
-        move = Move.pick(edit rng, group)
-        extra_changes = current.extra_changes(move)
-        if not accepts(edit rng, odds, extra_changes) { continue }
-
-        proof move_keeps_the_ranks(problem, trail.current, group, move)
-        current.make(move, extra_changes)
-        trail.follow(move)
-        if current.changes < fewest {
-          fewest = current.changes
-          trail.mark_best()
-        }
-      }
+      walk.try_moves(problem, group, for_groups.draw(group.size()), odds, edit rng)
     }
   }
 
-  proof score_is_an_answer(problem, n, problem.order)  // The score to beat is a plan's count.
-  proof score_is_an_answer(problem, n, trail.best)     // So is the best one.
-  Attempt { order: trail.best, score: fewest, orders_scored: scored }
+  proof score_is_an_answer(problem, n, problem.order)    // The score to beat is a plan's count.
+  proof score_is_an_answer(problem, n, walk.trail.best)  // So is the best one.
+  Attempt { order: walk.trail.best, score: walk.fewest, orders_scored: walk.scored }
+}
+
+// How far a search has got. `scorer` is for the trail's current order, and `fewest` is the score of
+// its best one.
+type Walk<n, method> { scorer: Scorer<n, method>, trail: Trail, fewest: Int, scored: Int }
+
+spec fn Walk.is_sound(self, problem: Problem) -> Bool {
+  @scorer.is_current()
+    and @scorer.run == problem.run(n, @trail.current)
+    and problem.allows(@trail.current)
+    and problem.allows(@trail.best)
+    and @fewest == problem.run(n, @trail.best).score() <= problem.run(n, problem.order).score()
+}
+
+inline fn start_walk<n, method>(problem: Problem) -> Walk<n, method> {
+  claim result.is_sound(problem)
+
+  first = scorer.new<n, method>(problem.stations, problem.start, problem.needs)
+  trail = Trail { current: problem.order, best: problem.order, moves: [] }
+  Walk { fewest: first.changes, scorer: first, trail, scored: 0 }
+}
+
+// One group's turn. It ends early if an order is found that can't be beaten.
+inline fn Walk.try_moves(
+  edit self,
+  problem: Problem,
+  group: Group,
+  count: Int,
+  odds: Int,
+  edit rng: random.Rng,
+) {
+  proved require @is_sound(problem), has_one_rank(problem.shop.jobs, problem.order, group)
+  claim @is_sound(problem)
+
+  @scorer.focus_on(group)
+  turn_end = @scored + count
+  while @scored < turn_end and @fewest > 0 {
+    invariant @is_sound(problem) and @scorer.can_move(group.from, group.end)
+
+    @scored += 1
+    move = Move.pick(edit rng, group)
+    extra_changes = @scorer.extra_changes(move)
+    if not accepts(edit rng, odds, extra_changes) { continue }
+
+    proof move_keeps_the_ranks(problem, @trail.current, group, move)
+    @scorer.make(move, extra_changes)
+    @trail.follow(move)
+    if @scorer.changes < @fewest {
+      @fewest = @scorer.changes
+      @trail.mark_best()
+    }
+  }
 }
 
 // Each extra change has to beat the odds.
