@@ -34,6 +34,19 @@ fn with_tool(scene: fn()) {
   scenarios.run(main, autostart: false, files: [("week", week)], scene)
 }
 
+fn expect_sheet(options: Str, file: Str, sheet: Str) {
+  with_tool(() => {
+    expect run_command(options, input: file) == CommandResult { stdout: sheet }
+  })
+}
+
+fn expect_refusal(file: Str, message: Str) {
+  with_tool(() => {
+    expect run_command("", input: file)
+      == CommandResult { exit_code: 1, stderr: "inkplan: {message}\n" }
+  })
+}
+
 test "prints the sheet for a file, or for standard input" with scenarios {
   with_tool(() => {
     expect run_command("week") == CommandResult { stdout: week_sheet }
@@ -94,9 +107,7 @@ test "a job's repeats run straight after it, however short the search" with scen
     The order as listed takes 6. The search scored 1 order.
 
     """
-  with_tool(() => {
-    expect run_command("--orders 1", input: file) == CommandResult { stdout: expected }
-  })
+  expect_sheet("--orders 1", file, expected)
 }
 
 test "repeats stay apart if the search is turned off" with scenarios {
@@ -125,9 +136,7 @@ test "repeats stay apart if the search is turned off" with scenarios {
     The order as listed takes 2. The search scored 0 orders.
 
     """
-  with_tool(() => {
-    expect run_command("--orders 0", input: file) == CommandResult { stdout: expected }
-  })
+  expect_sheet("--orders 0", file, expected)
 }
 
 test "repeats stay apart if it saves nothing to move them" with scenarios {
@@ -160,9 +169,7 @@ test "repeats stay apart if it saves nothing to move them" with scenarios {
     The order as listed takes 1. The search scored 1,000 orders.
 
     """
-  with_tool(() => {
-    expect run_command("--orders 1000", input: file) == CommandResult { stdout: expected }
-  })
+  expect_sheet("--orders 1000", file, expected)
 }
 
 test "a standing order is on the sheet for each of its days" with scenarios {
@@ -211,9 +218,7 @@ test "a standing order is on the sheet for each of its days" with scenarios {
     The order as listed takes 4. The search scored 1,000 orders.
 
     """
-  with_tool(() => {
-    expect run_command("--orders 1000", input: file) == CommandResult { stdout: expected }
-  })
+  expect_sheet("--orders 1000", file, expected)
 }
 
 test "jobs share the free stations, and leave the reserved ones alone" with scenarios {
@@ -254,9 +259,7 @@ test "jobs share the free stations, and leave the reserved ones alone" with scen
     The order as listed takes 3. The search scored 0 orders.
 
     """
-  with_tool(() => {
-    expect run_command("--orders 0", input: file) == CommandResult { stdout: expected }
-  })
+  expect_sheet("--orders 0", file, expected)
 }
 
 test "the set-up mends each wrong station, and loads no free one" with scenarios {
@@ -294,9 +297,7 @@ test "the set-up mends each wrong station, and loads no free one" with scenarios
     The order as listed takes 3. The search scored 0 orders.
 
     """
-  with_tool(() => {
-    expect run_command("", input: file) == CommandResult { stdout: expected }
-  })
+  expect_sheet("", file, expected)
 }
 
 test "the search goes by the reservations, and the counts include the set-up" with scenarios {
@@ -340,9 +341,7 @@ test "the search goes by the reservations, and the counts include the set-up" wi
     The order as listed takes 6. The search scored 1,000 orders.
 
     """
-  with_tool(() => {
-    expect run_command("--orders 1000", input: file) == CommandResult { stdout: expected }
-  })
+  expect_sheet("--orders 1000", file, expected)
 }
 
 test "a station can be reserved in the sheet's own words" with scenarios {
@@ -374,9 +373,7 @@ test "a station can be reserved in the sheet's own words" with scenarios {
     The order as listed takes 2. The search scored 0 orders.
 
     """
-  with_tool(() => {
-    expect run_command("", input: file) == CommandResult { stdout: expected }
-  })
+  expect_sheet("", file, expected)
 }
 
 test "a sheet's reservations can be copied into the file, and give the same sheet" (shop: SmallShop)
@@ -424,9 +421,7 @@ test "a press may have no free station" with scenarios {
     The order as listed takes 2. The search scored 0 orders.
 
     """
-  with_tool(() => {
-    expect run_command("", input: file) == CommandResult { stdout: expected }
-  })
+  expect_sheet("", file, expected)
 }
 
 test "with no jobs there's no set-up" with scenarios {
@@ -446,9 +441,7 @@ test "with no jobs there's no set-up" with scenarios {
     The order as listed takes 0. The search scored 0 orders.
 
     """
-  with_tool(() => {
-    expect run_command("", input: file) == CommandResult { stdout: expected }
-  })
+  expect_sheet("", file, expected)
 }
 
 test "the last station of the largest press can be reserved" with scenarios {
@@ -495,9 +488,7 @@ test "a rush job runs first, even if that costs changes" with scenarios {
     The order as listed takes 2. The search scored 0 orders.
 
     """
-  with_tool(() => {
-    expect run_command("--orders 1000", input: file) == CommandResult { stdout: expected }
-  })
+  expect_sheet("--orders 1000", file, expected)
 }
 
 test "rush jobs move up as they're listed if the search is turned off" with scenarios {
@@ -531,9 +522,7 @@ test "rush jobs move up as they're listed if the search is turned off" with scen
     The order as listed takes 4. The search scored 0 orders.
 
     """
-  with_tool(() => {
-    expect run_command("--orders 0", input: file) == CommandResult { stdout: expected }
-  })
+  expect_sheet("--orders 0", file, expected)
 }
 
 test "the search reorders both the rush jobs and the ordinary ones" with scenarios {
@@ -565,9 +554,7 @@ test "the search reorders both the rush jobs and the ordinary ones" with scenari
     The order as listed takes 4. The search scored 1,000 orders.
 
     """
-  with_tool(() => {
-    expect run_command("--orders 1000", input: file) == CommandResult { stdout: expected }
-  })
+  expect_sheet("--orders 1000", file, expected)
 }
 
 test "a rush job takes only its rush repeats along" with scenarios {
@@ -605,9 +592,7 @@ test "a rush job takes only its rush repeats along" with scenarios {
     The order as listed takes 6. The search scored 1,000 orders.
 
     """
-  with_tool(() => {
-    expect run_command("--orders 1000", input: file) == CommandResult { stdout: expected }
-  })
+  expect_sheet("--orders 1000", file, expected)
 }
 
 test "a rush job runs after the set-up, with the reservations kept" with scenarios {
@@ -646,9 +631,7 @@ test "a rush job runs after the set-up, with the reservations kept" with scenari
     The order as listed takes 3. The search scored 0 orders.
 
     """
-  with_tool(() => {
-    expect run_command("--orders 1000", input: file) == CommandResult { stdout: expected }
-  })
+  expect_sheet("--orders 1000", file, expected)
 }
 
 test "a job or an ink that's named rush stays in its place" with scenarios {
@@ -678,9 +661,7 @@ test "a job or an ink that's named rush stays in its place" with scenarios {
     The order as listed takes 0. The search scored 0 orders.
 
     """
-  with_tool(() => {
-    expect run_command("--orders 1000", input: file) == CommandResult { stdout: expected }
-  })
+  expect_sheet("--orders 1000", file, expected)
 }
 
 test "a rush job doesn't pass a job that's due sooner" with scenarios {
@@ -712,9 +693,7 @@ test "a rush job doesn't pass a job that's due sooner" with scenarios {
     The order as listed takes 3. The search scored 0 orders.
 
     """
-  with_tool(() => {
-    expect run_command("", input: file) == CommandResult { stdout: expected }
-  })
+  expect_sheet("", file, expected)
 }
 
 test "a printer who follows the sheet keeps every rule" (shop: SmallShop, seed: u8) with scenarios {
@@ -799,14 +778,8 @@ test "a slip in a name is refused if the file lists its inks" with scenarios {
     inks: white, red, navy
     """
   with_none = "inks: white, red\nstations: 1\nloaded: none\n2027-01-11 | Tees | red\n"
-  with_tool(() => {
-    for (file, name) in [(with_note, "red # rush"), (with_none, "none")] {
-      expect run_command("", input: file) == CommandResult {
-        exit_code: 1,
-        stderr: "inkplan: line 3: \"{name}\" isn't in the list of inks\n",
-      }
-    }
-  })
+  expect_refusal(with_note, `line 3: "red # rush" isn't in the list of inks`)
+  expect_refusal(with_none, `line 3: "none" isn't in the list of inks`)
 }
 
 test "the list can have more than 64 inks, and doesn't set their spellings" with scenarios {
@@ -830,9 +803,7 @@ test "the list can have more than 64 inks, and doesn't set their spellings" with
     The order as listed takes 0. The search scored 0 orders.
 
     """
-  with_tool(() => {
-    expect run_command("", input: file) == CommandResult { stdout: expected }
-  })
+  expect_sheet("", file, expected)
 }
 
 test "two files from Windows can be joined" with scenarios {
@@ -851,9 +822,7 @@ test "two files from Windows can be joined" with scenarios {
     The order as listed takes 1. The search scored 0 orders.
 
     """
-  with_tool(() => {
-    expect run_command("", input: press + jobs) == CommandResult { stdout: expected }
-  })
+  expect_sheet("", press + jobs, expected)
 }
 
 test "a job that's joined onto a comment or a note is refused" with scenarios {
@@ -864,14 +833,8 @@ test "a job that's joined onto a comment or a note is refused" with scenarios {
     station 2: closed for the dryer\u{feff}2027-01-11|Tees|red
     2027-01-11 | Caps | navy
     """
-  with_tool(() => {
-    for (file, line) in [(onto_comment, 2), (onto_note, 3)] {
-      expect run_command("", input: file) == CommandResult {
-        exit_code: 1,
-        stderr: "inkplan: line {line}: a job has to start on a new line\n",
-      }
-    }
-  })
+  expect_refusal(onto_comment, "line 2: a job has to start on a new line")
+  expect_refusal(onto_note, "line 3: a job has to start on a new line")
 }
 
 test "a second reservation in a note is refused" with scenarios {
@@ -880,12 +843,7 @@ test "a second reservation in a note is refused" with scenarios {
     station 1: closed for dryer, {each("station 2", "Station 2 ")}: closed for cooling
     2027-01-11 | Tees | red
     """
-  with_tool(() => {
-    expect run_command("", input: file) == CommandResult {
-      exit_code: 1,
-      stderr: "inkplan: line 2: each reservation needs its own line\n",
-    }
-  })
+  expect_refusal(file, "line 2: each reservation needs its own line")
 }
 
 test "a comment or a note can still speak of days, jobs and stations" with scenarios {
@@ -915,9 +873,7 @@ test "a comment or a note can still speak of days, jobs and stations" with scena
     The order as listed takes 0. The search scored 0 orders.
 
     """
-  with_tool(() => {
-    expect run_command("", input: file) == CommandResult { stdout: expected }
-  })
+  expect_sheet("", file, expected)
 }
 
 test "a name can't send commands to the terminal" with scenarios {
@@ -977,12 +933,8 @@ test "each mistake in a file is explained" with scenarios {
     ("loaded: {many_inks}", `1: "ink64" is one too many: a file can name 64 different inks`),
   ]
 
+  for (file, message) in cases { expect_refusal(file, "line {message}") }
   with_tool(() => {
-    for (file, message) in cases {
-      expect run_command("", input: file)
-        == CommandResult { exit_code: 1, stderr: "inkplan: line {message}\n" }
-    }
-
     scenarios.write_file("latin1", [0xe9])
     expect run_command("latin1")
       == CommandResult { exit_code: 1, stderr: "inkplan: line 1: the text isn't UTF-8\n" }
