@@ -28,6 +28,7 @@ test "each mistake in a file is explained" with scenarios {
       `3: only "rush" can follow a job's inks`,
     ),
     ("stations: 2\n2027-01-11 | Tees | red |\n", `2: only "rush" can follow a job's inks`),
+    ("stations: 2\ninks: red, navy, Red\n2027-01-11 | Tees | red\n", `2: "Red" is listed twice`),
     ("loaded: red, Red", `1: "Red" is listed twice`),
     ("loaded: {many_inks}", `1: "ink64" is one too many: a file can name 64 different inks`),
   ]
@@ -38,4 +39,20 @@ test "each mistake in a file is explained" with scenarios {
     expect run_command("latin1")
       == CommandResult { exit_code: 1, stderr: "inkplan: line 1: the text isn't UTF-8\n" }
   })
+}
+
+test "a mistake that only the whole file shows is reported at its own line" with scenarios {
+  job = "2027-01-11 | Tees | red"
+  expect_refusal(
+    "station 4: closed\nstation 99999999999999999999: closed\nstations: 4\n{job}\n",
+    "line 2: the press has only 4 stations",
+  )
+  expect_refusal(
+    "2027-01-12 | Caps | red\n\n{job}, navy, gold\nstations: 2\n",
+    "line 3: the job needs 3 inks, and the press holds 2",
+  )
+  expect_refusal(
+    "stations: 2\n{job}\nloaded: red, -, navy\n",
+    "line 3: the press has only 2 stations",
+  )
 }

@@ -1,6 +1,6 @@
 // Reserved stations, and the set-up.
 import server/scenarios { run_command }
-import ../main { expect_sheet, with_tool }
+import ../main { expect_refusal, expect_sheet, with_tool }
 import ../model { SmallShop }
 
 test "jobs share the free stations, and leave the reserved ones alone" with scenarios {
@@ -232,4 +232,17 @@ test "the last station of the largest press can be reserved" with scenarios {
   with_tool(() => {
     expect run_command("", input: file).stdout.contains("Print with red (1), black ({last})\n")
   })
+}
+
+test "all that follows `only` is one ink's name, which an `inks:` line catches" with scenarios {
+  file = """
+    stations: 3
+    station 1: {each("only", "only for")} red; station 2: closed
+    2027-01-11 | Tees | red
+    """
+  with_tool(() => {
+    expect run_command("", input: file).stdout.contains("Print with red (2)\n")
+  })
+
+  expect_refusal("{file}\ninks: red", `line 2: "red; station 2: closed" isn't in the list of inks`)
 }

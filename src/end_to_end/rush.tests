@@ -245,3 +245,35 @@ test "a rush job doesn't pass a job that's due sooner" with scenarios {
     """
   expect_sheet("", file, expected)
 }
+
+test "a name that begins with RUSH: looks marked, but runs as an ordinary job" with scenarios {
+  file = """
+    stations: 1
+    loaded: navy
+    2027-01-12 | RUSH: Totes | red
+    2027-01-12 | Caps | navy | rush
+    2027-01-11 | Tees | red
+    """
+  expected = """
+    Run sheet: 3 jobs on 1 station
+    Start with navy (1)
+
+    Due Monday 2027-01-11
+      1. Tees
+         Station 1: wash out navy, load red
+         Print with red (1)
+
+    Due Tuesday 2027-01-12
+      2. RUSH: Caps
+         Station 1: wash out red, load navy
+         Print with navy (1)
+      3. RUSH: Totes
+         Station 1: wash out navy, load red
+         Print with red (1)
+
+    3 ink changes
+    The order as listed takes 3. The search scored 0 orders.
+
+    """
+  expect_sheet("", file, expected)
+}

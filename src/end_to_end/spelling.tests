@@ -57,3 +57,26 @@ test "a name can't send commands to the terminal" with scenarios {
     expect refused.exit_code == 1 and not refused.stderr.contains("\u{1b}")
   })
 }
+
+test "the sheet has an ink's first spelling, in a file whose lines end with CR" with scenarios {
+  file = "stations: 2\rloaded: -, Navy blue\r# winter\r"
+    + "2028-02-29 | Tees | navy  BLUE, red\r2027-12-31 | Caps | navy\u{a0}blue\r"
+  expected = """
+    Run sheet: 2 jobs on 2 stations
+    Start with Navy blue (2)
+
+    Due Friday 2027-12-31
+      1. Caps
+         Print with Navy blue (2)
+
+    Due Tuesday 2028-02-29
+      2. Tees
+         Station 1: load red
+         Print with red (1), Navy blue (2)
+
+    0 ink changes
+    The order as listed takes 0. The search scored 0 orders.
+
+    """
+  expect_sheet("-", file, expected)
+}
