@@ -17,7 +17,7 @@ test "an order's score is the fewest changes of any plan" (
 }
 
 // Some inks are far more common than others, so that they wait for both short and long times.
-fn random_inks(edit rng: random.Rng, palette: Int, most: Int) -> InkSet {
+fn skewed_inks_up_to(edit rng: random.Rng, palette: Int, most: Int) -> InkSet {
   var set: InkSet = 0
   for _ in 0..rng.below(most + 1) { set |= u64(1) << (63 - rng.below(1 + rng.below(palette))) }
   set
@@ -34,9 +34,9 @@ fn check_edits<n, method>(stations: Int, seed: u32) {
   var rng = random.new(seed)
   palette = rng.between(stations, 64)
   most = rng.between(1, if method == by_loop { stations } else { min(stations, ring.max_job_size) })
-  start = random_inks(edit rng, palette, stations)
+  start = skewed_inks_up_to(edit rng, palette, stations)
   var needs = List<InkSet>()
-  for _ in 0..30 + rng.below(2) { needs.push(random_inks(edit rng, palette, most)) }
+  for _ in 0..30 + rng.below(2) { needs.push(skewed_inks_up_to(edit rng, palette, most)) }
 
   var scorer = new<n, method>(stations, start, needs)
   whole = Group { from: 0, end: needs.size }

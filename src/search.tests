@@ -79,8 +79,8 @@ test "it finds what the plain search does" (small: SmallShop, budget: u8, seed: 
   expect_same_as_plain(shop_file.parse(small.file()), budget, seed)
 }
 
-// A few inks are in many jobs, and most are rare.
-fn random_inks(edit rng: random.Rng, count: Int) -> Text {
+// A list of that many inks, for a file. A few inks are in many jobs, and most are rare.
+fn skewed_ink_names(edit rng: random.Rng, count: Int) -> Text {
   var picked = List<Int>()
   while picked.size < count { picked.push_unique(rng.below(1 + rng.below(max_inks))) }
   picked.map(ink => "ink {ink}").join(", ")
@@ -92,11 +92,11 @@ test "so it does for a busy shop, with small and large jobs on each size of pres
   most_inks = each(min(stations, 8), stations)
   days = each(1, 4)
   var rng = random.new(100 * stations + 10 * most_inks + days)
-  var file = "stations: {stations}\nloaded: {random_inks(edit rng, stations / 2)}\n"
+  var file = "stations: {stations}\nloaded: {skewed_ink_names(edit rng, stations / 2)}\n"
   for _ in 0..rng.between(60, 70) {
     day = 1 + rng.below(days)
     count = 1 + rng.below(most_inks)
-    file.add("2027-01-0{day} | job | {random_inks(edit rng, count)}\n")
+    file.add("2027-01-0{day} | job | {skewed_ink_names(edit rng, count)}\n")
   }
 
   expect_same_as_plain(shop_file.parse(file), 400, stations)
@@ -108,7 +108,7 @@ test "and for two full days, on which a few jobs or most are a rush" {
   for _ in 0..130 {
     mark = if rng.below(10) < rushes_in_ten { "| rush" } else { "" }
     day = 1 + rng.below(2)
-    file.add("2027-01-0{day} | job | {random_inks(edit rng, 3)} {mark}\n")
+    file.add("2027-01-0{day} | job | {skewed_ink_names(edit rng, 3)} {mark}\n")
   }
 
   expect_same_as_plain(shop_file.parse(file), 400, 1)

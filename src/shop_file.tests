@@ -38,16 +38,25 @@ const invisibles: List<Text> = [
   "\u{feff}",
 ]
 
+fn one_of(edit rng: random.Rng, choices: [Text]) -> Text {
+  rng.choice(choices) else panic("there's something to choose")
+}
+
+fn in_any_case(edit rng: random.Rng, words: Str) -> Text {
+  var text = ""
+  for char in words.chars {
+    text.push_char(if rng.below(2) == 0 { unicode.upper_char(char) } else { char })
+  }
+
+  text
+}
+
 // Writes the name in another way that a person would read as the same.
 fn respell(edit rng: random.Rng, name: Str) -> Text {
   var text = ""
-  for char in " {name} ".chars {
-    if rng.below(4) == 0 { text.add(invisibles[rng.below(invisibles.size)]) }
-    if char == ' ' {
-      text.add(spaces[rng.below(spaces.size)])
-    } else {
-      text.push_char(if rng.below(2) == 0 { unicode.upper_char(char) } else { char })
-    }
+  for char in in_any_case(edit rng, " {name} ").chars {
+    if rng.below(4) == 0 { text.add(one_of(edit rng, invisibles)) }
+    if char == ' ' { text.add(one_of(edit rng, spaces)) } else { text.push_char(char) }
   }
 
   text
@@ -206,11 +215,11 @@ const scraps: List<Text> = [
 
 fn some_scraps(edit rng: random.Rng) -> Text {
   var text = ""
-  for _ in 0..rng.below(5) { text.add(scraps[rng.below(scraps.size)]) }
+  for _ in 0..rng.below(5) { text.add(one_of(edit rng, scraps)) }
   text
 }
 
-fn some_spaces(edit rng: random.Rng) -> Text { spaces[rng.below(spaces.size)].repeat(rng.below(3)) }
+fn some_spaces(edit rng: random.Rng) -> Text { one_of(edit rng, spaces).repeat(rng.below(3)) }
 
 const line_starts: List<Text> = [
   "#",
@@ -240,7 +249,7 @@ test "a job that's joined straight onto any line is refused, and never lost" (se
 
 test "a comment or a note is accepted if each day in it stands apart, or has no bar" (seed: Int) {
   var rng = random.new(seed)
-  apart = "{spaces[rng.below(spaces.size)]}2027-01-11{some_spaces(edit rng)}| Old | gold"
+  apart = "{one_of(edit rng, spaces)}2027-01-11{some_spaces(edit rng)}| Old | gold"
   for start in ["#", "station 2: closed "] {
     for end in [apart, "#2027-01-11|Old", "v2027-01-11", "v2027-01-11 a | b", "v2027-13-45 | b"] {
       expect parse("stations: 2\n{start}{some_scraps(edit rng)}{end}").jobs.is_empty()
@@ -364,22 +373,13 @@ test "of several stations that the press lacks, one line is reported" {
   expect mistake_in("stations: 1\n{huge}\nloaded: red, navy") == (3, :overloaded(1))
 }
 
-fn in_any_case(edit rng: random.Rng, word: Str) -> Text {
-  var text = ""
-  for char in word.chars {
-    text.push_char(if rng.below(2) == 0 { unicode.upper_char(char) } else { char })
-  }
-
-  text
-}
-
 test "`only for` is read just as `only` is, whatever follows" (seed: Int) {
   var rng = random.new(seed)
-  name = ["", "-", "Red", "forest green", "fore", "red for caps", "a, b", "nvay"][rng.below(8)]
-  rest = "{spaces[rng.below(spaces.size)]}{name}{some_scraps(edit rng)}\n2027-01-11 | Tees | red"
-  start = "stations: 2\n{["", "inks: red, forest green"][rng.below(2)]}\nstation 1: only"
+  name = one_of(edit rng, ["", "-", "Red", "forest green", "fore", "red for caps", "a, b", "nvay"])
+  rest = "{one_of(edit rng, spaces)}{name}{some_scraps(edit rng)}\n2027-01-11 | Tees | red"
+  start = "stations: 2\n{one_of(edit rng, ["", "inks: red, forest green"])}\nstation 1: only"
   plain = "{start}{rest}"
-  with_for = "{start}{spaces[rng.below(spaces.size)]}{in_any_case(edit rng, "for")}{rest}"
+  with_for = "{start}{one_of(edit rng, spaces)}{in_any_case(edit rng, "for")}{rest}"
   expect refusal_of(with_for) == refusal_of(plain)
   if refusal_of(plain) is none { expect parse(with_for) == parse(plain) }
 }
@@ -392,11 +392,11 @@ test "only one whole `for` is dropped" {
 
 test "a note never swallows a reservation, however it's written" (seed: Int, station: u64) {
   var rng = random.new(seed)
-  number = "{["", "0", "+"][rng.below(3)]}{station}"
+  number = "{one_of(edit rng, ["", "0", "+"])}{station}"
   setting = "{in_any_case(edit rng, "station")}{some_spaces(edit rng)}{number}"
-  wish = ["closed", "closed for cooling", "only red", ""][rng.below(4)]
+  wish = one_of(edit rng, ["closed", "closed for cooling", "only red", ""])
   second = "{setting}{some_spaces(edit rng)}:{some_spaces(edit rng)}{wish}"
-  first = ["", "for the dryer", "after station 3", "note: station", "at 9:30"][rng.below(5)]
+  first = one_of(edit rng, ["", "for the dryer", "after station 3", "note: station", "at 9:30"])
   expect refusal_of("stations: 9\nstation 1: closed {first}{some_scraps(edit rng)}{second}")
     == (2, "each reservation needs its own line")
 }
