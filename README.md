@@ -1,12 +1,12 @@
 # Fewer Ink Changes
 
-`inkplan` orders a screen printing shop's jobs so that fewer stations need washing, and prints a run
-sheet of what to wash and load before each job.
+A screen printing press holds only so many inks, and changing one means washing a station. `inkplan`
+reads a shop's jobs, puts them in an order that needs few washes, and prints a run sheet of what to
+wash and load before each job. No job runs after one that's due later.
 
-    stet release -o out/inkplan
-    out/inkplan examples/week.txt
+## Planning a week
+Describe the press and list the jobs in a text file. This is examples/week.txt:
 
-## The file
     # A four-station press. Station 3 is clean and empty.
     stations: 4
     loaded: white, black, -, red
@@ -19,39 +19,16 @@ sheet of what to wash and load before each job.
     2027-01-12 | Choir shirts   | navy, white, gold
 
 `stations` is how many inks the press holds. `loaded` is what's on it now, from station 1 on, with
-`-` for an empty station. Leave it out if the press is empty. Lines can come in any order, and blank
-ones are skipped. Each job has a due day, a name and its
-inks. The press and the jobs can name up to 64 different inks. With no file, `inkplan` reads standard
-input.
+`-` for an empty station. Leave it out if the press is empty. Each job has a due day, a name and its
+inks.
 
-To catch slips, list the shop's inks on one line, anywhere in the file:
+Build the program, and give it the file:
 
-    inks: white, black, red, navy, gold, green, brown
+    stet release -o out/inkplan
+    out/inkplan examples/week.txt
 
-Any other ink's name in the file is then refused, as in `line 3: "nvay" isn't in the list of
-inks`. The list only checks, so it doesn't change the sheet, and it can have more than 64 inks.
-**Without it, any new spelling is a new ink,** and can cost a wash. That goes for `nvay`, and for
-`loaded: none`.
+It prints this sheet:
 
-A note needs a line of its own, which begins with `#`. At the end of a job, `red # rush` is read as
-an ink's name, and marks nothing.
-
-A job can't name one ink twice. If it needs an ink on two stations, give the second its own name,
-such as `white base`.
-
-You can join files, such as one for the press and one for the jobs, if each ends with a line break.
-The byte-order mark that Windows may put before a file is skipped at the start of any line.
-
-Without that line break, the next file's first line is joined onto the last one. So a comment, or a
-note after `closed`, is refused if it has a day and a `|` straight after anything but white space or
-`#`, as in `# end of press2027-01-11 | Tees | red`. **A missing line break can still hide:**
-- A job, if the comment or the note ends in white space or `#`, or the job's line is indented. That
-  looks just like `# 2027-01-11 | Old | gold`, which is skipped.
-- A job whose day is mistyped.
-- A line that isn't a job, such as `loaded:`, `inks:` or a reservation. It becomes part of the comment,
-  the note or the last ink's name. Only a reservation in a note is always refused.
-
-## The sheet
     Run sheet: 6 jobs on 4 stations
     Start with white (1), black (2), red (4)
 
@@ -79,44 +56,19 @@ note after `closed`, is refused if it has a day and a `|` straight after anythin
     The order as listed takes 6. The search scored 8,000,000 orders.
 
 The numbers in parentheses are stations. An ink change is a wash, so filling an empty station isn't
-counted.
+counted. The lowest empty station is filled first.
 
-A *repeat* is a job with the same due day and the same inks as a job higher in the file, if both or
-neither are [rush jobs](#rush-jobs). The search leaves repeats out, and each job's repeats then run
-straight after it, so they add no changes.
+The last line compares the sheet with *your own order*. That's every job as you listed it, taken day by
+day, with each day's [rush jobs](#rush-jobs) moved to its top. The sheet keeps your own order if the
+search finds nothing better.
 
-*Your own order* is the listed one, taken day by day, with each day's rush jobs moved to its top. It's
-what "The order as listed takes" counts. It's kept, even with repeats apart, if nothing better is found
-or with `--orders 0`.
+## Options and exit codes
+With no file, or with `-`, `inkplan` reads standard input.
 
 | Option | What it does |
 |-|-|
 | `--orders N` | Scores up to N orders, and 8,000,000 by default. With 0, the sheet has your own order. |
 | `--seed N` | Searches differently. The same file and options always give the same sheet. |
-
-On four cores, the default search takes about a quarter of a second for 300 jobs on 8 stations. A
-quarter's 1,200 jobs with `--orders 40000000` take 1 to 2 seconds on 6 to 16 stations, in about 4 MB.
-Days with nothing to reorder add almost no time. A day of 30 two-ink jobs on 16 stations takes under a
-second, with or without five years of a standing order before or after it.
-
-Those times are with AVX-512. The sheet is the same on every processor. **These stay slower:**
-- Without AVX-512, or if a job has more than 8 inks, the search takes two or three times as long.
-- More than 16 free stations. That day of 30 jobs takes 2.5 seconds on 18, a quarter of small jobs
-  takes 3 on 32 and 6 on 48, and 3,000 small jobs on 63 take about 15.
-- One day with hundreds of designs that leave stations to spare, which takes 1.5 seconds on 16.
-- A huge file, at 2 to 3 seconds for a million jobs.
-
-The search starts both from your own order, and from one that always prints next the job that best
-suits the inks on the press. So you needn't list jobs by palette. In tests, a day of palettes that fit
-on the press and share no ink takes the fewest changes possible, however it's listed. **Its limits:**
-- That start sees a whole day only if the day's *designs*, or different sets of inks, times the file's
-  are at most `--orders`. By default that's 2,800 designs for a file of one day. Past that, raise
-  `--orders`, or list each palette's designs together, with the loaded palette first. Five palettes
-  with 5,000 designs took about 110 changes when shuffled, where 48 would do.
-- After the start, it only moves a design up to 47 places at a time, so it seldom reorders large
-  palettes. Their order can cost a few changes if they share inks, if parts of two are loaded, or if
-  a later day needs one again. If you know a better order, list the jobs that way, since the sheet
-  never takes more changes than your own order.
 
 | Exit code | What it means |
 |-|-|
@@ -126,8 +78,30 @@ on the press and share no ink takes the fewest changes possible, however it's li
 | 3 | The sheet couldn't be written in full, as on a full disk. |
 | 141 | Whatever was reading the sheet stopped early, as `head` does. |
 
+## Writing the file
+Lines can come in any order. Blank ones are skipped, and so are comments, which begin with `#`. A
+comment needs a line of its own. At the end of a job, `red # rush` is read as an ink's name, and marks
+nothing.
+
+The press and the jobs can name up to 64 different inks. Each job's inks have to fit on the press. A
+job can't name one ink twice, so if it needs an ink on two stations, give the second its own name, such
+as `white base`. If the file has a mistake, `inkplan` explains it and prints no sheet.
+
+To catch slips, list the shop's inks on one line:
+
+    inks: white, black, red, navy, gold, green, brown
+
+Any other ink's name in the file is then refused, as in `line 3: "nvay" isn't in the list of
+inks`. The list only checks, so it doesn't change the sheet, and it can have more than 64 inks.
+**Without it, any new spelling is a new ink,** and can cost a wash. That goes for `nvay`, and for
+`loaded: none`.
+
+A *repeat* is a job with the same due day and the same inks as a job higher in the file, if both or
+neither are rush jobs. The search leaves repeats out, and each job's repeats then run straight after
+it in the order listed, so they add no changes. They only stay apart if your own order is kept.
+
 ## Rush jobs
-End a job's line with a fourth field, `rush`, in any case:
+End a job's line with a fourth field, `rush`, in any case, as examples/rush.txt does:
 
     stations: 2
     loaded: white, red
@@ -159,7 +133,8 @@ does the ordinary ones. Any other fourth field, even an empty one, is a mistake.
 named `rush` marks nothing, and nor does a name that begins with `RUSH:`, though it's printed that way.
 
 ## Reserved stations
-On this press, white goes down first, a flash dryer takes the next station, and black prints last:
+On the press in examples/dryer.txt, white goes down first, a flash dryer takes the next station, and
+black prints last:
 
     stations: 5
     station 1: only white
@@ -174,13 +149,9 @@ An `only` station holds its ink during every job, even if no job uses it, and th
 station. A `closed` station is empty during every job, and any words after `closed` are a note. These
 lines can go anywhere in the file. `only for white`, as the sheet puts it, is the same as `only white`.
 
-Each reservation needs its own line, so a note is refused if it has `station`, a number and a colon.
-`closed to cool after station 1` is just a note. All that follows `only` or `only for` is one ink's
-name, so `station 1: only red; station 2: closed` doesn't close station 2. An `inks:` line catches that.
-
 The other stations are *free*, and each job's unreserved inks have to fit on them. **Free stations
 follow no print sequence:** an ink goes wherever there's room. If it has to print first or last,
-reserve a station for it.
+reserve a station for it. The file above gives this sheet:
 
     Run sheet: 2 jobs on 5 stations
     Station 1 is only for white
@@ -206,6 +177,11 @@ reserve a station for it.
 
 `Set up` has a step for each station where `loaded` doesn't match the reservations, and its washes are
 in both counts. It loads no free station. With no jobs, there's no set-up.
+
+Each reservation needs its own line, so a note is refused if it has `station`, a number and a colon.
+`closed to cool after station 1` is just a note. **All that follows `only` or `only for` is one ink's
+name,** so `station 1: only red; station 2: closed` doesn't close station 2. An `inks:` line catches
+that slip.
 
 ## What's proved
 These hold for any press, reservations and jobs, on every run that finishes. Reading them from your
@@ -237,38 +213,94 @@ file is only tested, and so is putting the sheet into words. The program isn't p
 - The order that it returns loses no job and keeps to the due days and the rush marks. That's also
   checked on every run, by a check that's proved to refuse every bad order and accept every good one.
 
-**Only tested:**
-- That every job and reservation in the file is read, with the right stations, inks, days and rush
-  marks, including which spellings are the same ink. And that each mistake is explained.
-- That a job joined onto a comment or a note is refused, and so is a reservation in a note. That
-  `only for INK` gives the same sheet as `only INK`.
-- That a repeat's line doesn't change how the rest of the file is read.
-- That an `inks:` line refuses the first name that it lacks, and otherwise doesn't change the sheet.
-- The sheet's wording, apart from `RUSH: `. That includes the inks' names, and the figures in the first
-  and last lines, such as "The order as listed takes 6". The tests follow printed sheets line by line.
-- The lines that list the reserved stations. That the set-up has just one step for each wrong station,
-  in station order, and that the lowest empty free station is filled first.
-- That the search stops when only the set-up's washes are left, and doesn't start if no jobs with
-  different inks could trade places.
-- That a job's repeats run straight after it in the order listed, unless your own order is kept.
-- That the whole sheet is written, and the exit code if it isn't.
-- That the search finds the same order with or without AVX-512, and the same as a plain search.
-- How good that order is, and how long the search takes. It may not be the best order.
+## What's only tested
+**Tests check how the file is read:**
+- Every job and reservation is read, with the right stations, inks, days and rush marks. That includes
+  which spellings are the same ink. Each mistake is explained.
+- A job that's joined onto a comment or a note is refused, and so is a reservation in a note.
+- `only for INK` gives the same sheet as `only INK`.
+- A repeat's line doesn't change how the rest of the file is read.
+- An `inks:` line refuses the first name that it lacks, and otherwise doesn't change the sheet.
+
+**They follow printed sheets line by line:**
+- The wording is right. That includes the inks' names, the lines that list the reserved stations, and
+  the figures in the first and last lines, such as "The order as listed takes 6".
+- The set-up has just one step for each wrong station, in station order, and the lowest empty free
+  station is filled first.
+- A job's repeats run straight after it in the order listed, unless your own order is kept.
+- The whole sheet is written, or else the exit code says that it wasn't.
+
+**They also check the search:**
+- It stops when only the set-up's washes are left, and doesn't start if no jobs with different inks
+  could trade places.
+- It finds the same order with or without AVX-512, and the same as a plain search does.
+- It finds good orders for sample shops, and does so quickly. **Its order may not be the best one.**
+
+## The search's times and limits
+On four cores, the default search takes about a quarter of a second for 300 jobs on 8 stations. A
+quarter's 1,200 jobs with `--orders 40000000` take 1 to 2 seconds on 6 to 16 stations, in about 4 MB.
+Days with nothing to reorder add almost no time. A day of 30 two-ink jobs on 16 stations takes under a
+second, with or without five years of a standing order before or after it.
+
+Those times are with AVX-512. The sheet is the same on every processor. **Some runs are slower:**
+- Without AVX-512, or if a job has more than 8 inks, the search takes two or three times as long.
+- It slows down with more than 16 free stations. That day of 30 jobs takes 2.5 seconds on 18, a quarter
+  of small jobs takes 3 on 32 and 6 on 48, and 3,000 small jobs on 63 take about 15.
+- One day with hundreds of different jobs that leave stations to spare takes 1.5 seconds on 16.
+- A million jobs take 2 to 3 seconds.
+
+The search starts both from your own order, and from one that always prints next the job that best
+suits the inks on the press. So you needn't list jobs by palette. In tests, a day of palettes that fit
+on the press and share no ink takes the fewest changes possible, however it's listed.
+**The search has two limits:**
+- That second start sees a whole day only if the day's *designs*, or different sets of inks, times the file's
+  are at most `--orders`. By default that's 2,800 designs for a file of one day. Past that, raise
+  `--orders`, or list each palette's designs together, with the loaded palette first. Five palettes
+  with 5,000 designs took about 110 changes when shuffled, where 48 would do.
+- After the start, it only moves a design up to 47 places at a time, so it seldom reorders large
+  palettes. Their order can cost a few changes if they share inks, if parts of two are loaded, or if
+  a later day needs one again. If you know a better order, list the jobs that way, since the sheet
+  never takes more changes than your own order.
+
+## Joining files
+You can join files, such as one for the press and one for the jobs, if each ends with a line break.
+The byte-order mark that Windows may put before a file is skipped at the start of any line.
+
+Without that line break, the next file's first line is joined onto the last one. So a comment, or a
+note after `closed`, is refused if it has a day and a `|` straight after anything but white space or
+`#`, as in `# end of press2027-01-11 | Tees | red`.
+
+**A missing line break can still hide a line:**
+- A job is lost if the comment or the note ends in white space or `#`, or the job's line is indented.
+  That looks just like `# 2027-01-11 | Old | gold`, which is skipped.
+- A job can be lost if its day is mistyped.
+- A line that isn't a job, such as `loaded:`, `inks:` or a reservation, becomes part of the comment,
+  the note or the last ink's name. Only a reservation in a note is always refused.
 
 ## The code
 | In src/ | What it has |
 |-|-|
-| shop.stet, inks.stet | The file, and a set of inks as one word |
+| main.stet | The command's options, input, output and exit codes |
+| shop.stet, inks.stet | The press and the jobs, and a set of inks as one word |
+| shop_file.stet, lines.stet | The parser, and how it tells the file's lines apart |
+| names.stet, mistakes.stet | Which names are the same ink, and the wording of each mistake |
 | reservations.stet, set_up.stet | The reserved stations, and the steps that make the press match them |
 | planner.stet, designs.stet | The choice of schedule, with repeats left out of the search |
-| search.stet, moves.stet | Simulated annealing within each day's rush jobs and its ordinary ones, in turn |
+| search.stet, pacing.stet | Simulated annealing, and how it spends its budget and cools |
+| groups.stet, moves.stet | The jobs that can trade places, and the edits that the search tries on them |
 | greedy.stet | The order that three of the four searches start from |
 | scorer.stet | The score of a move, worked out from both of its ends |
 | stack.stet, ring.stet | The masks of inks that can be kept, and their version for 64-byte vectors |
-| schedule.stet, loading.stet | The check of the order, and which inks stay on the free stations |
+| schedule.stet, loading.stet | The check of the order, and each job's *lineup*, or the inks on the free stations |
 | press.stet, sheet.stet, page.stet | The stations, the printed sheet, and its wording |
-| press_rules.stet, printer.stet | The rules that are claimed, for sets of inks and for stations |
+| press_rules.stet, printer.stet | The rules that are claimed, for lineups and for stations |
 | fewest_changes.stet, other_ways.stet | The proof of fewest changes, on the free stations and on the whole press |
 | shadowing.stet | The proof that skipping or repeating jobs adds no changes |
 | masks.stet, score.stet | What a stack works out, and the proof that it's the plan's count |
 | proofs/ | The lemmas of the modules with the same names |
+| main.tests, end_to_end/ | The tests of the whole command, by subject |
+| model.tests, replay.tests, plain_search.tests | The slow models that tests compare with, which are kept apart from the code |
+
+Each other .tests file tests the module with the same name, and the scripts in test/ run the built
+program. To check a change, run `stet prove --thorough` and then `stet test --thorough --scripts`.
+NOTES.md has the rules that must always hold, and some finer points.
