@@ -253,8 +253,8 @@ The search starts both from your own order, and from one that always prints next
 suits the inks on the press. So you needn't list jobs by palette. In tests, a day of palettes that fit
 on the press and share no ink takes the fewest changes possible, however it's listed.
 **The search has two limits:**
-- That second start sees a whole day only if the day's *designs*, or different sets of inks, times the file's
-  are at most `--orders`. By default that's 2,800 designs for a file of one day. Past that, raise
+- That second start sees a whole day only if the day's *designs*, or different sets of inks, times the
+  file's are at most `--orders`. By default that's 2,800 designs for a file of one day. Past that, raise
   `--orders`, or list each palette's designs together, with the loaded palette first. Five palettes
   with 5,000 designs took about 110 changes when shuffled, where 48 would do.
 - After the start, it only moves a design up to 47 places at a time, so it seldom reorders large
