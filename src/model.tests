@@ -88,8 +88,8 @@ pub fn SmallShop.first_inks(self) -> List<Int?> {
 
 pub fn SmallShop.loaded_inks(self) -> u64 { set_of(@first_inks()) }
 
-fn set_of(stations: [Int?]) -> u64 {
-  u64(stations.sum(station => if station is some(ink) { 1 << ink } else { 0 }))
+fn set_of(held: [Int?]) -> u64 {
+  u64(held.sum(station => if station is some(ink) { 1 << ink } else { 0 }))
 }
 
 // A job is cut to fit the press. If that leaves no ink, it takes the reserved ones.

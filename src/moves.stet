@@ -7,8 +7,7 @@ part proofs/moves
 // No move covers more jobs than this, so it takes no longer to score on a very full day.
 pub const max_span = 48
 
-// A move turns its span around, swaps its ends, or carries a block of jobs from one end to the
-// other.
+// A move turns its span around, swaps its ends, or carries a block from one end to the other.
 table Kind       | block: Int {
   turn_around    | 0
   swap_ends      | 0

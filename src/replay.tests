@@ -3,9 +3,9 @@
 import ./model { SmallShop }
 
 pub fn follow(shop: SmallShop, sheet: Str) {
-  var stations = shop.first_inks(), order = List<Int>(), washes = 0, prints = 0, day = ""
-  stations.grow_to(shop.stations, none)
-  expect_reservations_and_set_up(shop, stations, sheet)
+  var press = shop.first_inks(), order = List<Int>(), washes = 0, prints = 0, day = ""
+  press.grow_to(shop.stations, none)
+  expect_reservations_and_set_up(shop, press, sheet)
   for line in sheet.lines() {
     match line.words().list() {
       ["Due", _, date] => day = date
@@ -22,24 +22,24 @@ pub fn follow(shop: SmallShop, sheet: Str) {
         order.push(job)
       }
       ["Station", station, "load", ink] => {
-        expect stations[number_in(station) - 1] is none
-        stations[number_in(station) - 1] = number_in(ink)
+        expect press[number_in(station) - 1] is none
+        press[number_in(station) - 1] = number_in(ink)
       }
       ["Station", station, "wash", "out", washed, "load", ink] => {
-        expect stations[number_in(station) - 1] == number_in(washed)
-        stations[number_in(station) - 1] = number_in(ink)
+        expect press[number_in(station) - 1] == number_in(washed)
+        press[number_in(station) - 1] = number_in(ink)
         washes += 1
       }
       ["Station", station, "wash", "out", washed] if order.is_empty() => {
-        expect stations[number_in(station) - 1].take() == number_in(washed)
+        expect press[number_in(station) - 1].take() == number_in(washed)
         washes += 1
       }
       ["Start", "with", "an", "empty", "press"] => expect shop.loaded_inks() == 0
-      ["Start", "with", ..] => expect inks_at(stations, line) == shop.loaded_inks()
+      ["Start", "with", ..] => expect inks_at(press, line) == shop.loaded_inks()
       ["Print", "with", ..] => {
-        expect inks_at(stations, line) == shop.needs(order[prints])
-        expect shop.reserved().all((station, ink) => stations[station - 1] == ink)
-        for at, held in stations {
+        expect inks_at(press, line) == shop.needs(order[prints])
+        expect shop.reserved().all((station, ink) => press[station - 1] == ink)
+        for at, held in press {
           if held is some(ink) { expect shop.allows(at + 1, ink) }
         }
 
@@ -99,11 +99,11 @@ fn has_repeats_together(shop: SmallShop, order: [Int]) -> Bool {
 }
 
 // Reads a line such as "Print with ink3 (1), ink0 (2)", and checks that each ink is where it says.
-fn inks_at(stations: [Int?], line: Str) -> u64 {
+fn inks_at(press: [Int?], line: Str) -> u64 {
   words = line.words().list()
   var set: u64 = 0
   for at in 2..words.size by 2 {
-    expect stations[number_in(words[at + 1]) - 1] == number_in(words[at])
+    expect press[number_in(words[at + 1]) - 1] == number_in(words[at])
     set |= u64(1) << number_in(words[at])
   }
 
