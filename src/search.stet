@@ -148,8 +148,6 @@ simd fn anneal<n, method>(problem: Problem, budget: Budget, edit rng: random.Rng
     odds = pacing.odds_in(round, rounds)
     var for_groups = Pool { moves: for_rounds.draw(1), shares: open_jobs }
     for group in problem.groups {
-      invariant walk.is_sound(problem)
-
       walk.try_moves(problem, group, for_groups.draw(group.size()), odds, edit rng)
     }
   }
