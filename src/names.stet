@@ -23,15 +23,20 @@ pub fn read_list(list: Str, add: fn(InkName?) -> Bool fails Mistake) {
   }
 }
 
-pub fn looks_blank(text: Str) -> Bool { visible_words(text).is_empty() }
+pub fn looks_blank(text: Str) -> Bool {
+  text.chars.all(char => char.is_space() or is_invisible(char))
+}
 
 // What a person sees of the text: its words, one space apart, with no invisible characters.
 pub fn visible_words(text: Str) -> Text {
   var visible = ""
   for char in text.chars {
-    is_invisible = char.is_unsafe_to_print() or unicode.is_default_ignorable(char)
-    if char.is_space() or not is_invisible { visible.push_char(char) }
+    if char.is_space() or not is_invisible(char) { visible.push_char(char) }
   }
 
   unicode.words(visible).join(" ")
+}
+
+fn is_invisible(char: Char) -> Bool {
+  char.is_unsafe_to_print() or unicode.is_default_ignorable(char)
 }
